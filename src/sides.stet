@@ -1,0 +1,82 @@
+// Numbers the story's pages so that each is on its proper side. A skipped number is a filler.
+import ./story { Page }
+
+// The page at `at` would be on the left, and no filler may go anywhere that would move it. `after`
+// is the nearest earlier page that must be on the right, if there is one.
+pub data Stuck { at: Size, after: Size? }
+
+// The book is bound on the right, so page 1 is alone on the left, and then 2 faces 3.
+pub fn is_on_right(number: Int) -> Bool { number % 2 == 0 }
+
+// The number of the page before the one at `at`, or 0 at the start of the book.
+pub spec fn number_before(numbers: [Int], at: Int) -> Int {
+  if 0 < at <= numbers.size { numbers[at - 1] } else { 0 }
+}
+
+// Whether these page numbers keep the story's order, skip numbers only where fillers are allowed,
+// and have every surprise and every spread's first half on the right.
+pub spec fn is_proper(pages: [Page], numbers: [Int]) -> Bool {
+  numbers.size == pages.size and every at, page in pages {
+    numbers[at] > number_before(numbers, at)
+      and (page.gap != :closed or numbers[at] == number_before(numbers, at) + 1)
+      and (numbers[at] % 2 == 0 or not (page.is_surprise or page.half == :first))
+  }
+}
+
+// Returns the number of each page in the book.
+pub fn page_numbers(pages: [Page]) -> List<Int> {
+  claim if succeeds { is_proper(pages, result) }
+
+  // It only fails if there's no way to do it, and no other way has fewer fillers.
+  claim every other: List<Int> {
+    if is_proper(pages, other) {
+      succeeds and number_before(result, pages.size) <= number_before(other, pages.size)
+    }
+  }
+
+  var numbers = List<Int>()
+  var last_on_right: Size? = none
+
+  // The best place for a filler that wouldn't move `last_on_right`.
+  var opening: Size? = none
+  for at, page in pages {
+    invariant is_proper(pages[..at], numbers)
+    invariant 0 <= number_before(numbers, at) <= 2 * at
+    invariant if opening is some(from) {
+      from < at
+        and pages[from].gap != :closed
+        and every moved in from..at { not pages[moved].must_be_on_right() }
+    }
+
+    invariant every other: List<Int> {
+      if is_proper(pages, other) {
+        number_before(numbers, at) <= number_before(other, at)
+          and (opening is not none
+            or number_before(numbers, at) % 2 == number_before(other, at) % 2)
+      }
+    }
+
+    if is_better_opening(page, opening.map(from => pages[from].gap)) { opening = at }
+    numbers.push((numbers.last() else 0) + 1)
+    if not page.must_be_on_right() { continue }
+
+    if not is_on_right(numbers[at]) {
+      from = opening else fail Stuck { at, after: last_on_right }
+      for edit number in numbers[from..] { number += 1 }
+    }
+
+    last_on_right = at
+    opening = none
+  }
+
+  numbers
+}
+
+// A filler disturbs the reader least between chapters. Among equal places, the latest is best.
+fn is_better_opening(page: Page, best: story.Gap?) -> Bool {
+  match page.gap {
+    :closed => false
+    :mid_chapter => best != :chapter_break
+    :chapter_break => true
+  }
+}
