@@ -1,0 +1,104 @@
+// Lays out the whole book: the story on its proper sides, and fillers up to a whole section.
+import ./sides { is_proper, number_before }
+import ./story { Page, Story }
+
+pub type SectionSize = Int where it >= 1, "has to be at least 1"
+
+// What's printed on one page of the book. Page 1 is at index 0, so odd indexes are on the right.
+pub type Slot = story(Page) | filler(Text)
+
+pub data TooFewFillers { needed: Int }
+
+pub fn Slot.page(self) -> Page? {
+  if self is :story(page) { page } else { none }
+}
+
+pub fn Slot.filler_name(self) -> Text? {
+  if self is :filler(name) { name } else { none }
+}
+
+pub fn lay_out(story: Story, fillers: [Text], section: SectionSize) -> List<Slot> {
+  // Story pages keep their order, and each appears exactly once.
+  claim if succeeds { result.filter_map(slot => slot.page()) == story.pages }
+
+  // A spread's halves face each other, with the first on the right.
+  claim if succeeds {
+    every at, slot in result {
+      if slot is :story(page) and page.half == :first {
+        at % 2 == 1
+          and at + 1 < result.size
+          and result[at + 1] is :story(facing)
+          and facing.half == :second
+      }
+    }
+  }
+
+  // A surprise can't be seen while the page before it is being read.
+  claim if succeeds {
+    every at, slot in result {
+      if slot is :story(page) and page.is_surprise { at > 0 and (at + 1) / 2 != at / 2 }
+    }
+  }
+
+  // Fillers go only where they're allowed, and none is used twice.
+  claim if succeeds {
+    every at in 1..result.size {
+      if result[at - 1] is :filler(_) and result[at] is :story(page) { page.gap != :closed }
+    }
+  }
+
+  claim if succeeds {
+    fillers.starts_with(result.filter_map(slot => slot.filler_name()))
+  }
+
+  claim if succeeds { result.size % section == 0 }
+
+  // If any book keeps these rules with the fillers at hand, there's a result, and it's no longer.
+  claim every numbers: List<Int>, total: Int {
+    if is_proper(story.pages, numbers)
+        and number_before(numbers, numbers.size) <= total <= story.pages.size + fillers.size
+        and total % section == 0 {
+      succeeds and result.size <= total
+    }
+  }
+
+  numbers = sides.page_numbers(story.pages)
+  total = (numbers.last() else 0).round_up(section)
+  needed = total - story.pages.size
+  if needed > fillers.size { fail TooFewFillers { needed } }
+
+  var slots = List<Slot>(), placed = 0
+  for at in 0..total {
+    invariant slots.size == at and 0 <= placed <= min(at, numbers.size)
+    invariant number_before(numbers, placed) <= at
+    invariant placed == numbers.size or at < numbers[placed]
+    invariant slots.filter_map(slot => slot.page()) == story.pages[..placed]
+    invariant slots.filter_map(slot => slot.filler_name()) == fillers[..at - placed]
+    invariant if at > 0 and slots[at - 1] is :filler(_) { number_before(numbers, placed) < at }
+    invariant every index in 1..at {
+      if slots[index - 1] is :filler(_) and slots[index] is :story(page) { page.gap != :closed }
+    }
+
+    invariant every index, slot in slots {
+      if slot is :story(page) and page.half == :first {
+        index % 2 == 1
+          and if index + 1 < at {
+            slots[index + 1] is :story(facing) and facing.half == :second
+          } else {
+            placed < numbers.size
+              and story.pages[placed].half == :second
+              and numbers[placed] == at + 1
+          }
+      }
+    }
+
+    if numbers.get(placed) == at + 1 {
+      slots.push(:story(story.pages[placed]))
+      placed += 1
+    } else {
+      slots.push(:filler(fillers[at - placed]))
+    }
+  }
+
+  slots
+}
