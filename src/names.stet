@@ -1,0 +1,65 @@
+// What a file's name says: whether it's a page, and where it comes in the order.
+import unicode
+
+const page_extensions: List<Text> = [
+  "ai", "avif", "bmp", "eps", "gif", "jp2", "jpeg", "jpg", "jxl", "pdf", "png", "psb", "psd", "svg",
+  "tif", "tiff", "webp",
+]
+
+// Returns the name's extension in lower case, or "" if it has none.
+pub fn extension(name: Str) -> Text { (name.cut_last('.').1 else "").lower_ascii() }
+
+pub fn is_page(name: Str) -> Bool { page_extensions.has(extension(name)) }
+
+// Whether it's hidden, or something that a file manager leaves in folders.
+pub fn is_clutter(name: Str) -> Bool {
+  name.starts_with(".") or name.lower_ascii() is "thumbs.db" | "desktop.ini"
+}
+
+// A Mac may spell "が" as two characters in a file's name, where an editor writes one.
+pub fn normalized(name: Str) -> Text { unicode.nfc(name) }
+
+// The words and numbers of a name, which sort as a person expects: p9, p10, p10.5, p10a, p11.
+pub type Rank = List<(Bool, Int, Text)>
+
+pub fn chapter_rank(name: Str) -> Rank {
+  // This also turns the full-width digits of Japanese names into plain ones.
+  chars = unicode.lower(unicode.nfkc(name)).char_list()
+  var rank = List<(Bool, Int, Text)>()
+  for run in chars.chunks_by(char => kind_of(char)) {
+    text = run.map(char => "{char}").join("")
+    match kind_of(run[0]) {
+      :separator => {}
+      :letter => rank.push((true, 0, text))
+      :digit => {
+        // Comparing sizes and then digits works for numbers of any length.
+        digits = text[text.skip(0, "0")..]
+        rank.push((false, digits.size, digits))
+      }
+    }
+  }
+
+  rank
+}
+
+pub fn page_rank(name: Str) -> Rank { chapter_rank(name.cut_last('.').0) }
+
+type CharKind = digit | letter | separator
+
+fn kind_of(char: Char) -> CharKind {
+  match char {
+    '0'..='9' => :digit
+    'a'..='z' => :letter
+    else => if Int(char) < 128 { :separator } else { :letter }
+  }
+}
+
+// Returns the neighbors in a sorted list whose names don't say which is first, as with p1 and p01.
+pub fn ties(sorted: [Text], rank: fn(Str) -> Rank) -> List<(Text, Text)> {
+  var found = List<(Text, Text)>()
+  for at in 1..sorted.size {
+    if rank(sorted[at - 1]) == rank(sorted[at]) { found.push((sorted[at - 1], sorted[at])) }
+  }
+
+  found
+}
