@@ -1,0 +1,74 @@
+// Reads a chapter's notes, which have a keyword and one or two file names on each line.
+import unicode
+import ./names
+
+pub const file_name = "notes.txt"
+
+pub table Keyword  | word: Str          | name_count: Int {
+  ad               | "ad"               | 1
+  correction       | "correction"       | 2
+  spread           | "spread"           | 2
+  surprise         | "surprise"         | 1
+  filler_before    | "filler-before"    | 1
+  no_filler_before | "no-filler-before" | 1
+  ignore           | "ignore"           | 1
+}
+
+pub data Note { line: Int, keyword: Keyword, files: List<Text> }
+  where files.size == keyword.name_count
+
+// Something for the editor to mend. It has a line if it's in the notes.
+pub data Mistake { line: Int? = none, message: Text }
+
+// Returns the notes that can be read, and adds a mistake for each line that can't.
+pub fn parse(text: Str, edit mistakes: List<Mistake>) -> List<Note> {
+  var notes = List<Note>()
+
+  // A CR by itself ends a line too, or one comment could swallow all of the notes.
+  lines = text.trim_prefix("\u{feff}").replace("\r\n", "\n").replace("\r", "\n")
+  for at, line in lines.lines() {
+    note = parse_line(line, at + 1) catch mistake {
+      mistakes.push(mistake)
+      continue
+    }
+
+    if note is some(found) { notes.push(found) }
+  }
+
+  notes
+}
+
+fn parse_line(text: Str, line: Int) -> Note? {
+  words = split_words(text) else fail Mistake { line, message: "a quotation mark isn't closed" }
+  word = try words.first()
+  keyword = Keyword.all.first_where(known => known.word == word) else {
+    choices = Keyword.all.map(known => known.word).join(", ")
+    fail Mistake { line, message: "\"{word}\" isn't one of: {choices}" }
+  }
+
+  files = words[1..].map(file => names.normalized(file))
+  if files.size != keyword.name_count {
+    wanted = keyword.name_count.with_noun("file name", "file names")
+    fail Mistake { line, message: "\"{word}\" takes {wanted} (put quotes around one with spaces)" }
+  }
+
+  Note { line, keyword, files }
+}
+
+// Returns the words before any comment, or none if a quotation mark isn't closed.
+fn split_words(line: Str) -> List<Text>? {
+  var words = List<Text>(), rest = unicode.trim(line)
+  while not rest.is_empty() and not rest.starts_with("#") {
+    if rest.strip_prefix("\"") is some(quoted) {
+      (word, after) = quoted.cut('"')
+      words.push(word)
+      rest = unicode.trim(try after)
+    } else {
+      (word, after) = unicode.split_prefix_where(rest, char => not char.is_space())
+      words.push(word)
+      rest = unicode.trim(after)
+    }
+  }
+
+  words
+}

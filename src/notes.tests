@@ -1,0 +1,40 @@
+fn notes_in(text: Str) -> List<Note> {
+  var mistakes = List<Mistake>()
+  notes = parse(text, edit mistakes)
+  expect mistakes == []
+  notes
+}
+
+fn mistakes_in(text: Str) -> List<Text> {
+  var mistakes = List<Mistake>()
+  _ = parse(text, edit mistakes)
+  mistakes.map(mistake => "{mistake.line else 0}: {mistake.message}")
+}
+
+test "reads notes between comments and blank lines" {
+  expect notes_in("# From issue 12\n\n  ad p#3.png  # games\nspread\t\"a #1.png\" b.png") == [
+    Note { line: 3, keyword: :ad, files: ["p#3.png"] },
+    Note { line: 4, keyword: :spread, files: ["a #1.png", "b.png"] },
+  ]
+}
+
+test "reads what any editor saves" {
+  line_end = each("\n", "\r\n", "\r")
+  expect notes_in("\u{feff}# notes{line_end}ad\u{3000}か\u{3099}.png{line_end}")
+    == [Note { line: 2, keyword: :ad, files: ["が.png"] }]
+}
+
+test "reports every line that it can't read" {
+  expect mistakes_in("advert a.png\nad a.png\nspread a.png\nad my page.png\nad \"a.png") == [
+    "1: \"advert\" isn't one of: ad, correction, spread, surprise, filler-before, no-filler-before, ignore",
+    "3: \"spread\" takes 2 file names (put quotes around one with spaces)",
+    "4: \"ad\" takes 1 file name (put quotes around one with spaces)",
+    "5: a quotation mark isn't closed",
+  ]
+}
+
+test "whatever follows a keyword, the line is never skipped" (rest: Text) {
+  var mistakes = List<Mistake>()
+  notes = parse("ad {rest}", edit mistakes)
+  expect notes.any(note => note.line == 1) != mistakes.any(mistake => mistake.line == 1)
+}
