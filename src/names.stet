@@ -54,6 +54,10 @@ fn kind_of(char: Char) -> CharKind {
   }
 }
 
+pub fn in_order(names: [Text], rank: fn(Str) -> Rank) -> List<Text> {
+  names.map(name => (rank(name), copy name)).sorted().map(ranked => ranked.1)
+}
+
 // Returns the neighbors in a sorted list whose names don't say which is first, as with p1 and p01.
 pub fn ties(sorted: [Text], rank: fn(Str) -> Rank) -> List<(Text, Text)> {
   var found = List<(Text, Text)>()

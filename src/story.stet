@@ -14,6 +14,8 @@ pub data Page {
   gap: Gap = :closed,
 }
 
+pub fn Page.printed_file(self) -> Str { @correction else @name }
+
 // A reader who turns a page sees the right-hand page first.
 pub fn Page.must_be_on_right(self) -> Bool { @is_surprise or @half == :first }
 
