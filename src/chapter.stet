@@ -118,19 +118,55 @@ fn mark_pages(edit pages: List<Page>, resolved: [Note], edit mistakes: List<Mist
   var positions = Map<Text, Size>()
   for at, page in pages { positions[page.name] = at }
 
-  for note in resolved {
+  for note in resolved.sorted_by(note => marking_order(note.keyword)) {
     mark(edit pages, positions, note) catch mistake { mistakes.push(mistake) }
   }
 }
 
-fn mark(edit pages: List<Page>, positions: Map<Text, Size>, note: Note) {
-  if note.keyword is not :correction { return }
-  at = position_of(note.files[0], positions, note)
-  if pages[at].correction is some(earlier) {
-    fail Mistake { line: note.line, message: "{pages[at].name} is already corrected by {earlier}" }
-  }
+// Notes are applied in this order, so that it doesn't matter which was written first.
+table marking_order(keyword: notes.Keyword) -> Int {
+  :spread        => 0
+  :filler_before => 1
+  else           => 2
+}
 
-  pages[at].correction = note.files[1]
+fn mark(edit pages: List<Page>, positions: Map<Text, Size>, note: Note) {
+  if note.keyword is :ad | :ignore { return }
+  line = note.line
+  file = note.files[0]
+  at = position_of(file, positions, note)
+  match note.keyword {
+    :ad | :ignore => {}
+    :correction => {
+      if pages[at].correction is some(earlier) {
+        fail Mistake { line, message: "{file} is already corrected by {earlier}" }
+      }
+
+      pages[at].correction = note.files[1]
+    }
+    :spread => {
+      if position_of(note.files[1], positions, note) != at + 1 {
+        fail Mistake { line, message: "{note.files[1]} isn't the story page just after {file}" }
+      }
+
+      if pages[at..=at + 1].first_where(page => page.half is not none) is some(taken) {
+        fail Mistake { line, message: "{taken.name} is already half of a spread" }
+      }
+
+      pages[at].half = :first
+      pages[at + 1].half = :second
+    }
+    // A spread is one picture, which is all revealed by the same page turn.
+    :surprise => pages[if pages[at].half == :second { at - 1 } else { at }].is_surprise = true
+    :filler_before => {
+      if pages[at].half == :second {
+        fail Mistake { line, message: "a filler before {file} would split its spread" }
+      }
+
+      if pages[at].gap is :closed { pages[at].gap = :mid_chapter }
+    }
+    :no_filler_before => pages[at].gap = :closed
+  }
 }
 
 fn position_of(file: Str, positions: Map<Text, Size>, note: Note) -> Size {

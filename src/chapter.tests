@@ -61,3 +61,86 @@ test "refuses corrections that would lose a page or print one twice" {
   expect mistakes_in(listing, "correction 1.png 1.png") == ["1: 1.png {not_story}"]
   expect mistakes_in(listing, "correction 1.png x.png\nad 1.png") == ["1: 1.png {not_story}"]
 }
+
+// Writes the pages as `sketches.sketch` reads them, with a `!` before a spread that's a surprise.
+fn marks(listing: Str, notes_text: Str) -> Text {
+  var text = ""
+  for page in chapter_of(listing, notes_text).pages {
+    text.add(match page.gap {
+      :closed => ""
+      :mid_chapter => "_"
+      :chapter_break => "|"
+    })
+
+    if page.is_surprise { text.add("!") }
+    text.add(match page.half {
+      some(:first) => "("
+      some(:second) => ")"
+      none => if page.is_surprise { "" } else { "." }
+    })
+  }
+
+  text
+}
+
+const four_pages = "1.png 2.png 3.png 4.png"
+
+test "marks spreads, surprises and places for fillers" {
+  expect marks(four_pages, "") == "|...."
+  expect marks(four_pages, "spread 1.png 2.png\nsurprise 4.png\nfiller-before 3.png") == "|()_.!"
+  expect marks(four_pages, "filler-before 1.png") == "|...."
+  expect marks(four_pages, "no-filler-before 1.png") == "...."
+}
+
+test "a spread may have had an ad between its halves, and either half may be corrected" {
+  notes_text = "spread 1.png 3.png\nad 2.png\ncorrection 3.png 4.png"
+  expect marks(four_pages, notes_text) == "|()"
+  expect printed(four_pages, notes_text) == "1.png 4.png"
+}
+
+test "a surprise on either half is about the whole spread" {
+  expect marks(four_pages, "surprise {each(2, 3)}.png\nspread 2.png 3.png") == "|.!()."
+}
+
+test "where notes disagree about fillers, none may go there" {
+  expect marks(four_pages, "no-filler-before 2.png\nfiller-before 2.png") == "|...."
+}
+
+test "refuses spreads that can't face each other" {
+  expect mistakes_in(four_pages, "spread 2.png 1.png\nspread 1.png 3.png\nspread 4.png 4.png") == [
+    "1: 1.png isn't the story page just after 2.png",
+    "2: 3.png isn't the story page just after 1.png",
+    "3: 4.png isn't the story page just after 4.png",
+  ]
+  expect mistakes_in(four_pages, "spread 2.png 3.png\nspread 1.png 2.png\nspread 3.png 4.png")
+    == ["2: 2.png is already half of a spread", "3: 3.png is already half of a spread"]
+  expect mistakes_in(four_pages, "filler-before 2.png\nspread 1.png 2.png")
+    == ["1: a filler before 2.png would split its spread"]
+  expect mistakes_in(four_pages, "spread 1.png 2.png\nad 2.png")
+    == ["1: 2.png isn't a story page, since it's an ad, a correction or ignored"]
+}
+
+type FileNumber = Int where 1 <= it <= 6
+
+test "any notes are refused, or give whole spreads and account for each file once" (
+  lines: List<(notes.Keyword, FileNumber, FileNumber)>,
+) {
+  listing = "{four_pages} 5.png 6.png"
+
+  // A line that's refused is left out, so that long notes get through too.
+  var notes_text = "", ignored = List<Text>()
+  for (keyword, a, b) in lines {
+    second = if keyword.name_count == 2 { "{b}.png" } else { "" }
+    longer = "{notes_text}{keyword.word} {a}.png {second}\n"
+    if not mistakes_in(listing, longer).is_empty() { continue }
+    notes_text = longer
+    if keyword is :ignore { ignored.push("{a}.png") }
+  }
+
+  chapter = chapter_of(listing, notes_text)
+  _ = story.Story { pages: chapter.pages }
+  originals = chapter.pages.map(page => page.name)
+  corrections = chapter.pages.filter_map(page => page.correction)
+  expect originals.is_sorted()
+  expect (originals + corrections + chapter.ads + ignored).sorted().join(" ") == listing
+}
