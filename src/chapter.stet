@@ -3,7 +3,7 @@ import ./names
 import ./notes { Mistake, Note }
 import ./story { Page }
 
-pub data Entry { name: Text, is_file: Bool = true }
+pub data Entry { name: Text, is_page: Bool }
 
 pub data Chapter { name: Text, pages: List<Page>, ads: List<Text> }
 
@@ -49,7 +49,7 @@ fn resolve_files(written: [Note], entries: [Entry], edit mistakes: List<Mistake>
         continue
       }
 
-      if note.keyword is :ignore or entry.is_page() {
+      if note.keyword is :ignore or entry.is_page {
         files.push(entry.name)
       } else {
         mistakes.push(Mistake { line: note.line, message: "{file} isn't a page file" })
@@ -61,8 +61,6 @@ fn resolve_files(written: [Note], entries: [Entry], edit mistakes: List<Mistake>
 
   resolved
 }
-
-pub fn Entry.is_page(self) -> Bool { @is_file and names.is_page(@name) }
 
 // Returns the files that have no place of their own in the story.
 fn set_aside(resolved: [Note], edit mistakes: List<Mistake>) -> Set<Text> {
@@ -94,7 +92,7 @@ fn find_story_files(
   var files = List<Text>()
   for entry in entries {
     if aside.has(entry.name) or entry.name == notes.file_name { continue }
-    if entry.is_page() {
+    if entry.is_page {
       files.push(entry.name)
     } else {
       message = "{entry.name} isn't a page file (to leave it out, add an \"ignore\" note)"

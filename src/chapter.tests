@@ -1,7 +1,7 @@
 // A name that ends in a slash is a folder.
 fn chapter_of(listing: Str, notes_text: Str) -> Chapter {
   entries = listing.words().map(word => {
-    Entry { name: word.trim_suffix("/"), is_file: not word.ends_with("/") }
+    Entry { name: word.trim_suffix("/"), is_page: names.is_page(word) }
   })
 
   assemble("c", entries, notes_text)

@@ -1,0 +1,100 @@
+// Reads a book's folder, which holds a folder for each chapter and one for the fillers.
+import io
+import system
+import ./chapter { Chapter, Entry }
+import ./names
+import ./notes
+import ./story { Story }
+
+pub const fillers_folder = "fillers"
+
+pub data Book {
+  chapters: List<Chapter>,
+  fillers: List<Text>,
+  left_out: List<Text> = [],  // what's neither a chapter nor a filler
+}
+
+// The book can't be made as it stands. Each message names something to mend.
+pub data Refusal { messages: List<Text> }
+
+pub fn Book.story(self) -> Story { Story { pages: @chapters.flat_map(found => found.pages) } }
+
+pub fn read(folder: Path) -> Book {
+  var book = Book { chapters: [], fillers: [] }, chapter_names = List<Text>()
+  for name in list_without_clutter(folder) {
+    if kind_of("{folder}/{name}") is not :folder {
+      book.left_out.push(name)
+    } else if name == fillers_folder {
+      for entry in list_entries("{folder}/{name}") {
+        if entry.is_page {
+          book.fillers.push(entry.name)
+        } else {
+          book.left_out.push("{name}/{entry.name}")
+        }
+      }
+    } else {
+      chapter_names.push(name)
+    }
+  }
+
+  book.fillers = names.in_order(book.fillers, names.page_rank)
+  book.chapters = read_chapters(folder, names.in_order(chapter_names, names.chapter_rank))
+  book
+}
+
+// Goes on past a chapter that has mistakes, so that one run reports them all.
+fn read_chapters(folder: Path, ordered: [Text]) -> List<Chapter> {
+  if ordered.is_empty() {
+    fail Refusal { messages: ["{folder} has no chapter folders"] }
+  }
+
+  var chapters = List<Chapter>()
+  var messages = names.ties(ordered, names.chapter_rank)
+    .map(((a, b)) => "can't tell whether {a} or {b} comes first")
+  for name in ordered {
+    found = read_chapter("{folder}/{name}", name) catch chapter.Mistakes(mistakes) {
+      messages.append(mistakes.found.map(mistake => describe(name, mistake)))
+      continue
+    }
+
+    chapters.push(found)
+  }
+
+  if not messages.is_empty() { fail Refusal { messages } }
+  chapters
+}
+
+fn read_chapter(folder: Path, name: Str) -> Chapter {
+  // If notes were optional, a chapter that had lost them would be printed with its ads.
+  notes_path: Path = "{folder}/{notes.file_name}"
+  if io.stat(notes_path)?.kind != :file {
+    fail only_mistake("there's no {notes.file_name} (a chapter needs one, even if it's empty)")
+  }
+
+  notes_text = io.read(notes_path).into_text()
+    else fail only_mistake("{notes.file_name} has to be saved as UTF-8")
+  chapter.assemble(name, list_entries(folder), notes_text)
+}
+
+fn only_mistake(message: Str) -> chapter.Mistakes {
+  chapter.Mistakes { found: [notes.Mistake { message }] }
+}
+
+fn describe(chapter_name: Str, mistake: notes.Mistake) -> Text {
+  line = mistake.line else return "{chapter_name}: {mistake.message}"
+  "{chapter_name}/{notes.file_name}:{line}: {mistake.message}"
+}
+
+// Only what's named like a page is looked up, so anything else can be ignored, even a broken link.
+fn list_entries(folder: Path) -> List<Entry> {
+  list_without_clutter(folder).map(name => {
+    Entry { name, is_page: names.is_page(name) and kind_of("{folder}/{name}") is :file }
+  })
+}
+
+fn list_without_clutter(folder: Path) -> List<Text> {
+  io.list_names(folder).filter(name => not names.is_clutter(name))
+}
+
+// A broken link is a failure, since it may stand for a page or a whole chapter.
+fn kind_of(path: Path) -> system.FileKind { io.stat(path)?.kind else fail io.error(path, :missing) }
