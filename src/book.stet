@@ -2,9 +2,11 @@
 import io
 import system
 import ./chapter { Chapter, Entry }
+import ./layout { SectionSize, Slot }
 import ./names
 import ./notes
-import ./story { Story }
+import ./sides
+import ./story { Page, Story }
 
 pub const fillers_folder = "fillers"
 
@@ -18,6 +20,38 @@ pub data Book {
 pub data Refusal { messages: List<Text> }
 
 pub fn Book.story(self) -> Story { Story { pages: @chapters.flat_map(found => found.pages) } }
+
+// Returns the folder in the book, and the file in it, that's printed in this slot.
+pub fn source_of(slot: Slot) -> (Str, Str) {
+  match slot {
+    :story(page) => (page.chapter, page.printed_file())
+    :filler(name) => (fillers_folder, name)
+  }
+}
+
+pub fn Book.lay_out(self, section: SectionSize) -> List<Slot> {
+  whole = @story()
+  layout.lay_out(whole, @fillers, section) catch e {
+    message = match e {
+      sides.Stuck(stuck) => describe_stuck(whole.pages, stuck)
+      layout.TooFewFillers(short) => {
+        needed = short.needed.with_noun("filler", "fillers")
+        "the book needs {needed}, but has {@fillers.size} in {fillers_folder}/"
+      }
+    }
+
+    fail Refusal { messages: [message] }
+  }
+}
+
+fn describe_stuck(pages: [Page], stuck: sides.Stuck) -> Text {
+  page = pages[stuck.at]
+  what = if page.half is none { "surprise" } else { "spread" }
+  problem = "the {what} at {page.chapter}/{page.name} would start on the left"
+  after = stuck.after else return "{problem}, and the notes allow no filler before it"
+  earlier = "{pages[after].chapter}/{pages[after].name}"
+  "{problem}, and needs a \"filler-before\" note on it, or on a page between {earlier} and it"
+}
 
 pub fn read(folder: Path) -> Book {
   var book = Book { chapters: [], fillers: [] }, chapter_names = List<Text>()

@@ -1,0 +1,66 @@
+// Shows the book as it will lie open, with a row for each pair of facing pages.
+import printf
+import unicode
+import ./book { Book }
+import ./layout { SectionSize, Slot }
+
+pub fn render(source: Book, slots: [Slot], section: SectionSize) -> Text {
+  lines = facing_pairs(slots) + [""] + summary(source, slots, section)
+  lines.map(line => "{line}\n").join("")
+}
+
+fn facing_pairs(slots: [Slot]) -> List<Text> {
+  digits = "{slots.size}".size
+  var rows: List<(Text, Text)> = [("left page", "right page (read first)")]
+  for right in 0..=slots.size by 2 {
+    left = right + 1
+    rows.push(
+      (
+        if left > slots.size {
+          "(back cover)"
+        } else {
+          "{describe(slots[left - 1])}  {"{left}".pad_start(digits)}"
+        },
+        if right == 0 {
+          "(front cover)"
+        } else {
+          "{"{right}".pad_end(digits)}  {describe(slots[right - 1])}"
+        },
+      )
+    )
+  }
+
+  width = rows.map(row => unicode.display_width(row.0)).max() else panic("there's a heading")
+  rows.map(((left, right)) => "{unicode.pad_start(left, width)} | {right}")
+}
+
+fn describe(slot: Slot) -> Text {
+  (folder, file) = book.source_of(slot)
+  var text = "{folder}/{file}"
+  if slot is :story(page) {
+    if page.correction is not none { text.add(" [corrects {page.name}]") }
+    if page.half is not none { text.add(" [spread]") }
+    if page.is_surprise { text.add(" [surprise]") }
+  }
+
+  printf.replace_control_chars(text)
+}
+
+fn summary(source: Book, slots: [Slot], section: SectionSize) -> List<Text> {
+  used = slots.count(slot => slot is :filler(_))
+  pages = slots.size.with_noun("page", "pages")
+  sections = (slots.size / section).with_noun("section", "sections")
+  fillers = "{used} of {source.fillers.size.with_noun("filler", "fillers")}"
+
+  var lines: List<Text> = []
+  for chapter in source.chapters {
+    for ad in chapter.ads { lines.push("Dropped the ad {chapter.name}/{ad}") }
+  }
+
+  for name in source.left_out {
+    lines.push("Left out {name}, which isn't a chapter or a filler")
+  }
+
+  lines.push("{pages} in {sections} of {section}: {slots.size - used} of story, and {fillers}")
+  lines.map(line => printf.replace_control_chars(line))
+}
