@@ -1,17 +1,29 @@
 import cli
+import error
 import io
 import printf
 import ./book
 import ./layout
 import ./preview
+import ./printer_folder
+
+// Nothing is written until the preview has been printed, and then only the pages that it showed.
+claim before printer_folder.save(_, saved, _) {
+  last preview.render(_, saved, _) returned text and print(text) returned _
+}
+
+claim never uses files except [files.read, printer_folder.save]
 
 // Assembles comic chapters into a book that's read from right to left, and shows its facing pages.
 data Options {
   book: cli.File,               // holds a folder for each chapter, and one named fillers
   section: layout.SectionSize,  // the number of pages in one of the printer's sections
+  out: cli.File?,               // then copy the numbered pages into this new folder
 }
 
-Options is cli.Cli { book as "BOOK", section as "-s --section PAGES" }
+Options is cli.Cli {
+  book as "BOOK", section as "-s --section PAGES", out as "-o --out FOLDER"
+}
 
 table Exit    | code: u8 {
   refused     | 1
@@ -28,6 +40,27 @@ fn run(options: Options) {
 
   slots = source.lay_out(options.section)
   print(preview.render(source, slots, options.section))
+  if options.out is some(out) { copy_out(options.book.path(), slots, out.path()) }
+}
+
+fn copy_out(book_folder: Path, slots: [layout.Slot], out: Path) {
+  {
+    // It would change a chapter, or be taken for one by the next run.
+    if io.is_within(out, book_folder) { fail not_copied("{out} is inside the book's folder") }
+    printer_folder.save(book_folder, slots, out)
+  } catch e {
+    fail match e {
+      Failure(failure) => failure
+      io.Error(problem) => not_copied(problem.unquoted())
+      error.Error(problem) => not_copied(problem.operator_message())
+    }
+  }
+
+  print("Copied {slots.size.with_noun("page", "pages")} to {out}\n")
+}
+
+fn not_copied(reason: Str) -> Failure {
+  Failure { exit: :not_written, messages: ["couldn't copy the pages: {reason}"] }
 }
 
 fn print(text: Str) {

@@ -1,5 +1,8 @@
 // These tests run the real main on a simulated machine.
-import server/scenarios { CommandResult, run_command, write_file }
+import server/scenarios {
+  CommandResult, check_all_or_nothing, check_concurrent, main_host, read_file, run_command,
+  write_file,
+}
 
 // Each page file holds its own path, so that a copy shows where it came from.
 fn put(folder: Str, listing: Str, notes_text: Str? = none) {
@@ -81,5 +84,87 @@ test "exits with 2 for a wrong command line or a book that can't be read" with s
       == CommandResult { exit_code: 2, stderr: "stager: gone: no such file or folder\n" }
     expect run_command("book").exit_code == 2
     expect run_command("book -s 0").exit_code == 2
+  })
+}
+
+// Returns each file whose path starts like this, with its contents.
+fn files_under(prefix: Str) -> List<Text> {
+  var found = List<Text>()
+  main_host().edit_disk(disk => {
+    for path, contents in disk.files {
+      if path.starts_with(prefix) { found.push("{path}={contents.utf8_lossy()}") }
+    }
+  })
+
+  found.sorted()
+}
+
+test "copies what it previewed, and leaves the book as it was" with scenarios {
+  with_book(() => {
+    before = files_under("")
+    expect run_command("book -s 4").exit_code == 0
+    expect files_under("") == before
+
+    expect run_command("book -s 4 --out print")
+      == CommandResult { stdout: "{expected_preview}Copied 8 pages to print\n" }
+    expect files_under("")
+      == before + [
+        "print/001.jpg=fillers/a.jpg",
+        "print/002.png=ch9/2.png",
+        "print/003.png=ch9/3.png",
+        "print/004.png=ch9/4.png",
+        "print/005.tif=ch10/new.TIF",
+        "print/006.png=ch10/2.png",
+        "print/007.jpg=fillers/b.jpg",
+        "print/008.jpg=fillers/c.jpg",
+      ]
+  })
+}
+
+test "writes nothing over earlier files, inside the book or for a refused book" with scenarios {
+  with_book(() => {
+    write_file("old/009.png", "from an earlier run")
+    before = files_under("")
+    for (out, reason) in [
+      ("old", "old: it already exists"),
+      ("book/print", "book/print is inside the book's folder"),
+    ] {
+      expect run_command("book -s 4 -o {out}") == CommandResult {
+        exit_code: 3,
+        stdout: expected_preview,
+        stderr: "stager: couldn't copy the pages: {reason}\n",
+      }
+    }
+
+    expect run_command("book -s 16 -o print").exit_code == 1
+    expect files_under("") == before
+  })
+}
+
+test "a page that can't be read leaves no folder" with scenarios {
+  with_book(() => {
+    before = files_under("")
+    main_host().edit_disk(disk => disk.denied = ["book/ch10/2.png"])
+    expect run_command("book -s 4 -o print")
+      == CommandResult { exit_code: 2, stderr: "stager: book/ch10/2.png: access is denied\n" }
+    expect files_under("") == before
+  })
+}
+
+fn with_small_book(scene: fn()) {
+  with_machine(() => {
+    put("ch1", "1.png 2.png", "")
+    put("fillers", "a.png")
+    scene()
+  })
+}
+
+test "whatever fails, the printer's folder is whole or isn't there" with scenarios {
+  with_small_book(() => check_all_or_nothing("book -s 3 -o print"))
+}
+
+test "two runs at once never mix their pages" with scenarios {
+  with_small_book(() => {
+    check_concurrent("book -s 2 -o print", "book -s 3 -o print", busy: ["busy"])
   })
 }

@@ -27,6 +27,17 @@ printf 'spread 1.png 3.png\nad 2.png\n' > book/ch1/notes.txt
 expect_exit 0 "$PROGRAM" book --section 4
 expect_text out 'ch1/3.png [spread]  3 | 2  ch1/1.png [spread]'
 
+expect_exit 0 "$PROGRAM" book --section 4 --out print
+[ "$(ls -A print | paste -sd ' ')" = '001.jpg 002.png 003.png 004.png' ]
+[ "$(cat print/* | paste -sd ' ')" = 'fillers/a.jpg ch1/1.png ch1/3.png ch1/4.png' ]
+
+expect_exit 3 "$PROGRAM" book --section 4 --out print
+expect_text err 'already exists'
+
+ln -s book/ch1 shortcut
+expect_exit 3 "$PROGRAM" book --section 4 --out shortcut/print
+expect_text err "inside the book's folder"
+
 expect_exit 1 "$PROGRAM" book --section 8
 expect_text err 'needs 5 fillers'
 
