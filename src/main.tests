@@ -168,3 +168,120 @@ test "two runs at once never mix their pages" with scenarios {
     check_concurrent("book -s 2 -o print", "book -s 3 -o print", busy: ["busy"])
   })
 }
+
+// A generated chapter is a list of these. Each piece is a page, or two if it's a spread.
+data Piece {
+  is_spread: Bool,
+  is_surprise: Bool,
+  is_corrected: Bool,
+  follows_ad: Bool,
+  filler_note: Bool?,
+}
+
+type Pieces = List<Piece> where 1 <= it.size <= 4
+type Chapters = List<Pieces> where 1 <= it.size <= 3
+type Few = Int where 0 <= it <= 8
+
+// What the rules say about one story page. It uses none of the program's types.
+data Wanted { source: Text, starts_pair: Bool, may_follow_filler: Bool }
+
+fn put_chapter(folder: Str, pieces: [Piece]) -> List<Wanted> {
+  var wanted = List<Wanted>(), lines = List<Text>()
+  for at, piece in pieces {
+    // The numbers pass from one digit to two, where a plain sort would go wrong.
+    ad = "{3 * at + 5}.png"
+    first = "{3 * at + 6}.png"
+    second = "{3 * at + 7}.png"
+    fix = "fix{at}.png"
+    put(folder, first)
+    if piece.follows_ad {
+      put(folder, ad)
+      lines.push("ad {ad}")
+    }
+
+    if piece.is_spread {
+      put(folder, second)
+      lines.push("spread {first} {second}")
+    }
+
+    if piece.is_corrected {
+      put(folder, fix)
+      lines.push("correction {first} {fix}")
+    }
+
+    if piece.is_surprise { lines.push("surprise {first}") }
+    if piece.filler_note is some(is_allowed) {
+      lines.push("{if is_allowed { "" } else { "no-" }}filler-before {first}")
+    }
+
+    wanted.push(Wanted {
+      source: "{folder}/{if piece.is_corrected { fix } else { first }}",
+      starts_pair: piece.is_spread or piece.is_surprise,
+      may_follow_filler: piece.filler_note else (at == 0),
+    })
+
+    if piece.is_spread {
+      wanted.push(Wanted {
+        source: "{folder}/{second}",
+        starts_pair: false,
+        may_follow_filler: false,
+      })
+    }
+  }
+
+  put(folder, "", lines.join("\n"))
+  wanted
+}
+
+// Follows every number of fillers that could have been used so far, page by page.
+fn shortest_total(wanted: [Wanted], filler_count: Int, section: Int) -> Int? {
+  counts = List.filled_by(filler_count + 1, used => used)
+  var possible: List<Int> = [0]
+  for at, page in wanted {
+    possible = counts.filter(used => {
+      possible.any(before => before == used or (before < used and page.may_follow_filler))
+        and (not page.starts_pair or (at + used + 1) % 2 == 0)
+    })
+  }
+
+  counts
+    .filter(used => possible.any(before => before <= used))
+    .map(used => wanted.size + used)
+    .filter(total => total % section == 0)
+    .min()
+}
+
+test "any book is copied out by the rules, or refused because it can't be" (
+  chapters: Chapters,
+  filler_count: Few,
+  has_long_sections: Bool,
+) with scenarios {
+  section = if has_long_sections { 4 } else { 2 }
+  with_machine(() => {
+    var wanted = List<Wanted>()
+    for at, pieces in chapters { wanted.append(put_chapter("ch{at + 9}", pieces)) }
+    for at in 0..filler_count { put("fillers", "{at}.png") }
+
+    exit_code = run_command("book -s {section} -o print").exit_code
+    total = shortest_total(wanted, filler_count, section) else {
+      expect exit_code == 1 and files_under("print") == []
+      return
+    }
+
+    expect exit_code == 0 and files_under("print").size == total
+    var placed = 0, used = 0
+    for number in 1..=total {
+      source = read_file("print/{number.zero_pad(3)}.png")
+      if source == "fillers/{used}.png" {
+        expect placed == wanted.size or wanted[placed].may_follow_filler
+        used += 1
+      } else {
+        expect source == wanted[placed].source
+        expect number % 2 == 0 or not wanted[placed].starts_pair
+        placed += 1
+      }
+    }
+
+    expect placed == wanted.size
+  })
+}

@@ -50,7 +50,8 @@ fn summary(source: Book, slots: [Slot], section: SectionSize) -> List<Text> {
   used = slots.count(slot => slot is :filler(_))
   pages = slots.size.with_noun("page", "pages")
   sections = (slots.size / section).with_noun("section", "sections")
-  fillers = "{used} of {source.fillers.size.with_noun("filler", "fillers")}"
+  story_pages = (slots.size - used).with_commas()
+  fillers = "{used.with_commas()} of {source.fillers.size.with_noun("filler", "fillers")}"
 
   var lines: List<Text> = []
   for chapter in source.chapters {
@@ -61,6 +62,6 @@ fn summary(source: Book, slots: [Slot], section: SectionSize) -> List<Text> {
     lines.push("Left out {name}, which isn't a chapter or a filler")
   }
 
-  lines.push("{pages} in {sections} of {section}: {slots.size - used} of story, and {fillers}")
+  lines.push("{pages} in {sections} of {section}: {story_pages} of story, and {fillers}")
   lines.map(line => printf.replace_control_chars(line))
 }
