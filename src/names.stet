@@ -19,22 +19,31 @@ pub fn is_clutter(name: Str) -> Bool {
 // A Mac may spell "が" as two characters in a file's name, where an editor writes one.
 pub fn normalized(name: Str) -> Text { unicode.nfc(name) }
 
-// The words and numbers of a name, which sort as a person expects: p9, p10, p10.5, p10a, p11.
-pub type Rank = List<(Bool, Int, Text)>
+// The words and numbers of a name, which sort as a person expects: p9, p10, p10a, p10.5, p11.
+pub type Rank = List<(Int, Int, Text)>
+
+// The kinds of part in a Rank, in their order. A number that follows another comes after any word,
+// so that "ch10 The Gate" is before "ch10.5 Bonus".
+type Part = number | word | further_number
 
 pub fn chapter_rank(name: Str) -> Rank {
   // This also turns the full-width digits of Japanese names into plain ones.
   chars = unicode.lower(unicode.nfkc(name)).char_list()
-  var rank = List<(Bool, Int, Text)>()
+  var rank = List<(Int, Int, Text)>(), follows_number = false
   for run in chars.chunks_by(char => kind_of(char)) {
     text = run.map(char => "{char}").join("")
     match kind_of(run[0]) {
       :separator => {}
-      :letter => rank.push((true, 0, text))
+      :letter => {
+        rank.push((Int(Part.word), 0, text))
+        follows_number = false
+      }
       :digit => {
         // Comparing sizes and then digits works for numbers of any length.
         digits = text[text.skip(0, "0")..]
-        rank.push((false, digits.size, digits))
+        kind: Part = if follows_number { :further_number } else { :number }
+        rank.push((Int(kind), digits.size, digits))
+        follows_number = true
       }
     }
   }

@@ -3,7 +3,7 @@ fn is_rising(names: [Str], rank: fn(Str) -> Rank) -> Bool {
 }
 
 test "pages sort by their numbers, whatever their extensions" {
-  expect is_rising(["p9.tif", "p10.png", "p10.5.png", "p10a.jpg", "P10B.jpg", "p011.ai"], page_rank)
+  expect is_rising(["p9.tif", "p10.png", "p10a.jpg", "P10B.jpg", "p10.5.png", "p011.ai"], page_rank)
   expect is_rising(["99999999999999999999.png", "100000000000000000000.png"], page_rank)
 }
 
@@ -24,4 +24,9 @@ test "finds names that don't say which is first" {
 test "knows pages and clutter by their names" {
   expect is_page("a.b.TIF") and not is_page("png") and not is_page("script.txt")
   expect is_clutter("._p1.png") and is_clutter("Thumbs.db") and not is_clutter("p1.png")
+}
+
+test "a half chapter follows its whole one, even if their names go on" {
+  expect is_rising(["ch10 The Gate", "ch10.5 Bonus", "ch11 Rain"], chapter_rank)
+  expect is_rising(["第10話", "第10.5話", "第11話"], chapter_rank)
 }
