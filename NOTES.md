@@ -19,3 +19,23 @@
 6. The number of pages is a multiple of the printer's section size.
 7. The printer's folder is exactly what the preview shows, or isn't there at all, and none of my
    files is changed or lost in making it.
+
+## Other rules that a user would notice
+- A filler that's needed for a spread or a surprise goes at the latest chapter break that helps, or
+  else at the latest other allowed place. Those that fill the last section go at the end.
+- A surprise on either half of a spread is about the whole spread.
+- An ad may lie between a spread's halves. A `filler-before` between them is refused.
+- If a page has both `filler-before` and `no-filler-before`, no filler goes there.
+- A page has at most one correction. If there's an older one, `ignore` it.
+- Page files end in ai, avif, bmp, eps, gif, jp2, jpeg, jpg, jxl, pdf, png, psb, psd, svg, tif, tiff
+  or webp, in either case. A copy keeps its extension, in lower case.
+- Anything else in a chapter is refused unless it's ignored. Other files beside the chapters or among
+  the fillers are left out, and the preview lists them. Hidden names, Thumbs.db and desktop.ini are
+  skipped everywhere.
+- Order ignores case, ASCII punctuation, leading zeros and a page's extension. Two chapters or story
+  pages that then tie, such as p1.png and p01.tif, are refused. Kanji numerals don't count as numbers.
+- A chapter with no story pages is refused, and so is a book with no chapters. Notes are in UTF-8.
+- Links are followed inside the book's folder. One that leads out of it is denied.
+- The section size is any whole number from 1 up, and has no default.
+- The folder that holds `--out` has to exist. A run that's killed leaves a hidden
+  `.partial-tree-of-NAME` there, which the next run with that `--out` removes.

@@ -1,0 +1,2 @@
+correction p1.svg p1-fixed.svg  # the title was misspelled
+surprise p3.svg
