@@ -69,6 +69,7 @@ pub fn lay_out(story: Story, fillers: [Text], section: SectionSize) -> List<Slot
 
   var slots = List<Slot>(), placed = 0
   for at in 0..total {
+    // The slots so far hold the first `placed` story pages and keep each of the rules.
     invariant slots.size == at and 0 <= placed <= min(at, numbers.size)
     invariant number_before(numbers, placed) <= at
     invariant placed == numbers.size or at < numbers[placed]

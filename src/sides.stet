@@ -40,6 +40,8 @@ pub fn page_numbers(pages: [Page]) -> List<Int> {
   // The best place for a filler that wouldn't move `last_on_right`.
   var opening: Size? = none
   for at, page in pages {
+    // The pages so far are properly numbered, and no other numbering ends lower. Unless there's an
+    // opening, every other one also ends on the same side, so none can succeed where this fails.
     invariant is_proper(pages[..at], numbers)
     invariant 0 <= number_before(numbers, at) <= 2 * at
     invariant if opening is some(from) {
