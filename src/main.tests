@@ -3,6 +3,7 @@ import server/scenarios {
   CommandResult, check_all_or_nothing, check_concurrent, main_host, read_file, run_command,
   write_file,
 }
+import ./drafts { Draft, Drafts }
 
 // Each page file holds its own path, so that a copy shows where it came from.
 fn put(folder: Str, listing: Str, notes_text: Str? = none) {
@@ -169,119 +170,65 @@ test "two runs at once never mix their pages" with scenarios {
   })
 }
 
-// A generated chapter is a list of these. Each piece is a page, or two if it's a spread.
-data Piece {
-  is_spread: Bool,
-  is_surprise: Bool,
-  is_corrected: Bool,
-  follows_ad: Bool,
-  filler_note: Bool?,
+// Stages a book in a folder of its own, and compares the outcome with the rules.
+fn check_book(folder: Str, chapters: [Draft], filler_count: Int, section: Int) {
+  written = drafts.write_out(chapters)
+  wanted = written.story
+  for file in written.files + List.filled_by(filler_count, at => "fillers/{at}.jpg") {
+    write_file("{folder}/{file}", file)
+  }
+
+  for (file, text) in written.notes { write_file("{folder}/{file}", text) }
+
+  out = "print-{folder}"
+  exit_code = run_command("{folder} -s {section} -o {out}").exit_code
+  total = drafts.shortest_total(wanted, filler_count, section) else {
+    expect exit_code == 1 and files_under(out) == []
+    return
+  }
+
+  copies = files_under(out)
+  expect exit_code == 0 and copies.size == total
+  var placed = 0, used = 0
+  for at, copied in copies {
+    number = at + 1
+    source = copied.cut('=').1 else panic("each file has its contents")
+    expect copied == "{out}/{number.zero_pad(3)}.{source.last_bytes(3).lower_ascii()}={source}"
+    if source == "fillers/{used}.jpg" {
+      expect placed == wanted.size or wanted[placed].may_follow_filler
+      used += 1
+    } else {
+      expect source == wanted[placed].source
+      expect number % 2 == 0 or not wanted[placed].starts_pair
+      placed += 1
+    }
+  }
+
+  expect placed == wanted.size
 }
 
-type Pieces = List<Piece> where 1 <= it.size <= 4
-type Chapters = List<Pieces> where 1 <= it.size <= 3
 type Few = Int where 0 <= it <= 8
-
-// What the rules say about one story page. It uses none of the program's types.
-data Wanted { source: Text, starts_pair: Bool, may_follow_filler: Bool }
-
-fn put_chapter(folder: Str, pieces: [Piece]) -> List<Wanted> {
-  var wanted = List<Wanted>(), lines = List<Text>()
-  for at, piece in pieces {
-    // The numbers pass from one digit to two, where a plain sort would go wrong.
-    ad = "{3 * at + 5}.png"
-    first = "{3 * at + 6}.png"
-    second = "{3 * at + 7}.png"
-    fix = "fix{at}.png"
-    put(folder, first)
-    if piece.follows_ad {
-      put(folder, ad)
-      lines.push("ad {ad}")
-    }
-
-    if piece.is_spread {
-      put(folder, second)
-      lines.push("spread {first} {second}")
-    }
-
-    if piece.is_corrected {
-      put(folder, fix)
-      lines.push("correction {first} {fix}")
-    }
-
-    if piece.is_surprise { lines.push("surprise {first}") }
-    if piece.filler_note is some(is_allowed) {
-      lines.push("{if is_allowed { "" } else { "no-" }}filler-before {first}")
-    }
-
-    wanted.push(Wanted {
-      source: "{folder}/{if piece.is_corrected { fix } else { first }}",
-      starts_pair: piece.is_spread or piece.is_surprise,
-      may_follow_filler: piece.filler_note else (at == 0),
-    })
-
-    if piece.is_spread {
-      wanted.push(Wanted {
-        source: "{folder}/{second}",
-        starts_pair: false,
-        may_follow_filler: false,
-      })
-    }
-  }
-
-  put(folder, "", lines.join("\n"))
-  wanted
-}
-
-// Follows every number of fillers that could have been used so far, page by page.
-fn shortest_total(wanted: [Wanted], filler_count: Int, section: Int) -> Int? {
-  counts = List.filled_by(filler_count + 1, used => used)
-  var possible: List<Int> = [0]
-  for at, page in wanted {
-    possible = counts.filter(used => {
-      possible.any(before => before == used or (before < used and page.may_follow_filler))
-        and (not page.starts_pair or (at + used + 1) % 2 == 0)
-    })
-  }
-
-  counts
-    .filter(used => possible.any(before => before <= used))
-    .map(used => wanted.size + used)
-    .filter(total => total % section == 0)
-    .min()
-}
+type Section = Int where 1 <= it <= 32
 
 test "any book is copied out by the rules, or refused because it can't be" (
-  chapters: Chapters,
+  chapters: Drafts,
   filler_count: Few,
-  has_long_sections: Bool,
+  section: Section,
 ) with scenarios {
-  section = if has_long_sections { 4 } else { 2 }
+  with_machine(() => check_book("book", chapters, filler_count, section))
+}
+
+test "a book that can be made needs just so many fillers, and leaves any others" (
+  chapters: Drafts,
+  spare: Few,
+  section: Section,
+) with scenarios {
+  possible = drafts.mended(chapters)
+  story = drafts.write_out(possible).story
+  total = drafts.shortest_total(story, story.size + section, section) else panic("it was mended")
+  needed = total - story.size
   with_machine(() => {
-    var wanted = List<Wanted>()
-    for at, pieces in chapters { wanted.append(put_chapter("ch{at + 9}", pieces)) }
-    for at in 0..filler_count { put("fillers", "{at}.png") }
-
-    exit_code = run_command("book -s {section} -o print").exit_code
-    total = shortest_total(wanted, filler_count, section) else {
-      expect exit_code == 1 and files_under("print") == []
-      return
-    }
-
-    expect exit_code == 0 and files_under("print").size == total
-    var placed = 0, used = 0
-    for number in 1..=total {
-      source = read_file("print/{number.zero_pad(3)}.png")
-      if source == "fillers/{used}.png" {
-        expect placed == wanted.size or wanted[placed].may_follow_filler
-        used += 1
-      } else {
-        expect source == wanted[placed].source
-        expect number % 2 == 0 or not wanted[placed].starts_pair
-        placed += 1
-      }
-    }
-
-    expect placed == wanted.size
+    check_book("enough", possible, needed + spare, section)
+    if needed > 0 { check_book("short", possible, needed - 1, section) }
   })
 }

@@ -1,0 +1,131 @@
+// Generated books, and what the rules say about them. Nothing here uses the program's code or
+// types.
+
+// One story page. Its correction, if it has one, is a file of another kind.
+pub data Sheet { is_surprise: Bool, is_corrected: Bool, follows_ad: Bool }
+
+pub type FillerNotes = neither | allowed | forbidden | both
+
+// A page, or a spread if it has a second half.
+pub data Piece { first: Sheet, second: Sheet?, filler_notes: FillerNotes }
+
+pub table Ignored | file: Str {
+  page            | "6a.png"  // which would come between the halves of an opening spread
+  document        | "script.doc"
+  folder          | "scans/1.png"
+}
+
+pub data Draft { pieces: Pieces, ends_with_ad: Bool, ignored: Ignored?, are_notes_reversed: Bool }
+
+pub type Pieces = List<Piece> where 1 <= it.size <= 4
+pub type Drafts = List<Draft> where 1 <= it.size <= 3
+
+// What the rules say about one story page.
+pub data Wanted { source: Text, starts_pair: Bool, may_follow_filler: Bool }
+
+// A book's chapters as they're saved, with paths that start at the book's folder.
+pub data Written {
+  files: List<Text> = [],
+  notes: List<(Text, Text)> = [],  // each notes file, with its text
+  story: List<Wanted> = [],
+}
+
+pub fn write_out(drafts: [Draft]) -> Written {
+  var written = Written {}
+
+  // The numbers of chapters and pages pass from one digit to two, where a plain sort would go
+  // wrong.
+  for at, draft in drafts { written.add_chapter("ch{at + 9}", draft) }
+  written
+}
+
+fn Written.add_chapter(edit self, folder: Str, draft: Draft) {
+  var files = List<Text>(), lines = List<Text>(), ads = List<Text>()
+  for at, piece in draft.pieces {
+    sheets = [piece.first, piece.second].filter_map(sheet => sheet)
+    start = 4 * at + 6
+    for half, sheet in sheets {
+      number = start + 2 * half
+      page = "{number}.png"
+      fix = "fix{number}.TIF"
+      files.push(page)
+      if sheet.follows_ad { ads.push("{number - 1}.png") }
+      if sheet.is_surprise { lines.push("surprise {page}") }
+      if sheet.is_corrected {
+        files.push(fix)
+        lines.push("correction {page} {fix}")
+      }
+
+      @story.push(Wanted {
+        source: "{folder}/{if sheet.is_corrected { fix } else { page }}",
+        starts_pair: half == 0 and (sheets.size == 2 or sheet.is_surprise),
+        may_follow_filler: half == 0 and piece.filler_notes.allow_fillers(at == 0),
+      })
+    }
+
+    if sheets.size == 2 { lines.push("spread {start}.png {start + 2}.png") }
+    if piece.filler_notes is :allowed | :both { lines.push("filler-before {start}.png") }
+    if piece.filler_notes is :forbidden | :both { lines.push("no-filler-before {start}.png") }
+  }
+
+  if draft.ends_with_ad { ads.push("99.png") }
+  for ad in ads {
+    files.push(ad)
+    lines.push("ad {ad}")
+  }
+
+  if draft.ignored is some(ignored) {
+    files.push(ignored.file)
+    lines.push("ignore {ignored.file.cut('/').0}")
+  }
+
+  if draft.are_notes_reversed { lines.reverse() }
+  @files.append(files.map(file => "{folder}/{file}"))
+  @notes.push(("{folder}/notes.txt", lines.join("\n")))
+}
+
+table FillerNotes.allow_fillers(self, starts_chapter: Bool) -> Bool {
+  :allowed | _    => true
+  :neither | true => true
+  _        | _    => false
+}
+
+// Follows every number of fillers that could have been used so far, page by page.
+pub fn shortest_total(wanted: [Wanted], filler_count: Int, section: Int) -> Int? {
+  counts = List.filled_by(filler_count + 1, used => used)
+  var possible: List<Int> = [0]
+  for at, page in wanted {
+    possible = counts.filter(used => {
+      possible.any(before => before == used or (before < used and page.may_follow_filler))
+        and (not page.starts_pair or (at + used + 1) % 2 == 0)
+    })
+  }
+
+  counts
+    .filter(used => possible.any(before => before <= used))
+    .map(used => wanted.size + used)
+    .filter(total => total % section == 0)
+    .min()
+}
+
+// Whether enough fillers would put every page on its side.
+pub fn can_be_made(drafts: [Draft]) -> Bool {
+  story = write_out(drafts).story
+  shortest_total(story, story.size, 1) is not none
+}
+
+// Most generated books can't be made. This allows a filler before each piece that gets in the way.
+pub fn mended(drafts: [Draft]) -> List<Draft> {
+  var chapters = List<Draft>()
+  for at, draft in drafts {
+    chapters.push(draft)
+    for last in 0..draft.pieces.size {
+      so_far = Draft { ..draft, pieces: copy chapters[at].pieces[..=last] }
+      if not can_be_made(chapters[..at] + [so_far]) {
+        chapters[at].pieces[last].filler_notes = :allowed
+      }
+    }
+  }
+
+  chapters
+}
