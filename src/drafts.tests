@@ -21,13 +21,19 @@ pub type Pieces = List<Piece> where 1 <= it.size <= 4
 pub type Drafts = List<Draft> where 1 <= it.size <= 3
 
 // What the rules say about one story page.
-pub data Wanted { source: Text, starts_pair: Bool, may_follow_filler: Bool }
+pub data Wanted {
+  source: Text,
+  labels: List<Text>,  // what the preview says of it
+  starts_pair: Bool,
+  may_follow_filler: Bool,
+}
 
 // A book's chapters as they're saved, with paths that start at the book's folder.
 pub data Written {
   files: List<Text> = [],
   notes: List<(Text, Text)> = [],  // each notes file, with its text
   story: List<Wanted> = [],
+  ads: List<Text> = [],
 }
 
 pub fn write_out(drafts: [Draft]) -> Written {
@@ -56,8 +62,14 @@ fn Written.add_chapter(edit self, folder: Str, draft: Draft) {
         lines.push("correction {page} {fix}")
       }
 
+      var labels = List<Text>()
+      if sheet.is_corrected { labels.push("corrects {page}") }
+      if sheets.size == 2 { labels.push("spread") }
+      if half == 0 and sheets.any(either => either.is_surprise) { labels.push("surprise") }
+
       @story.push(Wanted {
         source: "{folder}/{if sheet.is_corrected { fix } else { page }}",
+        labels,
         starts_pair: half == 0 and (sheets.size == 2 or sheet.is_surprise),
         may_follow_filler: half == 0 and piece.filler_notes.allow_fillers(at == 0),
       })
@@ -72,6 +84,7 @@ fn Written.add_chapter(edit self, folder: Str, draft: Draft) {
   for ad in ads {
     files.push(ad)
     lines.push("ad {ad}")
+    @ads.push("{folder}/{ad}")
   }
 
   if draft.ignored is some(ignored) {

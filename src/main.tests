@@ -1,7 +1,6 @@
 // These tests run the real main on a simulated machine.
 import server/scenarios {
-  CommandResult, check_all_or_nothing, check_concurrent, main_host, read_file, run_command,
-  write_file,
+  CommandResult, check_all_or_nothing, check_concurrent, main_host, run_command, write_file,
 }
 import ./drafts { Draft, Drafts }
 
@@ -170,6 +169,38 @@ test "two runs at once never mix their pages" with scenarios {
   })
 }
 
+// A page in the preview, with what's in square brackets after it.
+data Shown { source: Text, labels: List<Text> }
+
+fn read_shown(cell: Str) -> Shown {
+  parts = cell.split_text(" [").list()
+  Shown { source: parts[0], labels: parts[1..].map(label => copy label.trim_suffix("]")) }
+}
+
+// Reads the preview's rows as a reader would: from right to left, and from cover to cover.
+fn read_preview(rows: [Str]) -> List<Shown> {
+  var pages = List<Shown>()
+  expect rows[0].trim() == "left page | right page (read first)"
+  for at, row in rows[1..] {
+    (left, some(right)) = row.cut_text(" | ") else panic("a row has two sides")
+    if at == 0 {
+      expect right == "(front cover)"
+    } else {
+      cell = right.strip_prefix("{pages.size + 1} ") else panic("{row} is misnumbered")
+      pages.push(read_shown(cell.trim()))
+    }
+
+    if left.trim() == "(back cover)" {
+      expect at == rows.size - 2
+    } else {
+      cell = left.strip_suffix(" {pages.size + 1}") else panic("{row} is misnumbered")
+      pages.push(read_shown(cell.trim()))
+    }
+  }
+
+  pages
+}
+
 // Stages a book in a folder of its own, and compares the outcome with the rules.
 fn check_book(folder: Str, chapters: [Draft], filler_count: Int, section: Int) {
   written = drafts.write_out(chapters)
@@ -180,31 +211,50 @@ fn check_book(folder: Str, chapters: [Draft], filler_count: Int, section: Int) {
 
   for (file, text) in written.notes { write_file("{folder}/{file}", text) }
 
+  before = files_under("")
   out = "print-{folder}"
-  exit_code = run_command("{folder} -s {section} -o {out}").exit_code
+  previewed = run_command("{folder} -s {section}")
+  copied = run_command("{folder} -s {section} -o {out}")
   total = drafts.shortest_total(wanted, filler_count, section) else {
-    expect exit_code == 1 and files_under(out) == []
+    expect previewed.exit_code == 1 and previewed.stdout == "" and copied == previewed
+    expect files_under("") == before
     return
   }
 
-  copies = files_under(out)
-  expect exit_code == 0 and copies.size == total
+  pages = total.with_noun("page", "pages")
+  expect previewed.exit_code == 0
+  expect copied == CommandResult { stdout: "{previewed.stdout}Copied {pages} to {out}\n" }
+  (rows, some(summary)) = previewed.stdout.cut_text("\n\n") else panic("there's a summary")
+  shown = read_preview(rows.lines())
+  expect shown.size == total
+
+  // The folder is exactly what the preview shows, and nothing else has changed.
+  var expected_files = before
+  for at, page in shown {
+    extension = page.source.last_bytes(3).lower_ascii()
+    expected_files.push("{out}/{(at + 1).zero_pad(3)}.{extension}={page.source}")
+  }
+
+  expect files_under("") == expected_files.sorted()
+
   var placed = 0, used = 0
-  for at, copied in copies {
-    number = at + 1
-    source = copied.cut('=').1 else panic("each file has its contents")
-    expect copied == "{out}/{number.zero_pad(3)}.{source.last_bytes(3).lower_ascii()}={source}"
-    if source == "fillers/{used}.jpg" {
+  for at, page in shown {
+    if page == (Shown { source: "fillers/{used}.jpg", labels: [] }) {
       expect placed == wanted.size or wanted[placed].may_follow_filler
       used += 1
     } else {
-      expect source == wanted[placed].source
-      expect number % 2 == 0 or not wanted[placed].starts_pair
+      expect page == Shown { source: wanted[placed].source, labels: wanted[placed].labels }
+      expect (at + 1) % 2 == 0 or not wanted[placed].starts_pair
       placed += 1
     }
   }
 
   expect placed == wanted.size
+  sections = (total / section).with_noun("section", "sections")
+  fillers = filler_count.with_noun("filler", "fillers")
+  expect summary
+    == written.ads.map(ad => "Dropped the ad {ad}\n").join("")
+      + "{pages} in {sections} of {section}: {placed} of story, and {used} of {fillers}\n"
 }
 
 type Few = Int where 0 <= it <= 8
