@@ -1,5 +1,4 @@
-// Generated books, and what the rules say about them. Nothing here uses the program's code or
-// types.
+// Generated books, and what the rules say about them. It uses none of the program's code or types.
 
 // One story page. Its correction, if it has one, is a file of another kind.
 pub data Sheet { is_surprise: Bool, is_corrected: Bool, follows_ad: Bool }
@@ -26,6 +25,7 @@ pub data Wanted {
   labels: List<Text>,  // what the preview says of it
   starts_pair: Bool,
   may_follow_filler: Bool,
+  starts_chapter: Bool,
 }
 
 // A book's chapters as they're saved, with paths that start at the book's folder.
@@ -39,8 +39,7 @@ pub data Written {
 pub fn write_out(drafts: [Draft]) -> Written {
   var written = Written {}
 
-  // The numbers of chapters and pages pass from one digit to two, where a plain sort would go
-  // wrong.
+  // Chapter and page numbers pass from one digit to two, where a plain sort would go wrong.
   for at, draft in drafts { written.add_chapter("ch{at + 9}", draft) }
   written
 }
@@ -72,6 +71,7 @@ fn Written.add_chapter(edit self, folder: Str, draft: Draft) {
         labels,
         starts_pair: half == 0 and (sheets.size == 2 or sheet.is_surprise),
         may_follow_filler: half == 0 and piece.filler_notes.allow_fillers(at == 0),
+        starts_chapter: at == 0 and half == 0,
       })
     }
 
@@ -119,6 +119,29 @@ pub fn shortest_total(wanted: [Wanted], filler_count: Int, section: Int) -> Int?
     .map(used => wanted.size + used)
     .filter(total => total % section == 0)
     .min()
+}
+
+// Returns the story pages that have a filler before them, by their positions. Whenever a page is on
+// the wrong side, it tries every allowed place, and takes the best of those that help.
+pub fn filler_places(wanted: [Wanted]) -> List<Int> {
+  var places = List<Int>()
+  for at in 0..wanted.size {
+    if are_on_their_sides(wanted[..=at], places) { continue }
+    helpful = List.filled_by(at + 1, place => place).filter(place => {
+      wanted[place].may_follow_filler and are_on_their_sides(wanted[..=at], places + [place])
+    })
+
+    best = helpful.last_where(place => wanted[place].starts_chapter) else helpful.last()
+    places.push(best else panic("the book can be made"))
+  }
+
+  places
+}
+
+fn are_on_their_sides(wanted: [Wanted], places: [Int]) -> Bool {
+  every at, page in wanted {
+    not page.starts_pair or (at + 1 + places.count(place => place <= at)) % 2 == 0
+  }
 }
 
 // Whether enough fillers would put every page on its side.

@@ -237,10 +237,11 @@ fn check_book(folder: Str, chapters: [Draft], filler_count: Int, section: Int) {
 
   expect files_under("") == expected_files.sorted()
 
-  var placed = 0, used = 0
+  var placed = 0, used = 0, places = List<Int>()
   for at, page in shown {
     if page == (Shown { source: "fillers/{used}.jpg", labels: [] }) {
       expect placed == wanted.size or wanted[placed].may_follow_filler
+      if placed < wanted.size { places.push(placed) }
       used += 1
     } else {
       expect page == Shown { source: wanted[placed].source, labels: wanted[placed].labels }
@@ -250,6 +251,8 @@ fn check_book(folder: Str, chapters: [Draft], filler_count: Int, section: Int) {
   }
 
   expect placed == wanted.size
+  expect places == drafts.filler_places(wanted)
+
   sections = (total / section).with_noun("section", "sections")
   fillers = filler_count.with_noun("filler", "fillers")
   expect summary
