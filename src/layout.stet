@@ -51,6 +51,13 @@ pub fn lay_out(story: Story, fillers: [Text], section: SectionSize) -> List<Slot
     fillers.starts_with(result.filter_map(slot => slot.filler_name()))
   }
 
+  // Each story page is where `page_numbers` put it. So a filler that moves a page is at the best
+  // place for it, and all of the others are at the end.
+  claim if succeeds {
+    sides.page_numbers(story.pages) returns numbers
+      and every at, page in story.pages { result.get(numbers[at] - 1) == Slot.story(page) }
+  }
+
   claim if succeeds { result.size % section == 0 }
 
   // If any book keeps these rules with the fillers at hand, there's a result, and it's no longer.
@@ -75,6 +82,10 @@ pub fn lay_out(story: Story, fillers: [Text], section: SectionSize) -> List<Slot
     invariant placed == numbers.size or at < numbers[placed]
     invariant slots.filter_map(slot => slot.page()) == story.pages[..placed]
     invariant slots.filter_map(slot => slot.filler_name()) == fillers[..at - placed]
+    invariant every index in 0..placed {
+      slots.get(numbers[index] - 1) == Slot.story(story.pages[index])
+    }
+
     invariant if at > 0 and slots[at - 1] is :filler(_) { number_before(numbers, placed) < at }
     invariant every index in 1..at {
       if slots[index - 1] is :filler(_) and slots[index] is :story(page) { page.gap != :closed }

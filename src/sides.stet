@@ -23,9 +23,42 @@ pub spec fn is_proper(pages: [Page], numbers: [Int]) -> Bool {
   }
 }
 
+spec fn follows_filler(numbers: [Int], at: Int) -> Bool {
+  0 <= at < numbers.size and numbers[at] > number_before(numbers, at) + 1
+}
+
+// Whether a filler before one of these pages would move the same spreads and surprises as a filler
+// before the other, so that either would help as much.
+spec fn move_the_same(pages: [Page], one: Int, other: Int) -> Bool {
+  every at, page in pages {
+    if page.is_surprise or page.half == :first { (one <= at) == (other <= at) }
+  }
+}
+
+// Whether it's a chapter break with no later one among the places that would help as much, or else
+// none of those places is a chapter break, and none that's allowed is later.
+spec fn is_best_place(pages: [Page], place: Int) -> Bool {
+  0 <= place < pages.size and every other, page in pages {
+    if move_the_same(pages, place, other) {
+      match page.gap {
+        :closed => true
+        :mid_chapter => pages[place].gap == :chapter_break or other <= place
+        :chapter_break => pages[place].gap == :chapter_break and other <= place
+      }
+    }
+  }
+}
+
 // Returns the number of each page in the book.
 pub fn page_numbers(pages: [Page]) -> List<Int> {
   claim if succeeds { is_proper(pages, result) }
+
+  // A filler goes at the latest chapter break that helps, or else at the latest other place.
+  claim if succeeds {
+    every at in 0..pages.size {
+      if follows_filler(result, at) { is_best_place(pages, at) }
+    }
+  }
 
   // It only fails if there's no way to do it, and no other way has fewer fillers.
   claim every other: List<Int> {
@@ -58,12 +91,27 @@ pub fn page_numbers(pages: [Page]) -> List<Int> {
       }
     }
 
+    invariant every place in 0..at {
+      if follows_filler(numbers, place) { is_best_place(pages, place) }
+    }
+
+    invariant if last_on_right is some(last) { last < at and pages[last].must_be_on_right() }
+    invariant if opening is some(from) and last_on_right is some(last) { last < from }
+    invariant every other in 0..at {
+      if (last_on_right else -1) < other and pages[other].gap != :closed {
+        opening is some(from)
+          and (pages[other].gap == :mid_chapter or pages[from].gap == :chapter_break)
+          and (other <= from or pages[other].gap != pages[from].gap)
+      }
+    }
+
     if is_better_opening(page, opening.map(from => pages[from].gap)) { opening = at }
     numbers.push((numbers.last() else 0) + 1)
     if not page.must_be_on_right() { continue }
 
     if not is_on_right(numbers[at]) {
       from = opening else fail Stuck { at, after: last_on_right }
+      prove is_best_place(pages, from)
       for edit number in numbers[from..] { number += 1 }
     }
 
