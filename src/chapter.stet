@@ -1,16 +1,42 @@
 // Works out a chapter's story pages from the names in its folder and from its notes.
+import ./chapter_rules { comes_before, is_page_file, is_set_aside }
 import ./names
 import ./notes { Mistake, Note }
 import ./story { Page }
 
 pub data Entry { name: Text, is_page: Bool }
 
-pub data Chapter { name: Text, pages: List<Page>, ads: List<Text> }
+pub data Chapter {
+  name: Text,
+  pages: List<Page>,
+  ads: List<Text>,
+  notes: ProofOnly<List<Note>>,  // with their names as the folder spells them
+}
 
 // Fails with all of the mistakes that were found.
 pub data Mistakes { found: List<Mistake> }
 
 pub fn assemble(name: Str, entries: [Entry], notes_text: Str) -> Chapter {
+  // The story is all of the page files but the ads, the corrections and what's ignored.
+  claim if succeeds {
+    every file: Text {
+      result.pages.any(page => page.name == file)
+        == (is_page_file(entries, file) and not is_set_aside(result.notes, file))
+    }
+  }
+
+  // Each is there once, and in the order of their names.
+  claim if succeeds { result.pages.all_distinct(page => page.name) }
+  claim if succeeds {
+    every at in 1..result.pages.size {
+      comes_before(result.pages[at - 1].name, result.pages[at].name)
+    }
+  }
+
+  claim if succeeds {
+    result.name == name and every page in result.pages { page.chapter == name }
+  }
+
   var mistakes = List<Mistake>()
   written = notes.parse(notes_text, edit mistakes)
   resolved = resolve_files(written, entries, edit mistakes)
@@ -25,13 +51,18 @@ pub fn assemble(name: Str, entries: [Entry], notes_text: Str) -> Chapter {
   }
 
   ads = resolved.filter(note => note.keyword is :ad).map(note => note.files[0])
-  Chapter { name, pages, ads: names.in_order(ads, names.page_rank) }
+  Chapter { name, pages, ads: names.in_order(ads, names.page_rank), notes: proof_only(resolved) }
 }
 
 // Returns the notes whose files are all in the folder, with their names as the folder spells them.
 fn resolve_files(written: [Note], entries: [Entry], edit mistakes: List<Mistake>) -> List<Note> {
+  claim if mistakes.is_empty() { entries.all_distinct(entry => entry.name) }
+
   var by_name = Map<Text, Entry>()
-  for entry in entries {
+  for at, entry in entries {
+    invariant every earlier in entries[..at] { by_name.has(names.normalized(earlier.name)) }
+    invariant if mistakes.is_empty() { entries[..at].all_distinct(earlier => earlier.name) }
+
     key = names.normalized(entry.name)
     if by_name.has(key) {
       mistakes.push(Mistake { message: "two files are named {key}" })
@@ -64,8 +95,13 @@ fn resolve_files(written: [Note], entries: [Entry], edit mistakes: List<Mistake>
 
 // Returns the files that have no place of their own in the story.
 fn set_aside(resolved: [Note], edit mistakes: List<Mistake>) -> Set<Text> {
+  claim mistakes.size >= old mistakes.size
+  claim every file: Text { result.has(file) == is_set_aside(resolved, file) }
+
   var files = Set<Text>()
-  for note in resolved {
+  for at, note in resolved {
+    invariant every other: Text { files.has(other) == is_set_aside(resolved[..at], other) }
+
     file = match note.keyword {
       :ad | :ignore => note.files[0]
       :correction => note.files[1]
@@ -89,12 +125,29 @@ fn find_story_files(
   aside: Set<Text>,
   edit mistakes: List<Mistake>,
 ) -> List<Text> {
+  claim every file: Text {
+    result.has(file) == (is_page_file(entries, file) and not aside.has(file))
+  }
+
+  claim mistakes.size >= old mistakes.size
+  claim if mistakes.is_empty() {
+    every at in 1..result.size { comes_before(result[at - 1], result[at]) }
+  }
+
+  claim if entries.all_distinct(entry => entry.name) { result.all_distinct(file => file) }
+
   var files = List<Text>()
-  for entry in entries {
-    if aside.has(entry.name) or entry.name == notes.file_name { continue }
+  for at, entry in entries {
+    invariant every file: Text {
+      files.has(file) == (is_page_file(entries[..at], file) and not aside.has(file))
+    }
+
+    invariant if entries.all_distinct(each => each.name) { files.all_distinct(file => file) }
+
+    if aside.has(entry.name) { continue }
     if entry.is_page {
       files.push(entry.name)
-    } else {
+    } else if entry.name != notes.file_name {
       message = "{entry.name} isn't a page file (to leave it out, add an \"ignore\" note)"
       mistakes.push(Mistake { message })
     }
@@ -113,6 +166,11 @@ fn find_story_files(
 }
 
 fn mark_pages(edit pages: List<Page>, resolved: [Note], edit mistakes: List<Mistake>) {
+  claim mistakes.size >= old mistakes.size
+  claim pages.size == old pages.size and every at, page in pages {
+    page.name == (old pages)[at].name and page.chapter == (old pages)[at].chapter
+  }
+
   var positions = Map<Text, Size>()
   for at, page in pages { positions[page.name] = at }
 
@@ -129,6 +187,10 @@ table marking_order(keyword: notes.Keyword) -> Int {
 }
 
 fn mark(edit pages: List<Page>, positions: Map<Text, Size>, note: Note) {
+  claim pages.size == old pages.size and every at, page in pages {
+    page.name == (old pages)[at].name and page.chapter == (old pages)[at].chapter
+  }
+
   if note.keyword is :ad | :ignore { return }
   line = note.line
   file = note.files[0]

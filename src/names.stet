@@ -64,11 +64,29 @@ fn kind_of(char: Char) -> CharKind {
 }
 
 pub fn in_order(names: [Text], rank: fn(Str) -> Rank) -> List<Text> {
-  names.map(name => (rank(name), copy name)).sorted().map(ranked => ranked.1)
+  claim is_permutation(result, names)
+  claim every at in 1..result.size { rank(result[at - 1]) <= rank(result[at]) }
+
+  pairs = names.map(name => (rank(name), copy name))
+  spec unsorted = pairs
+  proof ranks_can_be_sorted(unsorted)
+  ranked = pairs.sorted()
+  prove unsorted.map(pair => pair.1) == names
+  proof permutation_map(ranked, unsorted, pair => pair.1)
+  prove every pair in ranked { rank(pair.1) == pair.0 }
+  prove every at in 1..ranked.size { not (ranked[at] < ranked[at - 1]) }
+  prove every at in 1..ranked.size { ranked[at - 1].0 <= ranked[at].0 }
+  ranked.map(pair => pair.1)
+}
+
+proof fn ranks_can_be_sorted(pairs: [(Rank, Text)]) {
+  claim is_strict_weak_order(pairs, (a, b) => a < b)
 }
 
 // Returns the neighbors in a sorted list whose names don't say which is first, as with p1 and p01.
 pub fn ties(sorted: [Text], rank: fn(Str) -> Rank) -> List<(Text, Text)> {
+  claim result.is_empty() == every at in 1..sorted.size { rank(sorted[at - 1]) != rank(sorted[at]) }
+
   var found = List<(Text, Text)>()
   for at in 1..sorted.size {
     if rank(sorted[at - 1]) == rank(sorted[at]) { found.push((sorted[at - 1], sorted[at])) }
