@@ -1,5 +1,5 @@
 // Works out a chapter's story pages from the names in its folder and from its notes.
-import ./chapter_rules { comes_before, is_page_file, is_set_aside }
+import ./chapter_rules { comes_before, is_marked, is_page_file, is_set_aside }
 import ./names
 import ./notes { Mistake, Note }
 import ./story { Page }
@@ -36,6 +36,9 @@ pub fn assemble(name: Str, entries: [Entry], notes_text: Str) -> Chapter {
   claim if succeeds {
     result.name == name and every page in result.pages { page.chapter == name }
   }
+
+  // Each correction, spread, surprise and filler note reaches its page, and marks no other.
+  claim if succeeds { is_marked(result.pages, result.notes) }
 
   var mistakes = List<Mistake>()
   written = notes.parse(notes_text, edit mistakes)
@@ -166,17 +169,43 @@ fn find_story_files(
 }
 
 fn mark_pages(edit pages: List<Page>, resolved: [Note], edit mistakes: List<Mistake>) {
+  proved require is_marked(pages, [])
+  proved require if mistakes.is_empty() { pages.all_distinct(page => page.name) }
+  claim if mistakes.is_empty() { is_marked(pages, resolved) }
+  claim are_same_pages(pages, old pages)
   claim mistakes.size >= old mistakes.size
-  claim pages.size == old pages.size and every at, page in pages {
-    page.name == (old pages)[at].name and page.chapter == (old pages)[at].chapter
-  }
 
   var positions = Map<Text, Size>()
-  for at, page in pages { positions[page.name] = at }
+  for at, page in pages {
+    invariant are_positions(positions, pages)
 
-  for note in resolved.sorted_by(note => marking_order(note.keyword)) {
+    positions[page.name] = at
+  }
+
+  ordered = resolved.sorted_by(note => marking_order(note.keyword))
+  for done, note in ordered {
+    invariant are_same_pages(pages, old pages) and mistakes.size >= old mistakes.size
+    invariant if mistakes.is_empty() { is_marked(pages, ordered[..done]) }
+
     mark(edit pages, positions, note) catch mistake { mistakes.push(mistake) }
   }
+
+  proof order_is_ignored(pages, ordered, resolved)
+}
+
+spec fn are_same_pages(now: [Page], before: [Page]) -> Bool {
+  now.size == before.size and every at, page in now {
+    page.name == before[at].name and page.chapter == before[at].chapter
+  }
+}
+
+spec fn are_positions(positions: Map<Text, Size>, pages: [Page]) -> Bool {
+  every file, at in positions { at < pages.size and pages[at].name == file }
+}
+
+proof fn order_is_ignored(pages: [Page], one: [Note], other: [Note]) {
+  require is_permutation(one, other)
+  claim if is_marked(pages, one) { is_marked(pages, other) }
 }
 
 // Notes are applied in this order, so that it doesn't matter which was written first.
@@ -187,8 +216,17 @@ table marking_order(keyword: notes.Keyword) -> Int {
 }
 
 fn mark(edit pages: List<Page>, positions: Map<Text, Size>, note: Note) {
-  claim pages.size == old pages.size and every at, page in pages {
-    page.name == (old pages)[at].name and page.chapter == (old pages)[at].chapter
+  proved require are_positions(positions, pages)
+  claim are_same_pages(pages, old pages)
+
+  // If the pages were right for the notes so far, they're right with this one too.
+  claim every done: List<Note> {
+    if succeeds
+        and is_marked(old pages, done)
+        and pages.all_distinct(page => page.name)
+        and done.all(earlier => marking_order(earlier.keyword) <= marking_order(note.keyword)) {
+      is_marked(pages, done + [note])
+    }
   }
 
   if note.keyword is :ad | :ignore { return }

@@ -1,6 +1,7 @@
 // What a chapter's folder and notes say about its pages. Only claims use these.
 import ./chapter { Entry }
 import ./notes { Keyword, Note }
+import ./story { Page }
 import ./names
 
 // Whether a note of this kind has the file as its first name (at 0) or its second (at 1).
@@ -20,9 +21,77 @@ pub spec fn is_page_file(entries: [Entry], file: Str) -> Bool {
   any entry in entries { entry.is_page and entry.name == file }
 }
 
+// Whether the names alone put these pages in this order, with no tie.
 pub spec fn comes_before(earlier: Str, later: Str) -> Bool {
   opaque
   if names.page_rank(earlier) returns a {
     if names.page_rank(later) returns b { a < b }
   }
+}
+
+// Whether each note that marks a page has a story page to mark, and a spread's are neighbors.
+spec fn has_noted_pages(pages: [Page], notes: [Note]) -> Bool {
+  every note in notes {
+    note.keyword is :ad | :ignore or any at, page in pages {
+      page.name == note.files[0]
+        and if note.keyword == :spread {
+          at + 1 < pages.size and pages[at + 1].name == note.files[1]
+        }
+    }
+  }
+}
+
+// Whether each page has the correction that a note gives it, and no other.
+spec fn has_corrections(pages: [Page], notes: [Note]) -> Bool {
+  every page in pages {
+    (page.correction is not none) == is_named(notes, :correction, 0, page.name)
+      and every note in notes {
+        if note.keyword == :correction and note.files[0] == page.name {
+          page.correction == note.files[1]
+        }
+      }
+  }
+}
+
+spec fn has_spreads(pages: [Page], notes: [Note]) -> Bool {
+  every page in pages {
+    (page.half == :first) == is_named(notes, :spread, 0, page.name)
+      and (page.half == :second) == is_named(notes, :spread, 1, page.name)
+  }
+}
+
+// A surprise on either half of a spread is kept on its first half.
+spec fn has_surprises(pages: [Page], notes: [Note]) -> Bool {
+  every at, page in pages {
+    page.is_surprise == match page.half {
+      none => is_named(notes, :surprise, 0, page.name)
+      some(:first) => is_named(notes, :surprise, 0, page.name)
+        or (at + 1 < pages.size and is_named(notes, :surprise, 0, pages[at + 1].name))
+      some(:second) => false
+    }
+  }
+}
+
+spec fn has_gaps(pages: [Page], notes: [Note]) -> Bool {
+  every at, page in pages {
+    if is_named(notes, :no_filler_before, 0, page.name) {
+      page.gap == :closed
+    } else if at == 0 {
+      page.gap == :chapter_break
+    } else if is_named(notes, :filler_before, 0, page.name) {
+      page.gap == :mid_chapter
+    } else {
+      page.gap == :closed
+    }
+  }
+}
+
+// Whether the pages have all of the marks that the notes ask for, and no others.
+pub spec fn is_marked(pages: [Page], notes: [Note]) -> Bool {
+  has_noted_pages(pages, notes)
+    and has_corrections(pages, notes)
+    and has_spreads(pages, notes)
+    and has_surprises(pages, notes)
+    and has_gaps(pages, notes)
+    and story.has_whole_spreads(pages)
 }

@@ -22,7 +22,7 @@ pub fn Page.must_be_on_right(self) -> Bool { @is_surprise or @half == :first }
 pub data Story { pages: List<Page> } where has_whole_spreads(pages)
 
 // Whether each half of a spread is next to its other half, with no place for a filler between them.
-fn has_whole_spreads(pages: [Page]) -> Bool {
+pub fn has_whole_spreads(pages: [Page]) -> Bool {
   every at, page in pages {
     match page.half {
       some(:first) => at + 1 < pages.size and pages[at + 1].half == :second
