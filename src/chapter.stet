@@ -1,5 +1,5 @@
 // Works out a chapter's story pages from the names in its folder and from its notes.
-import ./chapter_rules { comes_before, is_marked, is_page_file, is_set_aside }
+import ./chapter_rules { comes_before, is_marked, is_named, is_page_file, is_set_aside }
 import ./names
 import ./notes { Mistake, Note }
 import ./story { Page }
@@ -39,6 +39,28 @@ pub fn assemble(name: Str, entries: [Entry], notes_text: Str) -> Chapter {
 
   // Each correction, spread, surprise and filler note reaches its page, and marks no other.
   claim if succeeds { is_marked(result.pages, result.notes) }
+
+  // However the notes overlap, no ad, corrected page or ignored file is printed, and nothing twice.
+  claim if succeeds {
+    every page in result.pages {
+      not is_named(result.notes, :ad, 0, page.printed_file())
+        and not is_named(result.notes, :correction, 0, page.printed_file())
+        and not is_named(result.notes, :ignore, 0, page.printed_file())
+    }
+  }
+
+  claim if succeeds { result.pages.all_distinct(page => page.printed_file()) }
+
+  // Nor is a page file lost: it's printed, unless it's one of those.
+  claim if succeeds {
+    every entry in entries {
+      not entry.is_page
+        or result.pages.any(page => page.printed_file() == entry.name)
+        or is_named(result.notes, :ad, 0, entry.name)
+        or is_named(result.notes, :correction, 0, entry.name)
+        or is_named(result.notes, :ignore, 0, entry.name)
+    }
+  }
 
   var mistakes = List<Mistake>()
   written = notes.parse(notes_text, edit mistakes)
@@ -100,10 +122,12 @@ fn resolve_files(written: [Note], entries: [Entry], edit mistakes: List<Mistake>
 fn set_aside(resolved: [Note], edit mistakes: List<Mistake>) -> Set<Text> {
   claim mistakes.size >= old mistakes.size
   claim every file: Text { result.has(file) == is_set_aside(resolved, file) }
+  claim if mistakes.is_empty() { has_own_corrections(resolved) }
 
   var files = Set<Text>()
   for at, note in resolved {
     invariant every other: Text { files.has(other) == is_set_aside(resolved[..at], other) }
+    invariant if mistakes.is_empty() { has_own_corrections(resolved[..at]) }
 
     file = match note.keyword {
       :ad | :ignore => note.files[0]
@@ -120,6 +144,21 @@ fn set_aside(resolved: [Note], edit mistakes: List<Mistake>) -> Set<Text> {
   }
 
   files
+}
+
+// Whether no file that corrects a page is also an ad, ignored or the correction of another.
+spec fn has_own_corrections(resolved: [Note]) -> Bool {
+  every a, one in resolved {
+    every b, other in resolved {
+      if a != b and one.keyword is :correction {
+        match other.keyword {
+          :ad | :ignore => other.files[0] != one.files[1]
+          :correction => other.files[1] != one.files[1]
+          else => true
+        }
+      }
+    }
+  }
 }
 
 // An unknown file is a mistake: skipping it could lose a page, and keeping it could add one.
