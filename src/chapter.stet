@@ -1,5 +1,7 @@
 // Works out a chapter's story pages from the names in its folder and from its notes.
-import ./chapter_rules { comes_before, is_marked, is_named, is_page_file, is_set_aside }
+import ./chapter_rules {
+  are_same_notes, comes_before, is_marked, is_named, is_page_file, is_set_aside,
+}
 import ./names
 import ./notes { Mistake, Note }
 import ./story { Page }
@@ -17,6 +19,12 @@ pub data Chapter {
 pub data Mistakes { found: List<Mistake> }
 
 pub fn assemble(name: Str, entries: [Entry], notes_text: Str) -> Chapter {
+  // No line is passed over. Each could be read, and names files that are in the folder.
+  claim if succeeds {
+    notes.parse(notes_text).mistakes.is_empty()
+      and are_same_notes(notes.parse(notes_text).notes, result.notes, entries)
+  }
+
   // The story is all of the page files but the ads, the corrections and what's ignored.
   claim if succeeds {
     every file: Text {
@@ -62,9 +70,9 @@ pub fn assemble(name: Str, entries: [Entry], notes_text: Str) -> Chapter {
     }
   }
 
-  var mistakes = List<Mistake>()
-  written = notes.parse(notes_text, edit mistakes)
-  resolved = resolve_files(written, entries, edit mistakes)
+  parsed = notes.parse(notes_text)
+  var mistakes = parsed.mistakes
+  resolved = resolve_files(parsed.notes, entries, edit mistakes)
   story_files = find_story_files(entries, set_aside(resolved, edit mistakes), edit mistakes)
 
   var pages = story_files.map(file => Page { chapter: name, name: file })
@@ -82,11 +90,17 @@ pub fn assemble(name: Str, entries: [Entry], notes_text: Str) -> Chapter {
 // Returns the notes whose files are all in the folder, with their names as the folder spells them.
 fn resolve_files(written: [Note], entries: [Entry], edit mistakes: List<Mistake>) -> List<Note> {
   claim if mistakes.is_empty() { entries.all_distinct(entry => entry.name) }
+  claim if mistakes.is_empty() { are_same_notes(written, result, entries) }
+  claim mistakes.size >= old mistakes.size
 
   var by_name = Map<Text, Entry>()
   for at, entry in entries {
     invariant every earlier in entries[..at] { by_name.has(names.normalized(earlier.name)) }
     invariant if mistakes.is_empty() { entries[..at].all_distinct(earlier => earlier.name) }
+
+    invariant every key, found in by_name {
+      entries.has(found) and names.normalized(found.name) == key
+    }
 
     key = names.normalized(entry.name)
     if by_name.has(key) {
@@ -97,9 +111,19 @@ fn resolve_files(written: [Note], entries: [Entry], edit mistakes: List<Mistake>
   }
 
   var resolved = List<Note>()
-  for note in written {
+  spec before = mistakes.size
+  for done, note in written {
+    invariant mistakes.size >= before
+    invariant if mistakes.is_empty() { are_same_notes(written[..done], resolved, entries) }
+
+    spec so_far = mistakes.size
     var files = List<Text>()
-    for file in note.files {
+    for at, file in note.files {
+      invariant mistakes.size >= so_far
+      invariant if mistakes.is_empty() {
+        chapter_rules.are_same_files(note.keyword, note.files[..at], files, entries)
+      }
+
       entry = by_name.get(file) else {
         mistakes.push(Mistake { line: note.line, message: "{file} isn't in this chapter" })
         continue

@@ -4,6 +4,27 @@ import ./notes { Keyword, Note }
 import ./story { Page }
 import ./names
 
+// Whether these are the notes that were written, with each name as the folder spells it.
+pub spec fn are_same_notes(written: [Note], found: [Note], entries: [Entry]) -> Bool {
+  found.size == written.size and every at, note in written {
+    found[at].keyword == note.keyword
+      and are_same_files(note.keyword, note.files, found[at].files, entries)
+  }
+}
+
+// Only `ignore` may name what isn't a page file.
+pub spec fn are_same_files(
+  keyword: Keyword,
+  written: [Text],
+  found: [Text],
+  entries: [Entry],
+) -> Bool {
+  found.size == written.size and every at, file in found {
+    entries.any(entry => entry.name == file and (entry.is_page or keyword == :ignore))
+      and if names.normalized(file) returns spelling { spelling == written[at] }
+  }
+}
+
 // Whether a note of this kind has the file as its first name (at 0) or its second (at 1).
 pub spec fn is_named(notes: [Note], keyword: Keyword, at: Int, file: Str) -> Bool {
   any note in notes {

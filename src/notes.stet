@@ -20,9 +20,11 @@ pub data Note { line: Int, keyword: Keyword, files: List<Text> }
 // Something for the editor to mend. It has a line if it's in the notes.
 pub data Mistake { line: Int? = none, message: Text }
 
-// Returns the notes that can be read, and adds a mistake for each line that can't.
-pub fn parse(text: Str, edit mistakes: List<Mistake>) -> List<Note> {
-  var notes = List<Note>()
+// The notes that can be read, and a mistake for each line that can't.
+pub data Parsed { notes: List<Note>, mistakes: List<Mistake> }
+
+pub fn parse(text: Str) -> Parsed {
+  var notes = List<Note>(), mistakes = List<Mistake>()
 
   // A CR by itself ends a line too, or one comment could swallow all of the notes.
   lines = text.trim_prefix("\u{feff}").replace("\r\n", "\n").replace("\r", "\n")
@@ -35,7 +37,7 @@ pub fn parse(text: Str, edit mistakes: List<Mistake>) -> List<Note> {
     if note is some(found) { notes.push(found) }
   }
 
-  notes
+  Parsed { notes, mistakes }
 }
 
 fn parse_line(text: Str, line: Int) -> Note? {

@@ -1,14 +1,11 @@
 fn notes_in(text: Str) -> List<Note> {
-  var mistakes = List<Mistake>()
-  notes = parse(text, edit mistakes)
+  Parsed { notes, mistakes } = parse(text)
   expect mistakes == []
   notes
 }
 
 fn mistakes_in(text: Str) -> List<Text> {
-  var mistakes = List<Mistake>()
-  _ = parse(text, edit mistakes)
-  mistakes.map(mistake => "{mistake.line else 0}: {mistake.message}")
+  parse(text).mistakes.map(mistake => "{mistake.line else 0}: {mistake.message}")
 }
 
 test "reads notes between comments and blank lines" {
@@ -34,7 +31,6 @@ test "reports every line that it can't read" {
 }
 
 test "whatever follows a keyword, the line is never skipped" (rest: Text) {
-  var mistakes = List<Mistake>()
-  notes = parse("ad {rest}", edit mistakes)
+  Parsed { notes, mistakes } = parse("ad {rest}")
   expect notes.any(note => note.line == 1) != mistakes.any(mistake => mistake.line == 1)
 }
