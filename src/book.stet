@@ -23,6 +23,11 @@ pub fn Book.story(self) -> Story { Story { pages: @chapters.flat_map(found => fo
 
 // Returns the folder in the book, and the file in it, that's printed in this slot.
 pub fn source_of(slot: Slot) -> (Str, Str) {
+  claim match slot {
+    :story(page) => result.0 == page.chapter and result.1 == (page.correction else page.name)
+    :filler(name) => result.0 == fillers_folder and result.1 == name
+  }
+
   match slot {
     :story(page) => (page.chapter, page.printed_file())
     :filler(name) => (fillers_folder, name)
@@ -30,6 +35,19 @@ pub fn source_of(slot: Slot) -> (Str, Str) {
 }
 
 pub fn Book.lay_out(self, section: SectionSize) -> List<Slot> {
+  // The layout gets every chapter's pages and every filler, and has the last word.
+  claim before layout.lay_out(whole, fillers, size) {
+    whole.pages == @chapters.flat_map(found => found.pages)
+      and fillers == @fillers
+      and size == section
+  }
+
+  claim if succeeds {
+    last layout.lay_out returned slots and slots == result
+  } else {
+    layout.lay_out failed _
+  }
+
   whole = @story()
   layout.lay_out(whole, @fillers, section) catch e {
     message = match e {
@@ -54,6 +72,10 @@ fn describe_stuck(pages: [Page], stuck: sides.Stuck) -> Text {
 }
 
 pub fn read(folder: Path) -> Book {
+  claim if succeeds {
+    last read_chapters returned chapters and identical(chapters, result.chapters)
+  }
+
   var book = Book { chapters: [], fillers: [] }, chapter_names = List<Text>()
   for name in list_without_clutter(folder) {
     if kind_of("{folder}/{name}") is not :folder {
@@ -72,12 +94,36 @@ pub fn read(folder: Path) -> Book {
   }
 
   book.fillers = names.in_order(book.fillers, names.page_rank)
-  book.chapters = read_chapters(folder, names.in_order(chapter_names, names.chapter_rank))
+  book.chapters = read_chapters(folder, chapter_names)
   book
 }
 
+spec fn are_in_order(chapter_names: [Text]) -> Bool {
+  every at in 1..chapter_names.size { comes_before(chapter_names[at - 1], chapter_names[at]) }
+}
+
+spec fn comes_before(earlier: Str, later: Str) -> Bool {
+  opaque
+  if names.chapter_rank(earlier) returns a {
+    if names.chapter_rank(later) returns b { a < b }
+  }
+}
+
 // Goes on past a chapter that has mistakes, so that one run reports them all.
-fn read_chapters(folder: Path, ordered: [Text]) -> List<Chapter> {
+fn read_chapters(folder: Path, chapter_names: [Text]) -> List<Chapter> {
+  // Each chapter is there once, in the order of their names, and just as it was assembled.
+  claim if succeeds {
+    is_permutation(result.map(found => found.name), chapter_names)
+  }
+
+  claim if succeeds { are_in_order(result.map(found => found.name)) }
+  claim if succeeds {
+    every found in result {
+      any read_chapter returned assembled { identical(assembled, found) }
+    }
+  }
+
+  ordered = names.in_order(chapter_names, names.chapter_rank)
   if ordered.is_empty() {
     fail Refusal { messages: ["{folder} has no chapter folders"] }
   }
@@ -85,7 +131,17 @@ fn read_chapters(folder: Path, ordered: [Text]) -> List<Chapter> {
   var chapters = List<Chapter>()
   var messages = names.ties(ordered, names.chapter_rank)
     .map(((a, b)) => "can't tell whether {a} or {b} comes first")
-  for name in ordered {
+  prove if messages.is_empty() { are_in_order(ordered) }
+  spec has_ties = not messages.is_empty()
+  for done, name in ordered {
+    invariant if has_ties { not messages.is_empty() }
+    invariant if messages.is_empty() {
+      chapters.size == done and every at, found in chapters {
+        found.name == ordered[at]
+          and any read_chapter returned assembled { identical(assembled, found) }
+      }
+    }
+
     found = read_chapter("{folder}/{name}", name) catch chapter.Mistakes(mistakes) {
       messages.append(mistakes.found.map(mistake => describe(name, mistake)))
       continue
@@ -95,10 +151,17 @@ fn read_chapters(folder: Path, ordered: [Text]) -> List<Chapter> {
   }
 
   if not messages.is_empty() { fail Refusal { messages } }
+  prove chapters.map(found => found.name) == ordered
   chapters
 }
 
 fn read_chapter(folder: Path, name: Str) -> Chapter {
+  claim if succeeds {
+    result.name == name
+      and last chapter.assemble returned assembled
+      and identical(assembled, result)
+  }
+
   // If notes were optional, a chapter that had lost them would be printed with its ads.
   notes_path: Path = "{folder}/{notes.file_name}"
   if io.stat(notes_path)?.kind != :file {

@@ -16,7 +16,7 @@ pub data Chapter {
 }
 
 // Fails with all of the mistakes that were found.
-pub data Mistakes { found: List<Mistake> }
+pub data Mistakes { found: List<Mistake> } where not found.is_empty()
 
 pub fn assemble(name: Str, entries: [Entry], notes_text: Str) -> Chapter {
   // No line is passed over. Each could be read, and names files that are in the folder.

@@ -12,6 +12,23 @@ claim before printer_folder.save(_, saved, _) {
   last preview.render(_, saved, _) returned text and print(text) returned _
 }
 
+// Those pages are the layout of the book that was read, in sections of the size that was asked for.
+claim before preview.render(source, slots, section) {
+  last cli.read<Options>(_, _, _, _, _) returned options
+    and section == options.section
+    and last book.read returned found
+    and identical(found, source)
+    and last book.Book.lay_out(laid_out, size) returned pages
+    and identical(laid_out, source)
+    and size == section
+    and pages == slots
+}
+
+// They're copied from that book, and never into it.
+claim before printer_folder.save(book_folder, _, out) {
+  last book.read(book_folder) returned _ and io.is_within(out, book_folder) returned false
+}
+
 claim never uses files except [files.read, printer_folder.save]
 
 // Assembles comic chapters into a book that's read from right to left, and shows its facing pages.
@@ -64,6 +81,8 @@ fn not_copied(reason: Str) -> Failure {
 }
 
 fn print(text: Str) {
+  claim if succeeds { io.write_stdout(text) returned _ }
+
   io.write_stdout(text) catch e {
     fail Failure { exit: :not_written, messages: ["the output is incomplete: {e.unquoted()}"] }
   }
