@@ -13,6 +13,26 @@ fn file_name(number: Int, total: Int, source: Str) -> Text {
 
 // The folder appears whole or not at all. It never replaces one that has anything in it.
 pub fn save(book_folder: Path, slots: [Slot], out: Path) {
+  // All that it writes is one new folder, which replaces nothing.
+  claim never uses files except [
+    files.read,
+    file_trees.save_tree_with,
+    file_trees.TreeWriter.add_file,
+  ]
+  claim before file_trees.save_tree_with(to, chosen, _) { to == out and not chosen.replace_target }
+
+  // The slots are copied in order, each under its own number, and none is passed over.
+  claim before copy_page(_, from, slot, number, total) {
+    from == book_folder
+      and total == slots.size
+      and number == copy_page.calls.size + 1
+      and slots.get(number - 1) == slot
+  }
+
+  claim if succeeds {
+    copy_page.calls.size == slots.size and copy_page never failed
+  }
+
   options = system.TreeOptions {
     max_total_bytes: Size.largest(),
     max_entries: Size.largest(),
@@ -21,12 +41,23 @@ pub fn save(book_folder: Path, slots: [Slot], out: Path) {
   }
 
   file_trees.save_tree_with(out, options, tree => {
-    for at, slot in slots {
-      (folder, name) = book.source_of(slot)
-      source = io.open("{book_folder}/{folder}/{name}")
-      tree.add_file(file_name(at + 1, slots.size, name), add => {
-        source.fail_if_changed(() => source.read_with(chunk => add(chunk)))
-      })
-    }
+    for at, slot in slots { copy_page(edit tree, book_folder, slot, at + 1, slots.size) }
+  })
+}
+
+fn copy_page(
+  edit tree: file_trees.TreeWriter,
+  book_folder: Path,
+  slot: Slot,
+  number: Int,
+  total: Int,
+) {
+  // A page that's saved again while it's being read isn't passed off as whole.
+  claim if succeeds { io.File.fail_if_changed returned _ }
+
+  (folder, name) = book.source_of(slot)
+  source = io.open("{book_folder}/{folder}/{name}")
+  tree.add_file(file_name(number, total, name), add => {
+    source.fail_if_changed(() => source.read_with(chunk => add(chunk)))
   })
 }
