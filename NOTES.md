@@ -35,6 +35,7 @@
 - Order ignores case, ASCII punctuation, leading zeros and a page's extension. Two chapters or story
   pages that then tie, such as p1.png and p01.tif, are refused. Kanji numerals don't count as numbers.
 - A chapter with no story pages is refused, and so is a book with no chapters. Notes are in UTF-8.
+- Any kind of line break ends a note or a comment, including a form feed and Unicode's separators.
 - Links are followed inside the book's folder. One that leads out of it is denied.
 - The section size is any whole number from 1 up, and has no default.
 - The folder that holds `--out` has to exist. A run that's killed leaves a hidden

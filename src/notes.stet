@@ -20,14 +20,18 @@ pub data Note { line: Int, keyword: Keyword, files: List<Text> }
 // Something for the editor to mend. It has a line if it's in the notes.
 pub data Mistake { line: Int? = none, message: Text }
 
+// Whatever an editor may show as a new line has to end one, or a comment could swallow the notes
+// that follow it.
+const other_line_ends: List<Text> = ["\r", "\u{b}", "\u{c}", "\u{85}", "\u{2028}", "\u{2029}"]
+
 // The notes that can be read, and a mistake for each line that can't.
 pub data Parsed { notes: List<Note>, mistakes: List<Mistake> }
 
 pub fn parse(text: Str) -> Parsed {
   var notes = List<Note>(), mistakes = List<Mistake>()
 
-  // A CR by itself ends a line too, or one comment could swallow all of the notes.
-  lines = text.trim_prefix("\u{feff}").replace("\r\n", "\n").replace("\r", "\n")
+  var lines = text.trim_prefix("\u{feff}").replace("\r\n", "\n")
+  for line_end in other_line_ends { lines = lines.replace(line_end, "\n") }
   for at, line in lines.lines() {
     note = parse_line(line, at + 1) catch mistake {
       mistakes.push(mistake)

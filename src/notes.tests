@@ -16,7 +16,7 @@ test "reads notes between comments and blank lines" {
 }
 
 test "reads what any editor saves" {
-  line_end = each("\n", "\r\n", "\r")
+  line_end = each("\n", "\r\n", "\r", "\u{b}", "\u{c}", "\u{85}", "\u{2028}", "\u{2029}")
   expect notes_in("\u{feff}# notes{line_end}ad\u{3000}か\u{3099}.png{line_end}")
     == [Note { line: 2, keyword: :ad, files: ["が.png"] }]
 }
