@@ -144,3 +144,63 @@ test "any notes are refused, or give whole spreads and account for each file onc
   expect originals.is_sorted()
   expect (originals + corrections + chapter.ads + ignored).sorted().join(" ") == listing
 }
+
+// A note about the files 1.png to 5.png, of which 5.png isn't in the folder.
+data Jotted { keyword: notes.Keyword, first: Int, second: Int }
+
+fn files_in(jotted: [Jotted], keyword: notes.Keyword) -> List<Int> {
+  jotted.filter(note => note.keyword == keyword).map(note => note.first)
+}
+
+// Whether some chapter could do all that these notes ask, and no file is given two jobs.
+fn make_sense(jotted: [Jotted]) -> Bool {
+  corrections = jotted.filter(note => note.keyword is :correction)
+  spreads = jotted.filter(note => note.keyword is :spread)
+  aside = files_in(jotted, :ad) + files_in(jotted, :ignore) + corrections.map(note => note.second)
+  halves = spreads.flat_map(note => [note.first, note.second])
+  story_files = [1, 2, 3, 4].filter(file => not aside.has(file))
+  not story_files.is_empty()
+    and not aside.has(5)
+    and [aside, halves, files_in(jotted, :correction)].all(
+      files => Set.of(files).size == files.size
+    )
+    and jotted.all(note => note.keyword is :ad | :ignore or story_files.has(note.first))
+    and spreads.all(note => story_files.first_where(file => file > note.first) == note.second)
+    and spreads.all(note => not files_in(jotted, :filler_before).has(note.second))
+}
+
+fn is_accepted(jotted: [Jotted]) -> Bool {
+  lines = jotted.map(note => {
+    second = if note.keyword.name_count == 2 { "{note.second}.png" } else { "" }
+    "{note.keyword.word} {note.first}.png {second}"
+  })
+
+  mistakes_in(four_pages, lines.join("\n")).is_empty()
+}
+
+// The claims would all hold if every chapter were refused.
+test "notes are refused only if they make no sense" (lines: List<(notes.Keyword, u8, u8)>) {
+  // Each line is tried before and after those that have been accepted so far.
+  var kept = List<Jotted>()
+  for (keyword, a, b) in lines {
+    note = Jotted { keyword, first: a % 5 + 1, second: b % 5 + 1 }
+    is_sensible = make_sense(kept + [note])
+    expect is_accepted(kept + [note]) == is_sensible and is_accepted([note] + kept) == is_sensible
+    if is_sensible { kept.push(note) }
+  }
+}
+
+test "every pair of notes is refused only if it makes no sense" {
+  var all = List<Jotted>()
+  for keyword in notes.Keyword.all {
+    for first in 1..=5 {
+      for second in 1..=(if keyword.name_count == 2 { 5 } else { 1 }) {
+        all.push(Jotted { keyword, first, second })
+      }
+    }
+  }
+
+  for one in all {
+    for other in all { expect is_accepted([one, other]) == make_sense([one, other]) }
+  }
+}

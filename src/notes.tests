@@ -34,3 +34,38 @@ test "whatever follows a keyword, the line is never skipped" (rest: Text) {
   Parsed { notes, mistakes } = parse("ad {rest}")
   expect notes.any(note => note.line == 1) != mistakes.any(mistake => mistake.line == 1)
 }
+
+const awkward_names: List<Text> = [
+  "1.png",
+  "p#2.png",
+  "#3.png",
+  "my page.png",
+  "ad",
+  "表紙\u{3000}1.tif",
+]
+
+type NameNumber = Int where 0 <= it < 6
+
+data Line { keyword: Keyword, files: [NameNumber; 2], is_quoted: Bool, has_comments: Bool }
+
+test "any notes read back as they were written, however they're spaced and quoted" (
+  lines: List<Line>,
+  space_number: u8,
+) {
+  space = [" ", "\t", " \u{3000} "][space_number % 3]
+  var text = "", expected = List<Note>()
+  for line in lines {
+    files = line.files[..line.keyword.name_count].map(number => awkward_names[number])
+    words = files.map(file => {
+      needs_quotes = file.starts_with("#") or file.chars.any(char => char.is_space())
+      if line.is_quoted or needs_quotes { "\"{file}\"" } else { file }
+    })
+
+    if line.has_comments { text.add("# ad \"1.png\n\n{space}") }
+    text.add("{line.keyword.word}{space}{words.join(space)}")
+    text.add(if line.has_comments { "{space}# not \"2.png\n" } else { "\n" })
+    expected.push(Note { line: text.count("\n"), keyword: line.keyword, files })
+  }
+
+  expect notes_in(text) == expected
+}
