@@ -34,6 +34,11 @@ pub fn source_of(slot: Slot) -> (Str, Str) {
   }
 }
 
+// Joining the names one at a time would deny a link to anywhere else in the book.
+pub fn path_of(book_folder: Path, folder: Str, name: Str) -> Path {
+  book_folder.inside("{folder}/{name}") else panic("both names came from listings")
+}
+
 pub fn Book.lay_out(self, section: SectionSize) -> List<Slot> {
   // The layout gets every chapter's pages and every filler, and has the last word.
   claim before layout.lay_out(whole, fillers, size) {
@@ -81,7 +86,7 @@ pub fn read(folder: Path) -> Book {
     if kind_of("{folder}/{name}") is not :folder {
       book.left_out.push(name)
     } else if name == fillers_folder {
-      for entry in list_entries("{folder}/{name}") {
+      for entry in list_entries(folder, name) {
         if entry.is_page {
           book.fillers.push(entry.name)
         } else {
@@ -142,7 +147,7 @@ fn read_chapters(folder: Path, chapter_names: [Text]) -> List<Chapter> {
       }
     }
 
-    found = read_chapter("{folder}/{name}", name) catch chapter.Mistakes(mistakes) {
+    found = read_chapter(folder, name) catch chapter.Mistakes(mistakes) {
       messages.append(mistakes.found.map(mistake => describe(name, mistake)))
       continue
     }
@@ -155,7 +160,7 @@ fn read_chapters(folder: Path, chapter_names: [Text]) -> List<Chapter> {
   chapters
 }
 
-fn read_chapter(folder: Path, name: Str) -> Chapter {
+fn read_chapter(book_folder: Path, name: Str) -> Chapter {
   claim if succeeds {
     result.name == name
       and last chapter.assemble returned assembled
@@ -163,14 +168,14 @@ fn read_chapter(folder: Path, name: Str) -> Chapter {
   }
 
   // If notes were optional, a chapter that had lost them would be printed with its ads.
-  notes_path: Path = "{folder}/{notes.file_name}"
+  notes_path = path_of(book_folder, name, notes.file_name)
   if io.stat(notes_path)?.kind != :file {
     fail only_mistake("there's no {notes.file_name} (a chapter needs one, even if it's empty)")
   }
 
   notes_text = io.read(notes_path).into_text()
     else fail only_mistake("{notes.file_name} has to be saved as UTF-8")
-  chapter.assemble(name, list_entries(folder), notes_text)
+  chapter.assemble(name, list_entries(book_folder, name), notes_text)
 }
 
 fn only_mistake(message: Str) -> chapter.Mistakes {
@@ -183,9 +188,12 @@ fn describe(chapter_name: Str, mistake: notes.Mistake) -> Text {
 }
 
 // Only what's named like a page is looked up, so anything else can be ignored, even a broken link.
-fn list_entries(folder: Path) -> List<Entry> {
-  list_without_clutter(folder).map(name => {
-    Entry { name, is_page: names.is_page(name) and kind_of("{folder}/{name}") is :file }
+fn list_entries(book_folder: Path, folder: Str) -> List<Entry> {
+  list_without_clutter("{book_folder}/{folder}").map(name => {
+    Entry {
+      name,
+      is_page: names.is_page(name) and kind_of(path_of(book_folder, folder, name)) is :file,
+    }
   })
 }
 

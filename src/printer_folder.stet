@@ -56,7 +56,7 @@ fn copy_page(
   claim if succeeds { io.File.fail_if_changed returned _ }
 
   (folder, name) = book.source_of(slot)
-  source = io.open("{book_folder}/{folder}/{name}")
+  source = io.open(book.path_of(book_folder, folder, name))
   tree.add_file(file_name(number, total, name), add => {
     source.fail_if_changed(() => source.read_with(chunk => add(chunk)))
   })

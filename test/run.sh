@@ -47,5 +47,25 @@ expect_exit 1 "$PROGRAM" book --section 4
 expect_text err "5.png isn't a page file"
 rm book/ch1/5.png
 
+# A link is followed only while it stays inside the book.
+echo private > outside.png
+ln -s ../../outside.png book/ch1/5.png
+expect_exit 2 "$PROGRAM" book --section 1 --out leaked
+expect_text err 'denied'
+[ ! -e leaked ]
+rm book/ch1/5.png
+
+echo linked > book/spare.png
+ln -s ../spare.png book/ch1/5.png
+mv book/ch1/notes.txt book/ch1-notes.txt
+ln -s ../ch1-notes.txt book/ch1/notes.txt
+
+# An unpacked archive may have names in Shift JIS. An empty folder will do for the copy.
+echo legacy > "book/ch1/6$(printf '\202\240').png"
+mkdir empty
+expect_exit 0 "$PROGRAM" book --section 1 --out empty
+[ "$(cat empty/* | paste -sd ' ')" = 'fillers/a.jpg ch1/1.png ch1/3.png ch1/4.png linked legacy' ]
+[ ! -L empty/005.png ]
+
 expect_exit 0 "$PROGRAM" --help
 expect_text out usage
