@@ -34,6 +34,7 @@
   skipped everywhere.
 - Order ignores case, ASCII punctuation, leading zeros and a page's extension. Two chapters or story
   pages that then tie, such as p1.png and p01.tif, are refused. Kanji numerals don't count as numbers.
+- In that order, a number comes before a word, unless it follows another number: p10, p10a, p10.5, p11.
 - A chapter with no story pages is refused, and so is a book with no chapters. Notes are in UTF-8.
 - Any kind of line break ends a note or a comment, including a form feed and Unicode's separators.
 - Links are followed inside the book's folder. One that leads out of it is denied.

@@ -24,9 +24,85 @@ test "finds names that don't say which is first" {
 test "knows pages and clutter by their names" {
   expect is_page("a.b.TIF") and not is_page("png") and not is_page("script.txt")
   expect is_clutter("._p1.png") and is_clutter("Thumbs.db") and not is_clutter("p1.png")
+  expect is_clutter("desktop.ini") and not is_clutter("thumbs.db.png") and not is_clutter("_1.png")
+}
+
+test "page files are the kinds that NOTES.md lists, in either case" {
+  listed = "ai avif bmp eps gif jp2 jpeg jpg jxl pdf png psb psd svg tif tiff webp"
+  expect page_extensions.join(" ") == listed
+  for kind in listed.words() {
+    expect is_page("1.{kind}") and is_page("1.{kind.upper_ascii()}") and not is_page("1.{kind}.bak")
+  }
 }
 
 test "a half chapter follows its whole one, even if their names go on" {
   expect is_rising(["ch10 The Gate", "ch10.5 Bonus", "ch11 Rain"], chapter_rank)
   expect is_rising(["第10話", "第10.5話", "第11話"], chapter_rank)
+}
+
+// The claims about order take the ranks as given, so a model checks those. A name is a list of
+// these terms, in any spelling.
+type Term = number(SmallNumber) | word(Word)
+type SmallNumber = Int where 0 <= it <= 11
+
+// These are in order. The kanji for 3 is before the one for 2, since they count as letters.
+table Word | plain: Str | other: Str {
+  a        | "a"        | "A"
+  ab       | "ab"       | "Ａb"
+  ga       | "が"       | "か\u{3099}"
+  three    | "三"       | "三"
+  two      | "二"       | "二"
+}
+
+fn spell(terms: [Term], style: u8) -> Text {
+  separator = [" ", ".", "_", " - "][style % 4]
+  is_plain = style / 4 % 2 == 0
+  is_tight = style / 8 % 2 == 0
+  var name = ""
+  for at, term in terms {
+    is_new_kind = at == 0 or (terms[at - 1] is :word(_)) != (term is :word(_))
+    if not (is_tight and is_new_kind) { name.add(separator) }
+    name.add(match term {
+      :number(number) => number.zero_pad(if is_plain { 1 } else { 3 })
+      :word(word) => if is_plain { word.plain } else { word.other }
+    })
+  }
+
+  name
+}
+
+// The first term that differs decides.
+fn is_earlier(one: [Term], other: [Term]) -> Bool {
+  for at, term in one {
+    rival = other.get(at) else return false
+    if term == rival { continue }
+    follows_number = at > 0 and one[at - 1] is :number(_)
+    return match (term, rival) {
+      (:number(x), :number(y)) => x < y
+      (:word(x), :word(y)) => Int(x) < Int(y)
+      (:number(_), :word(_)) => not follows_number
+      (:word(_), :number(_)) => follows_number
+    }
+  }
+
+  one.size < other.size
+}
+
+test "names sort by their words and numbers, and tie only if those are the same" (
+  start: List<Term>,
+  ends: [List<Term>; 2],
+  styles: [u8; 2],
+) {
+  one = start + ends[0]
+  for other in [one, start + ends[1]] {
+    a = spell(one, styles[0])
+    b = spell(other, styles[1])
+    for (left, right) in [
+      (chapter_rank(a), chapter_rank(b)),
+      (page_rank("{a}.tif"), page_rank("{b}.png")),
+    ] {
+      expect (left < right) == is_earlier(one, other)
+      expect (left == right) == (one == other)
+    }
+  }
 }
