@@ -52,3 +52,48 @@ test "a chapter or a page that can't be reached is never skipped" {
 
   expect read("book") fails io.Error { reason: :missing, .. }
 }
+
+type Role = story | filler | left_out | clutter
+
+// Files that a book's folder may hold, in the order that they should be read or listed.
+table Found      | path: Str               | role: Role {
+  early_page     | "ch1/1.PDF"             | :story
+  hidden_page    | "ch1/.1.png"            | :clutter
+  late_page      | "ch1/10.png"            | :story
+  page_chapter   | "ch2.png/1.png"         | :story
+  late_chapter   | "ch10/1.png"            | :story
+  hidden_chapter | ".ch3/1.png"            | :clutter
+  loose_page     | "cover.png"             | :left_out
+  icon_list      | "desktop.ini"           | :clutter
+  early_filler   | "fillers/9.png"         | :filler
+  tied_filler    | "fillers/9.tif"         | :filler
+  next_filler    | "fillers/9a.jpg"        | :filler
+  late_filler    | "fillers/10.png"        | :filler
+  hidden_filler  | "fillers/._9.png"       | :clutter
+  filler_notes   | "fillers/notes.txt"     | :left_out
+  filler_folder  | "fillers/old.png/1.png" | :left_out
+  loose_notes    | "notes.txt"             | :left_out
+}
+
+// A folder among the fillers is listed as a whole.
+fn paths_with(role: Role, present: [Found]) -> List<Text> {
+  present
+    .filter(found => found.role == role)
+    .map(found => found.path.split('/').list().first_items(2).join("/"))
+}
+
+// The claims start from the listings, so they wouldn't notice a name that never got into one.
+test "all but clutter is a story page, a filler or listed as left out" (missing: List<Found>) {
+  put("ch1", "0.png")
+  present = Found.all.filter(found => not missing.has(found))
+  for found in present {
+    Fs.files["book/{found.path}"] = []
+    if found.role is :story { put(found.path.cut('/').0, "") }
+  }
+
+  book = read("book")
+  pages = book.story().pages.map(page => "{page.chapter}/{page.name}")
+  expect pages[0] == "ch1/0.png" and pages[1..] == paths_with(:story, present)
+  expect book.fillers.map(name => "fillers/{name}") == paths_with(:filler, present)
+  expect book.left_out == paths_with(:left_out, present)
+}
