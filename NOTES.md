@@ -39,5 +39,7 @@
 - Any kind of line break ends a note or a comment, including a form feed and Unicode's separators.
 - Links are followed inside the book's folder. One that leads out of it is denied.
 - The section size is any whole number from 1 up, and has no default.
+- A page that's saved again while it's being read stops the copy. The copies have the permissions of
+  any new file.
 - The folder that holds `--out` has to exist. A run that's killed leaves a hidden
   `.partial-tree-of-NAME` there, which the next run with that `--out` removes.

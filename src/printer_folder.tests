@@ -1,4 +1,6 @@
+import sim
 import system { FakeDisk }
+import tasks
 import unix
 
 test "numbers have one width, and files keep their kind" {
@@ -13,4 +15,27 @@ test "a page that has gone since the preview leaves no folder" {
   slots: List<Slot> = [:filler("a.png"), :filler("b.png")]
   expect save("book", slots, "print") fails io.Error { path: "book/fillers/b.png", .. }
   expect io.list_names(".") == ["book"]
+}
+
+test "a page that's saved again during the copy is never printed half old and half new" {
+  // It has to be too long to read at once.
+  before = List.filled(300_000, u8(1))
+  after = List.filled(300_001, u8(2))
+  Fs.files["book/fillers/a.png"] = before
+  slots: List<Slot> = [:filler("a.png")]
+  simulate(only: [], () => {
+    _ = tasks.all(
+      () => save("book", slots, "print") catch _ {},
+      () => {
+        for _ in 0..Sim.below(16) { _ = tasks.yield_now() }
+        io.open_to_write("book/fillers/a.png", durable: false).write_at(0, after)
+      },
+    )
+  })
+
+  if Fs.files.get("print/001.png") is some(printed) {
+    expect printed == before or printed == after
+  } else {
+    expect io.list_names(".") == ["book"]
+  }
 }

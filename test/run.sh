@@ -27,7 +27,9 @@ printf 'spread 1.png 3.png\nad 2.png\n' > book/ch1/notes.txt
 expect_exit 0 "$PROGRAM" book --section 4
 expect_text out 'ch1/3.png [spread]  3 | 2  ch1/1.png [spread]'
 
+umask 022
 expect_exit 0 "$PROGRAM" book --section 4 --out print
+[ "$(ls -l print/001.jpg | cut -c 1-10)" = '-rw-r--r--' ]
 [ "$(ls -A print | paste -sd ' ')" = '001.jpg 002.png 003.png 004.png' ]
 [ "$(cat print/* | paste -sd ' ')" = 'fillers/a.jpg ch1/1.png ch1/3.png ch1/4.png' ]
 
