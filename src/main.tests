@@ -59,6 +59,21 @@ test "lines up wide names, defuses odd ones, and says what it left out" with sce
   })
 }
 
+test "no name can forge a line of the summary or of a refusal" with scenarios {
+  with_machine(() => {
+    put("ch1", "1.png", "")
+    write_file("book/a\nb", "")
+    expect run_command("book -s 1").stdout.lines().last_items(2) == [
+      "Left out a\u{fffd}b, which isn't a chapter or a filler",
+      "1 page in 1 section of 1: 1 of story, and 0 of 0 fillers",
+    ]
+
+    write_file("book/ch1/a\nb", "")
+    expect run_command("book -s 1")
+      == refusal("ch1: a\u{fffd}b isn't a page file (to leave it out, add an \"ignore\" note)")
+  })
+}
+
 test "says why a book can't be made" with scenarios {
   with_book(() => {
     expect run_command("book -s 16") == refusal("the book needs 11 fillers, but has 4 in fillers/")

@@ -40,6 +40,11 @@ ln -s book/ch1 shortcut
 expect_exit 3 "$PROGRAM" book --section 4 --out shortcut/print
 expect_text err "inside the book's folder"
 
+# Nothing is copied if the preview couldn't be shown.
+expect_exit 3 sh -c '"$PROGRAM" book --section 4 --out unseen >&-'
+expect_text err 'the output is incomplete'
+[ ! -e unseen ]
+
 expect_exit 1 "$PROGRAM" book --section 8
 expect_text err 'needs 5 fillers'
 
