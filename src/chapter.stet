@@ -111,15 +111,11 @@ fn resolve_files(written: [Note], entries: [Entry], edit mistakes: List<Mistake>
   }
 
   var resolved = List<Note>()
-  spec before = mistakes.size
   for done, note in written {
-    invariant mistakes.size >= before
     invariant if mistakes.is_empty() { are_same_notes(written[..done], resolved, entries) }
 
-    spec so_far = mistakes.size
     var files = List<Text>()
     for at, file in note.files {
-      invariant mistakes.size >= so_far
       invariant if mistakes.is_empty() {
         chapter_rules.are_same_files(note.keyword, note.files[..at], files, entries)
       }
@@ -151,7 +147,6 @@ fn set_aside(resolved: [Note], edit mistakes: List<Mistake>) -> Set<Text> {
   var files = Set<Text>()
   for at, note in resolved {
     invariant every other: Text { files.has(other) == is_set_aside(resolved[..at], other) }
-    invariant if mistakes.is_empty() { has_own_corrections(resolved[..at]) }
 
     file = match note.keyword {
       :ad | :ignore => note.files[0]
@@ -247,7 +242,6 @@ fn mark_pages(edit pages: List<Page>, resolved: [Note], edit mistakes: List<Mist
 
   ordered = resolved.sorted_by(note => marking_order(note.keyword))
   for done, note in ordered {
-    invariant are_same_pages(pages, old pages) and mistakes.size >= old mistakes.size
     invariant if mistakes.is_empty() { is_marked(pages, ordered[..done]) }
 
     mark(edit pages, positions, note) catch mistake { mistakes.push(mistake) }

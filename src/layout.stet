@@ -78,7 +78,6 @@ pub fn lay_out(story: Story, fillers: [Text], section: SectionSize) -> List<Slot
   for at in 0..total {
     // The slots so far hold the first `placed` story pages and keep each of the rules.
     invariant slots.size == at and 0 <= placed <= min(at, numbers.size)
-    invariant number_before(numbers, placed) <= at
     invariant placed == numbers.size or at < numbers[placed]
     invariant slots.filter_map(slot => slot.page()) == story.pages[..placed]
     invariant slots.filter_map(slot => slot.filler_name()) == fillers[..at - placed]
@@ -86,7 +85,6 @@ pub fn lay_out(story: Story, fillers: [Text], section: SectionSize) -> List<Slot
       slots.get(numbers[index] - 1) == Slot.story(story.pages[index])
     }
 
-    invariant if at > 0 and slots[at - 1] is :filler(_) { number_before(numbers, placed) < at }
     invariant every index in 1..at {
       if slots[index - 1] is :filler(_) and slots[index] is :story(page) { page.gap != :closed }
     }

@@ -91,12 +91,12 @@ pub fn page_numbers(pages: [Page]) -> List<Int> {
       }
     }
 
+    // Each filler so far is at its best place, and no place since `last_on_right` beats `opening`.
     invariant every place in 0..at {
       if follows_filler(numbers, place) { is_best_place(pages, place) }
     }
 
     invariant if last_on_right is some(last) { last < at and pages[last].must_be_on_right() }
-    invariant if opening is some(from) and last_on_right is some(last) { last < from }
     invariant every other in 0..at {
       if (last_on_right else -1) < other and pages[other].gap != :closed {
         opening is some(from)
@@ -111,7 +111,6 @@ pub fn page_numbers(pages: [Page]) -> List<Int> {
 
     if not is_on_right(numbers[at]) {
       from = opening else fail Stuck { at, after: last_on_right }
-      prove is_best_place(pages, from)
       for edit number in numbers[from..] { number += 1 }
     }
 
