@@ -46,21 +46,45 @@ Without a note, fillers may go only before a chapter and at the end of the book.
 around a name that has spaces. A word that starts with `#` begins a comment.
 
 ## What's proved and what's tested
-**Proved,** of the layout, for any list of story pages with their spreads, surprises and places for
-fillers marked:
+**Proved of each chapter that's accepted,** from the list of its files and the notes that were read:
+- Its story is all of its page files but the ads, the corrections and what's ignored. Each is there
+  once, in the order of their names.
+- Each correction, spread, surprise and filler note reaches its page, and marks no other.
+- No ad, corrected page or ignored file is printed. Every other page file is, and only once.
+
+Files are told apart by their names, so a copy of an ad, or a link to it, needs a note of its own.
+
+**Proved of the layout,** for any list of story pages with those marks, and any list of fillers:
 - The story pages keep their order, and each appears exactly once.
 - A spread's halves face each other, with the first on the right, and a surprise follows a page turn.
 - Fillers go only where they're allowed, in their order, and none is used twice.
+- A filler goes at the latest chapter break that helps, or else at the latest other allowed place.
+  Those that only fill the last section go at the end.
 - The total is a multiple of the section size.
 - The layout is refused only if no book keeps these rules with the fillers at hand, and no such book
   is shorter.
 
-It's also proved that only the copying step writes files, and that it runs only after a preview of
-the same layout has been printed.
+**Proved of the steps between them:**
+- Each chapter that was found reaches the layout once, unchanged and in the order of their names.
+- The preview is made from that layout, for the section size that was asked for.
+- Copying starts only after the preview has been printed, and is given the same layout. It takes each
+  page in turn with its number, and succeeds only if all of them did.
+- Only copying writes files. It writes one folder, which it never asks to replace, and only after
+  finding that it's outside the book.
 
-**Checked on every run:** before the layout, that each half of a spread is next to its other half.
+**Checked on every run:** before the layout, that each half of a spread is still next to its other
+half once the chapters have been joined.
 
-**Only tested:** making that list from the folders and notes, which includes ordering the names,
-dropping ads and substituting corrections; the preview's text; and the copying, including that the
-folder appears whole or not at all after a kill, a power cut or a failing disk. Generated books are
-run through the whole command and compared with the rules.
+**Only tested,** since the proofs stop here:
+- Listing the folders, and telling pages, chapters and fillers from everything else.
+- Reading the notes' text, and matching names whose accents are spelled differently.
+- Which of two names comes first, and putting the fillers in that order.
+- That a chapter whose notes make sense is accepted.
+- The preview's text, and the name and bytes of each copy. So it's only tested that the folder is
+  exactly what the preview shows.
+- That the folder appears whole or not at all after a kill, a power cut, a failing disk or a second
+  run at the same time, and that a page which is saved during the copy isn't torn.
+
+Generated books are run through the whole command, and each one's preview and folder are compared
+with each other and with a separate model of the rules. A script also compares the preview and the
+folder of a book with 2,016 pages.
