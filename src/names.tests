@@ -106,3 +106,7 @@ test "names sort by their words and numbers, and tie only if those are the same"
     }
   }
 }
+
+test "a circled number or a fraction doesn't run into the number before it" {
+  expect is_rising(["ch1①", "ch1②", "ch2", "ch10", "ch10½", "ch13"], chapter_rank)
+}
