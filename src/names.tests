@@ -110,3 +110,12 @@ test "names sort by their words and numbers, and tie only if those are the same"
 test "a circled number or a fraction doesn't run into the number before it" {
   expect is_rising(["ch1①", "ch1②", "ch2", "ch10", "ch10½", "ch13"], chapter_rank)
 }
+
+test "no character but a digit changes the number that it's next to" {
+  for code in 1..0x20000 {
+    mark = Char.of(u32(code)) else continue
+    if unicode.is_digit(mark) { continue }
+    expect is_rising(["ch1{mark}", "ch2"], chapter_rank)
+    expect chapter_rank("ch{mark}10") == chapter_rank("ch{mark}-10")
+  }
+}
