@@ -27,11 +27,9 @@ pub type Rank = List<(Int, Int, Text)>
 type Part = number | word | further_number
 
 pub fn chapter_rank(name: Str) -> Rank {
-  // This also turns the full-width digits of Japanese names into plain ones.
-  chars = unicode.lower(unicode.nfkc(name)).char_list()
   var rank = List<(Int, Int, Text)>(), follows_number = false
-  for run in chars.chunks_by(char => kind_of(char)) {
-    text = run.map(char => "{char}").join("")
+  for run in plain_runs(name) {
+    text = text_of(run)
     match kind_of(run[0]) {
       :separator => {}
       :letter => {
@@ -52,6 +50,17 @@ pub fn chapter_rank(name: Str) -> Rank {
 }
 
 pub fn page_rank(name: Str) -> Rank { chapter_rank(name.cut_last('.').0) }
+
+// Splits a name into runs of one kind of character, in lower case and with full-width digits and
+// the like made plain. Its digits are split off first, or "1①" would become 11.
+fn plain_runs(name: Str) -> List<List<Char>> {
+  name.char_list().chunks_by(char => unicode.is_digit(char)).flat_map(piece => {
+    plain = unicode.lower(unicode.nfkc(text_of(piece))).char_list()
+    plain.chunks_by(char => kind_of(char)).map(run => copy run)
+  })
+}
+
+fn text_of(chars: [Char]) -> Text { chars.map(char => "{char}").join("") }
 
 type CharKind = digit | letter | separator
 
