@@ -119,3 +119,8 @@ test "no character but a digit changes the number that it's next to" {
     expect chapter_rank("ch{mark}10") == chapter_rank("ch{mark}-10")
   }
 }
+
+test "chapters that are numbered in kanji sort by their numbers" {
+  expect is_rising(["第一話", "第二話", "第三話", "第四話", "第十話", "第十一話"], chapter_rank)
+  expect is_rising(["第壱話", "第弐話", "第参話", "第伍話", "第拾話", "第弐拾話"], chapter_rank)
+}
