@@ -45,13 +45,13 @@ test "a half chapter follows its whole one, even if their names go on" {
 type Term = number(SmallNumber) | word(Word)
 type SmallNumber = Int where 0 <= it <= 11
 
-// These are in order. The kanji for 3 is before the one for 2, since they count as letters.
+// These are in order. The last two only begin with the kanji for 3 and 2, so they aren't numbers.
 table Word | plain: Str | other: Str {
   a        | "a"        | "A"
   ab       | "ab"       | "Ａb"
   ga       | "が"       | "か\u{3099}"
-  three    | "三"       | "三"
-  two      | "二"       | "二"
+  crescent | "三日月"   | "三日月"
+  couple   | "二人"     | "二人"
 }
 
 fn spell(terms: [Term], style: u8) -> Text {
@@ -123,4 +123,29 @@ test "no character but a digit changes the number that it's next to" {
 test "chapters that are numbered in kanji sort by their numbers" {
   expect is_rising(["第一話", "第二話", "第三話", "第四話", "第十話", "第十一話"], chapter_rank)
   expect is_rising(["第壱話", "第弐話", "第参話", "第伍話", "第拾話", "第弐拾話"], chapter_rank)
+}
+
+const kanji_digits: List<Text> = ["〇", "一", "二", "三", "四", "五", "六", "七", "八", "九"]
+
+// Writes 210 as 二百十, and as 二一〇.
+fn in_kanji(number: Int) -> [Text; 2] {
+  var with_units = "", by_digit = ""
+  for (size, unit) in [(1000, "千"), (100, "百"), (10, "十"), (1, "")] {
+    digit = number / size % 10
+    if number >= size { by_digit.add(kanji_digits[digit]) }
+    if digit > 1 or (digit == 1 and size == 1) { with_units.add(kanji_digits[digit]) }
+    if digit > 0 { with_units.add(unit) }
+  }
+
+  [with_units, by_digit]
+}
+
+test "a number has the same place in kanji as in digits" {
+  (start, end) =
+    each(("第", "話"), ("第", "夜"), ("其の", ""), ("", "話"), ("ch ", " Rain"), ("", ""))
+  for number in 1..=2100 {
+    for numeral in in_kanji(number) {
+      expect chapter_rank("{start}{numeral}{end}") == chapter_rank("{start}{number}{end}")
+    }
+  }
 }
