@@ -33,7 +33,9 @@
   the fillers are left out, and the preview lists them. Hidden names, Thumbs.db and desktop.ini are
   skipped everywhere.
 - Order ignores case, ASCII punctuation, leading zeros and a page's extension. Two chapters or story
-  pages that then tie, such as p1.png and p01.tif, are refused. Kanji numerals don't count as numbers.
+  pages that then tie, such as p1.png and p01.tif, are refused.
+- Kanji numerals count as numbers, as in 第十二話 or 十二話, but not where they only begin a word, as in
+  四コマ. A circled number is a number of its own, so ch1① is like ch1-1.
 - In that order, a number comes before a word, unless it follows another number: p10, p10a, p10.5, p11.
 - A chapter with no story pages is refused, and so is a book with no chapters. Notes are in UTF-8.
 - Any kind of line break ends a note or a comment, including a form feed and Unicode's separators.

@@ -1,5 +1,6 @@
 // What a file's name says: whether it's a page, and where it comes in the order.
 import unicode
+import ./kanji
 
 const page_extensions: List<Text> = [
   "ai", "avif", "bmp", "eps", "gif", "jp2", "jpeg", "jpg", "jxl", "pdf", "png", "psb", "psd", "svg",
@@ -51,11 +52,11 @@ pub fn chapter_rank(name: Str) -> Rank {
 
 pub fn page_rank(name: Str) -> Rank { chapter_rank(name.cut_last('.').0) }
 
-// Splits a name into runs of one kind of character, in lower case and with full-width digits and
-// the like made plain. Its digits are split off first, or "1①" would become 11.
+// Splits a name into runs of one kind of character, in lower case and with its numbers in plain
+// digits. Its own digits are split off first, or "1①" would become 11.
 fn plain_runs(name: Str) -> List<List<Char>> {
   name.char_list().chunks_by(char => unicode.is_digit(char)).flat_map(piece => {
-    plain = unicode.lower(unicode.nfkc(text_of(piece))).char_list()
+    plain = kanji.with_plain_numbers(unicode.lower(unicode.nfkc(text_of(piece)))).char_list()
     plain.chunks_by(char => kind_of(char)).map(run => copy run)
   })
 }

@@ -149,3 +149,13 @@ test "a number has the same place in kanji as in digits" {
     }
   }
 }
+
+test "a word that begins with a numeral isn't put among the numbered chapters" {
+  expect is_rising(["01", "10_七人の侍", "10.5", "四コマ"], chapter_rank)
+}
+
+test "formal numerals have the same values as plain ones" {
+  for number, numeral in "零壱弐参肆伍陸漆捌玖拾".char_list() {
+    expect page_rank("{numeral}.png") == page_rank("{number}.png")
+  }
+}

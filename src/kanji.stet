@@ -1,0 +1,62 @@
+// Reads the numbers in a name that are written in kanji.
+import unicode
+
+// The kanji that say what a number counts, such as 話 for chapters.
+const counters: List<Char> = ['話', '回', '章', '巻', '頁']
+
+// The second kanji of a pair is the formal one.
+table value_of(char: Char) -> Int? {
+  '〇' or '零' => 0
+  '一' or '壱' => 1
+  '二' or '弐' => 2
+  '三' or '参' => 3
+  '四' or '肆' => 4
+  '五' or '伍' => 5
+  '六' or '陸' => 6
+  '七' or '漆' => 7
+  '八' or '捌' => 8
+  '九' or '玖' => 9
+  '十' or '拾' => 10
+  '百' or '佰' => 100
+  '千' or '仟' => 1000
+  else         => none
+}
+
+// Turns "第十二話" into "第_12_話". The underscores keep the number apart from any digits beside
+// it.
+pub fn with_plain_numbers(name: Str) -> Text {
+  chars = name.char_list()
+  var plain = "", at = 0
+  for run in chars.chunks_by(char => value_of(char) is none) {
+    values = run.filter_map(char => value_of(char))
+    if values.is_empty() or begins_word(chars.get(at - 1), chars.get(at + run.size)) {
+      for char in run { plain.push_char(char) }
+    } else {
+      plain.add("_{digits_of(values)}_")
+    }
+
+    at += run.size
+  }
+
+  plain
+}
+
+// Whether a numeral between these characters is just the start of a word, as in 四コマ, which
+// mustn't be taken for chapter 4.
+fn begins_word(before: Char?, after: Char?) -> Bool {
+  if before is some(char) and unicode.is_letter(char) { return false }
+  after is some(next) and unicode.is_letter(next) and not counters.has(next)
+}
+
+// A number is written digit by digit, as in 二一〇, or with units, as in 二百十.
+fn digits_of(values: [Int]) -> Text {
+  if values.all(value => value < 10) { return values.map(value => "{value}").join("") }
+
+  var total = 0
+  var digit: Int? = none
+  for value in values {
+    if value < 10 { digit = value } else { total += (digit.take() else 1) * value }
+  }
+
+  "{total + (digit else 0)}"
+}
