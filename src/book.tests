@@ -97,3 +97,11 @@ test "all but clutter is a story page, a filler or listed as left out" (missing:
   expect book.fillers.map(name => "fillers/{name}") == paths_with(:filler, present)
   expect book.left_out == paths_with(:left_out, present)
 }
+
+test "a title that starts with a number doesn't put its chapter after the half chapter" {
+  put("ch10 7 Samurai", "1.png")
+  put("ch10.5 Bonus", "1.png")
+  expect read("book") fails Refusal {
+    messages: ["can't tell whether ch10.5 Bonus or ch10 7 Samurai comes first"],
+  }
+}
