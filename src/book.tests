@@ -105,3 +105,26 @@ test "a title that starts with a number doesn't put its chapter after the half c
     messages: ["can't tell whether ch10.5 Bonus or ch10 7 Samurai comes first"],
   }
 }
+
+test "whatever its title, a chapter is never put after its half chapter" {
+  separator = each(" ", "_", " - ", ". ", "\u{3000}", " #")
+  title = each("Rain", "3 Kings", "5 Aces", "5 Rings", "20th Century", "1984", "七", "七人の侍")
+  whole = "ch10{separator}{title}"
+  half = "ch10.5{each("", "{separator}Bonus")}"
+  for name in [whole, half] { put(name, "1.png") }
+
+  book = read("book") catch Refusal(refusal) {
+    expect title is not "Rain" | "七人の侍" | "3 Kings"
+    expect refusal.messages == ["can't tell whether {half} or {whole} comes first"]
+    return
+  }
+
+  expect book.chapters.map(found => found.name) == [whole, half]
+}
+
+test "chapters in parts keep their order, whatever is between their numbers" {
+  separator = each(" ", "_", "-", ".")
+  chapter_names = [(1, 9), (1, 10), (2, 1)].map(((whole, part)) => "ch{whole}{separator}{part}")
+  for name in chapter_names { put(name, "1.png") }
+  expect read("book").chapters.map(found => found.name) == chapter_names
+}
