@@ -37,6 +37,8 @@
 - Kanji numerals count as numbers, as in 第十二話 or 十二話, but not where they only begin a word, as in
   四コマ. A circled number is a number of its own, so ch1① is like ch1-1.
 - In that order, a number comes before a word, unless it follows another number: p10, p10a, p10.5, p11.
+  If a title's number may have put a chapter after its half chapter, as with "ch10 7 Samurai" and
+  ch10.5, the book is refused. Naming it "ch10.0 7 Samurai" settles it.
 - A chapter with no story pages is refused, and so is a book with no chapters. Notes are in UTF-8.
 - Any kind of line break ends a note or a comment, including a form feed and Unicode's separators.
 - Links are followed inside the book's folder. One that leads out of it is denied.

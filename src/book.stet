@@ -133,9 +133,11 @@ fn read_chapters(folder: Path, chapter_names: [Text]) -> List<Chapter> {
     fail Refusal { messages: ["{folder} has no chapter folders"] }
   }
 
+  ties = names.ties(ordered, names.chapter_rank)
+  in_doubt = ties + names.doubtful_halves(ordered).filter(pair => not ties.has(pair))
+
   var chapters = List<Chapter>()
-  var messages = names.ties(ordered, names.chapter_rank)
-    .map(((a, b)) => "can't tell whether {a} or {b} comes first")
+  var messages = in_doubt.map(((a, b)) => "can't tell whether {a} or {b} comes first")
   prove if messages.is_empty() { are_in_order(ordered) }
   spec has_ties = not messages.is_empty()
   for done, name in ordered {

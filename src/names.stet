@@ -25,24 +25,26 @@ pub type Rank = List<(Int, Int, Text)>
 
 // The kinds of part in a Rank, in their order. A number that follows another comes after any word,
 // so that "ch10 The Gate" is before "ch10.5 Bonus".
-type Part = number | word | further_number
+type Part = number | word | further_number | fraction
 
-pub fn chapter_rank(name: Str) -> Rank {
-  var rank = List<(Int, Int, Text)>(), follows_number = false
+pub fn chapter_rank(name: Str) -> Rank { rank_of(name, after_point: :further_number) }
+
+// `after_point` is the kind of part that the 5 in 10.5 is taken for.
+fn rank_of(name: Str, after_point: Part) -> Rank {
+  var rank = List<(Int, Int, Text)>(), next_number = Part.number
   for run in plain_runs(name) {
     text = text_of(run)
     match kind_of(run[0]) {
-      :separator => {}
+      :separator => if text == "." and next_number is :further_number { next_number = after_point }
       :letter => {
         rank.push((Int(Part.word), 0, text))
-        follows_number = false
+        next_number = :number
       }
       :digit => {
         // Comparing sizes and then digits works for numbers of any length.
         digits = text[text.skip(0, "0")..]
-        kind: Part = if follows_number { :further_number } else { :number }
-        rank.push((Int(kind), digits.size, digits))
-        follows_number = true
+        rank.push((Int(next_number), digits.size, digits))
+        next_number = :further_number
       }
     }
   }
@@ -100,6 +102,19 @@ pub fn ties(sorted: [Text], rank: fn(Str) -> Rank) -> List<(Text, Text)> {
   var found = List<(Text, Text)>()
   for at in 1..sorted.size {
     if rank(sorted[at - 1]) == rank(sorted[at]) { found.push((sorted[at - 1], sorted[at])) }
+  }
+
+  found
+}
+
+// Returns the neighbors in a sorted list of chapters that would change places if only a point could
+// make a half chapter. The 7 in "ch10 7 Samurai" may put it after ch10.5, or be part of its title.
+pub fn doubtful_halves(sorted: [Text]) -> List<(Text, Text)> {
+  var found = List<(Text, Text)>()
+  for at in 1..sorted.size {
+    if rank_of(sorted[at - 1], :fraction) > rank_of(sorted[at], :fraction) {
+      found.push((sorted[at - 1], sorted[at]))
+    }
   }
 
   found
