@@ -300,3 +300,14 @@ test "a book that can be made needs just so many fillers, and leaves any others"
     if needed > 0 { check_book("short", possible, needed - 1, section) }
   })
 }
+
+test "a chapter whose name starts with a dot isn't dropped without a word" with scenarios {
+  with_machine(() => {
+    put("ch1", "1.png", "")
+    put("...and then", "1.png", "")
+    expect run_command("book -s 1").stdout.lines().last_items(2) == [
+      "Left out ...and then, since its name starts with a dot",
+      "1 page in 1 section of 1: 1 of story, and 0 of 0 fillers",
+    ]
+  })
+}
