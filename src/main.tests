@@ -311,3 +311,19 @@ test "a chapter whose name starts with a dot isn't dropped without a word" with 
     ]
   })
 }
+
+test "however a page or its folder is named, the preview accounts for it" with scenarios {
+  start = each("", ".", "..", ".hack", "_", "~", "#")
+  (folder, file, shown) = each(
+    ("ch1", "{start}2.png", "ch1/{start}2.png"),
+    ("fillers", "{start}2.png", "fillers/{start}2.png"),
+    ("{start}ch2", "1.png", "{start}ch2"),
+  )
+
+  with_machine(() => {
+    put("ch1", "1.png", "")
+    put("fillers", "z.png")
+    put(folder, file, "")
+    expect run_command("book -s 2").stdout.contains(shown)
+  })
+}
