@@ -31,7 +31,7 @@
   or webp, in either case. A copy keeps its extension, in lower case.
 - Anything else in a chapter is refused unless it's ignored. Other files beside the chapters or among
   the fillers are left out, and the preview lists them. Hidden names, Thumbs.db and desktop.ini are
-  skipped everywhere.
+  skipped everywhere. The preview lists the hidden ones too, apart from a Mac's .DS_Store and ._ files.
 - Order ignores case, ASCII punctuation, leading zeros and a page's extension. Two chapters or story
   pages that then tie, such as p1.png and p01.tif, are refused.
 - Kanji numerals count as numbers, as in 第十二話 or 十二話, but not where they only begin a word, as in

@@ -14,6 +14,7 @@ pub data Book {
   chapters: List<Chapter>,
   fillers: List<Text>,
   left_out: List<Text> = [],  // what's neither a chapter nor a filler
+  hidden: List<Text> = [],    // what was skipped for the dot at the start of its name
 }
 
 // The book can't be made as it stands. Each message names something to mend.
@@ -82,10 +83,15 @@ pub fn read(folder: Path) -> Book {
   }
 
   var book = Book { chapters: [], fillers: [] }, chapter_names = List<Text>()
+  book.hidden = list_hidden(folder)
   for name in list_without_clutter(folder) {
     if kind_of("{folder}/{name}") is not :folder {
       book.left_out.push(name)
-    } else if name == fillers_folder {
+      continue
+    }
+
+    book.hidden.append(list_hidden("{folder}/{name}").map(inner => "{name}/{inner}"))
+    if name == fillers_folder {
       for entry in list_entries(folder, name) {
         if entry.is_page {
           book.fillers.push(entry.name)
@@ -201,6 +207,10 @@ fn list_entries(book_folder: Path, folder: Str) -> List<Entry> {
 
 fn list_without_clutter(folder: Path) -> List<Text> {
   io.list_names(folder).filter(name => not names.is_clutter(name))
+}
+
+fn list_hidden(folder: Path) -> List<Text> {
+  io.list_names(folder).filter(name => names.is_hidden_work(name))
 }
 
 // A broken link is a failure, since it may stand for a page or a whole chapter.

@@ -10,7 +10,7 @@ fn put(folder: Str, listing: Str, notes_text: Str? = "") {
 
 test "reads chapters and fillers in order, and skips clutter" {
   put("ch10", "1.png Thumbs.db")
-  put("ch9", "1.png 2.png ._2.png", "ad 1.png")
+  put("ch9", "1.png 2.png ._2.png .DS_Store", "ad 1.png")
   put("fillers", "10.png 2.png list.txt", none)
   put(".git", "HEAD", none)
   Fs.files["book/ch11.zip"] = []
@@ -19,6 +19,7 @@ test "reads chapters and fillers in order, and skips clutter" {
   expect book.story().pages.map(page => "{page.chapter}/{page.name}") == ["ch9/2.png", "ch10/1.png"]
   expect book.fillers == ["2.png", "10.png"]
   expect book.left_out == ["ch11.zip", "fillers/list.txt"]
+  expect book.hidden == [".git"]
 }
 
 test "reports the mistakes of every chapter at once" {

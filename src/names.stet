@@ -17,6 +17,11 @@ pub fn is_clutter(name: Str) -> Bool {
   name.starts_with(".") or name.lower_ascii() is "thumbs.db" | "desktop.ini"
 }
 
+// Whether it's hidden and may be someone's work, unlike the files that a Mac makes for itself.
+pub fn is_hidden_work(name: Str) -> Bool {
+  name.starts_with(".") and not name.starts_with("._") and name != ".DS_Store"
+}
+
 // A Mac may spell "が" as two characters in a file's name, where an editor writes one.
 pub fn normalized(name: Str) -> Text { unicode.nfc(name) }
 

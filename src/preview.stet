@@ -62,6 +62,10 @@ fn summary(source: Book, slots: [Slot], section: SectionSize) -> List<Text> {
     lines.push("Left out {name}, which isn't a chapter or a filler")
   }
 
+  for name in source.hidden {
+    lines.push("Left out {name}, since its name starts with a dot")
+  }
+
   lines.push("{pages} in {sections} of {section}: {story_pages} of story, and {fillers}")
   lines.map(line => printf.replace_control_chars(line))
 }
