@@ -129,3 +129,9 @@ test "chapters in parts keep their order, whatever is between their numbers" {
   for name in chapter_names { put(name, "1.png") }
   expect read("book").chapters.map(found => found.name) == chapter_names
 }
+
+test "a link that leads nowhere can be ignored, even if it's named like a page" {
+  put("ch1", "1.png", "ignore master.psd")
+  file_details.make_symlink("gone", "book/ch1/master.psd")
+  expect read("book").story().pages.map(page => page.name) == ["1.png"]
+}
