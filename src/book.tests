@@ -135,3 +135,18 @@ test "a link that leads nowhere can be ignored, even if it's named like a page" 
   file_details.make_symlink("gone", "book/ch1/master.psd")
   expect read("book").story().pages.map(page => page.name) == ["1.png"]
 }
+
+type Thing = file | folder | broken_link | looped_link
+
+test "whatever is in a chapter's folder, ignoring it leaves the story as it was" {
+  name = each("2.png", "script.doc", ".2.png", "._1.png", "Thumbs.db", "か\u{3099}.psd")
+  put("ch1", "1.png", "ignore {name}")
+  match each(Thing.all) {
+    :file => put("ch1", name, none)
+    :folder => put("ch1/{name}", "3.png")
+    :broken_link => file_details.make_symlink("gone", "book/ch1/{name}")
+    :looped_link => file_details.make_symlink("./{name}", "book/ch1/{name}")
+  }
+
+  expect read("book").story().pages.map(page => page.name) == ["1.png"]
+}
