@@ -84,7 +84,8 @@ pub fn read(folder: Path) -> Book {
 
   var book = Book { chapters: [], fillers: [] }, chapter_names = List<Text>()
   book.hidden = list_hidden(folder)
-  for name in list_without_clutter(folder) {
+  for name in io.list_names(folder) {
+    if names.is_clutter(name) { continue }
     if kind_of("{folder}/{name}") is not :folder {
       book.left_out.push(name)
       continue
@@ -92,7 +93,7 @@ pub fn read(folder: Path) -> Book {
 
     book.hidden.append(list_hidden("{folder}/{name}").map(inner => "{name}/{inner}"))
     if name == fillers_folder {
-      for entry in list_entries(folder, name) {
+      for entry in list_entries(folder, name, ignored: Set()) {
         if entry.is_page {
           book.fillers.push(entry.name)
         } else {
@@ -183,7 +184,8 @@ fn read_chapter(book_folder: Path, name: Str) -> Chapter {
 
   notes_text = io.read(notes_path).into_text()
     else fail only_mistake("{notes.file_name} has to be saved as UTF-8")
-  chapter.assemble(name, list_entries(book_folder, name), notes_text)
+  entries = list_entries(book_folder, name, notes.ignored_files(notes_text))
+  chapter.assemble(name, entries, notes_text)
 }
 
 fn only_mistake(message: Str) -> chapter.Mistakes {
@@ -195,18 +197,20 @@ fn describe(chapter_name: Str, mistake: notes.Mistake) -> Text {
   "{chapter_name}/{notes.file_name}:{line}: {mistake.message}"
 }
 
-// Only what's named like a page is looked up, so anything else can be ignored, even a broken link.
-fn list_entries(book_folder: Path, folder: Str) -> List<Entry> {
-  list_without_clutter("{book_folder}/{folder}").map(name => {
-    Entry {
-      name,
-      is_page: names.is_page(name) and kind_of(path_of(book_folder, folder, name)) is :file,
+// What's ignored isn't looked up, since it may be a broken link. It's listed even if it's clutter,
+// so that its note finds it.
+fn list_entries(book_folder: Path, folder: Str, ignored: Set<Text>) -> List<Entry> {
+  var entries = List<Entry>()
+  for name in io.list_names("{book_folder}/{folder}") {
+    if ignored.has(names.normalized(name)) {
+      entries.push(Entry { name, is_page: names.is_page(name) })
+    } else if not names.is_clutter(name) {
+      is_page = names.is_page(name) and kind_of(path_of(book_folder, folder, name)) is :file
+      entries.push(Entry { name, is_page })
     }
-  })
-}
+  }
 
-fn list_without_clutter(folder: Path) -> List<Text> {
-  io.list_names(folder).filter(name => not names.is_clutter(name))
+  entries
 }
 
 fn list_hidden(folder: Path) -> List<Text> {

@@ -145,7 +145,10 @@ test "whatever is in a chapter's folder, ignoring it leaves the story as it was"
     :file => put("ch1", name, none)
     :folder => put("ch1/{name}", "3.png")
     :broken_link => file_details.make_symlink("gone", "book/ch1/{name}")
-    :looped_link => file_details.make_symlink("./{name}", "book/ch1/{name}")
+    :looped_link => {
+      file_details.make_symlink(".loop", "book/ch1/{name}")
+      file_details.make_symlink(".loop", "book/ch1/.loop")
+    }
   }
 
   expect read("book").story().pages.map(page => page.name) == ["1.png"]

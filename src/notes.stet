@@ -44,6 +44,10 @@ pub fn parse(text: Str) -> Parsed {
   Parsed { notes, mistakes }
 }
 
+pub fn ignored_files(text: Str) -> Set<Text> {
+  Set.of(parse(text).notes.filter(note => note.keyword is :ignore).map(note => note.files[0]))
+}
+
 fn parse_line(text: Str, line: Int) -> Note? {
   words = split_words(text) else fail Mistake { line, message: "a quotation mark isn't closed" }
   word = try words.first()
