@@ -62,6 +62,18 @@ expect_text err 'denied'
 [ ! -e leaked ]
 rm book/ch1/5.png
 
+# A link doesn't get an ad printed, or a chapter printed twice.
+ln -s ../ch1/2.png book/fillers/0.png
+expect_exit 1 "$PROGRAM" book --section 1
+expect_text err 'fillers/0.png is the same file as ch1/2.png'
+rm book/fillers/0.png
+
+ln -s ch1 book/latest
+echo b > book/fillers/b.jpg
+expect_exit 1 "$PROGRAM" book --section 1
+expect_text err 'latest/1.png is the same file as ch1/1.png'
+rm book/latest book/fillers/b.jpg
+
 echo linked > book/spare.png
 ln -s ../spare.png book/ch1/5.png
 mv book/ch1/notes.txt book/ch1-notes.txt
