@@ -41,7 +41,8 @@
   ch10.5, the book is refused. Naming it "ch10.0 7 Samurai" settles it.
 - A chapter with no story pages is refused, and so is a book with no chapters. Notes are in UTF-8.
 - Any kind of line break ends a note or a comment, including a form feed and Unicode's separators.
-- Links are followed inside the book's folder. One that leads out of it is denied.
+- Links are followed inside the book's folder. One that leads out of it is denied, unless it's
+  ignored. A book is refused if a link would print an ad, a corrected page, or any file twice.
 - The section size is any whole number from 1 up, and has no default.
 - A page that's saved again while it's being read stops the copy. The copies have the permissions of
   any new file.

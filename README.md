@@ -52,7 +52,8 @@ around a name that has spaces. A word that starts with `#` begins a comment.
 - Each correction, spread, surprise and filler note reaches its page, and marks no other.
 - No ad, corrected page or ignored file is printed. Every other page file is, and only once.
 
-Files are told apart by their names, so a copy of an ad, or a link to it, needs a note of its own.
+These claims tell files apart by their names, so a copy of an ad, or a hard link to it, needs a note
+of its own.
 
 **Proved of the layout,** for any list of story pages with those marks, and any list of fillers:
 - The story pages keep their order, and each appears exactly once.
@@ -73,7 +74,9 @@ Files are told apart by their names, so a copy of an ad, or a link to it, needs 
   finding that it's outside the book.
 
 **Checked on every run:** before the layout, that each half of a spread is still next to its other
-half once the chapters have been joined.
+half once the chapters have been joined. And before the preview, that no symbolic link gets an ad or
+a corrected page printed, or any file printed twice. The comparison is proved, but gathering those
+files and following their links is only tested.
 
 **Only tested,** since the proofs stop here:
 - Listing the folders, and telling pages, chapters and fillers from everything else.

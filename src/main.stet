@@ -4,6 +4,7 @@ import io
 import printf
 import ./book
 import ./layout
+import ./links
 import ./preview
 import ./printer_folder
 
@@ -22,6 +23,13 @@ claim before preview.render(source, slots, section) {
     and identical(laid_out, source)
     and size == section
     and pages == slots
+}
+
+// Their links have been checked.
+claim before preview.render(source, slots, _) {
+  last links.refuse_repeats(book_folder, checked, slots) returned _
+    and identical(checked, source)
+    and last book.read(book_folder) returned _
 }
 
 // They're copied from that book, and never into it.
@@ -51,13 +59,12 @@ table Exit    | code: u8 {
 type Failure { exit: Exit, messages: List<Text> }
 
 fn run(options: Options) {
-  source = book.read(options.book.path()) catch io.Error(e) {
-    fail Failure { exit: :unreadable, messages: [e.unquoted()] }
-  }
-
+  book_folder = options.book.path()
+  source = book.read(book_folder)
   slots = source.lay_out(options.section)
+  links.refuse_repeats(book_folder, source, slots)
   print(preview.render(source, slots, options.section))
-  if options.out is some(out) { copy_out(options.book.path(), slots, out.path()) }
+  if options.out is some(out) { copy_out(book_folder, slots, out.path()) }
 }
 
 fn copy_out(book_folder: Path, slots: [layout.Slot], out: Path) {
@@ -101,6 +108,7 @@ fn main() -> u8 {
   run(options) catch e {
     return match e {
       book.Refusal(refusal) => report(:refused, refusal.messages)
+      io.Error(problem) => report(:unreadable, [problem.unquoted()])
       Failure(failure) => report(failure.exit, failure.messages)
     }
   }
