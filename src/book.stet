@@ -176,6 +176,15 @@ fn read_chapter(book_folder: Path, name: Str) -> Chapter {
       and identical(assembled, result)
   }
 
+  // It's assembled from the whole of its own listing, and the whole of its own notes.
+  claim before chapter.assemble(_, listed, text) {
+    last list_entries(book_folder, name, _) returned found
+      and found == listed
+      and last path_of(book_folder, name, notes.file_name) returned path
+      and last io.read(path, _) returned contents
+      and contents == text.bytes
+  }
+
   // If notes were optional, a chapter that had lost them would be printed with its ads.
   notes_path = path_of(book_folder, name, notes.file_name)
   if io.stat(notes_path)?.kind != :file {

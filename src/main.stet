@@ -59,6 +59,10 @@ table Exit    | code: u8 {
 type Failure { exit: Exit, messages: List<Text> }
 
 fn run(options: Options) {
+  // It only succeeds once it has done all that was asked for.
+  claim if succeeds { preview.render returned _ }
+  claim if succeeds and options.out is not none { printer_folder.save returned _ }
+
   book_folder = options.book.path()
   source = book.read(book_folder)
   slots = source.lay_out(options.section)

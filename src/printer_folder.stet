@@ -52,6 +52,17 @@ fn copy_page(
   number: Int,
   total: Int,
 ) {
+  // It opens the file that this slot prints, and names the copy for this number.
+  claim before io.open(opened) {
+    last book.path_of(book_folder, from, file) returned path
+      and path == opened
+      and (from, file) == book.source_of(slot)
+  }
+
+  claim before file_trees.TreeWriter.add_file(_, added, _) {
+    last file_name(number, total, _) returned numbered and numbered == added
+  }
+
   // A page that's saved again while it's being read isn't passed off as whole.
   claim if succeeds { io.File.fail_if_changed returned _ }
 
