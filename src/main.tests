@@ -327,3 +327,22 @@ test "however a page or its folder is named, the preview accounts for it" with s
     expect run_command("book -s 2").stdout.contains(shown)
   })
 }
+
+const example = embed "../example/"
+
+test "the example book is previewed as README.md shows" with scenarios {
+  with_machine(() => {
+    for (name, contents) in example { write_file("example/{name}", contents) }
+    expect run_command("example --section 8").stdout.lines() == [
+      "                left page | right page (read first)",
+      "            ch9/p1.svg  1 | (front cover)",
+      "   ch9/p3.svg [spread]  3 | 2  ch9/p2.svg [spread]",
+      "fillers/1-sketches.svg  5 | 4  ch9/p5.svg",
+      "           ch10/p2.svg  7 | 6  ch10/p1-fixed.svg [corrects p1.svg]",
+      "             (back cover) | 8  ch10/p3.svg [surprise]",
+      "",
+      "Dropped the ad ch9/p4.svg",
+      "8 pages in 1 section of 8: 7 of story, and 1 of 2 fillers",
+    ]
+  })
+}
