@@ -49,6 +49,7 @@ fn find_repeats(printed: [Followed], dropped: [Followed]) -> List<Text> {
   }
 
   for done, file in printed {
+    // There's a message as soon as one of the files so far is a repeat.
     invariant messages.is_empty() == has_no_repeats(printed[..done], dropped)
     invariant every target: Text {
       seen.has(target) == (leads_to(dropped, target) or leads_to(printed[..done], target))
