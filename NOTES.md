@@ -9,6 +9,16 @@
 - **May a filler be used twice?** Here it may not, and no blank page is ever made up.
 - **Can a spread be one wide file?** Here it's always two files. No file is looked into, so each
   counts as one page, even a PDF that has several.
+- **Should a damaged page be refused?** Here it's copied as it is, even if it has no bytes at all.
+- **What gives the order where the names' numbers don't?** Here words go in the order of their
+  characters, with no warning. So ch2 is before "Chapter 1", IX before V, and 中編 before 前編. Kanji
+  and full-width digits aren't read in a name that isn't UTF-8. And ch10.25 is after ch10.5, just as
+  ch10.10 is after ch10.9. The alternative is a list of the chapters, required where a word decides.
+- **Is a copy of an ad still an ad?** Here a copy or a hard link is a page of its own. Comparing
+  contents would catch an ad that only one chapter's notes mention, but a preview would have to
+  read the pages.
+- **Must the copy match an earlier preview?** Here a run with `--out` reads and previews the book
+  afresh, and copies without asking. It could ask first.
 
 ## Rules that must always hold
 1. Every story page is in the book exactly once, and in its order.
@@ -46,5 +56,9 @@
 - The section size is any whole number from 1 up, and has no default.
 - A page that's saved again while it's being read stops the copy. The copies have the permissions of
   any new file.
+- A notes.txt among the fillers isn't read. The preview lists it as left out.
+- `--out` can't be `.` or a link, even to an empty folder.
+- If only the closing "Copied" line can't be printed, as after `| head`, the exit code is 3 though the
+  folder is whole.
 - The folder that holds `--out` has to exist. A run that's killed leaves a hidden
   `.partial-tree-of-NAME` there, which the next run with that `--out` removes.

@@ -18,8 +18,9 @@ Build it with `stet release -o out/stager`, and try it on the book in example/:
     Dropped the ad ch9/p4.svg
     8 pages in 1 section of 8: 7 of story, and 1 of 2 fillers
 
-Read the preview: an ad or a correction that no note mentions is taken for a story page. When it's
-right, add `--out` to get 001.svg to 008.svg. The folder has to be new or empty, and outside the book.
+Read the preview: the order comes from the names alone, and an ad or a correction that no note
+mentions is taken for a story page. When it's right, add `--out` to get 001.svg to 008.svg. The
+folder has to be new or empty, and outside the book.
 
     $ out/stager example --section 8 --out out/printer
 
@@ -58,7 +59,7 @@ of its own.
 **Proved of the layout,** for any list of story pages with those marks, and any list of fillers:
 - The story pages keep their order, and each appears exactly once.
 - A spread's halves face each other, with the first on the right, and a surprise follows a page turn.
-- Fillers go only where they're allowed, in their order, and none is used twice.
+- Fillers go only where they're allowed, in their order, and no entry of the list is used twice.
 - A filler goes at the latest chapter break that helps, or else at the latest other allowed place.
   Those that only fill the last section go at the end.
 - The total is a multiple of the section size.
@@ -66,10 +67,13 @@ of its own.
   is shorter.
 
 **Proved of the steps between them:**
-- Each chapter that was found reaches the layout once, unchanged and in the order of their names.
+- A chapter is assembled from all of its own listing, and all of its own notes.txt.
+- Each chapter that's passed on to be read reaches the layout once, unchanged and in the order of
+  their names.
 - The preview is made from that layout, for the section size that was asked for.
 - Copying starts only after the preview has been printed, and is given the same layout. It takes each
-  page in turn with its number, and succeeds only if all of them did.
+  page in turn with its number, opens its correction if it has one, and succeeds only if all of
+  them did. A run with `--out` succeeds only if the copy did.
 - Only copying writes files. It writes one folder, which it never asks to replace, and only after
   finding that it's outside the book.
 
@@ -79,10 +83,11 @@ a corrected page printed, or any file printed twice. The comparison is proved, b
 files and following their links is only tested.
 
 **Only tested,** since the proofs stop here:
-- Listing the folders, and telling pages, chapters and fillers from everything else.
+- Listing the folders, telling pages, chapters and fillers from everything else, and passing each
+  of them on once.
 - Reading the notes' text, and matching names whose accents are spelled differently.
 - Which of two names comes first, and putting the fillers in that order.
-- That a chapter whose notes make sense is accepted.
+- That a chapter whose notes make sense is accepted, and the exit codes.
 - The preview's text, and the name and bytes of each copy. So it's only tested that the folder is
   exactly what the preview shows.
 - That the folder appears whole or not at all after a kill, a power cut, a failing disk or a second
