@@ -1,24 +1,11 @@
 # Notes
 
 ## Open questions about the spec
-- **Where are fillers allowed?** The spec doesn't say. Here they may go before each chapter and at
-  the end of the book. A chapter's notes can open a place inside it, or close the one before it. The
-  place of a dropped advertisement isn't open unless the notes say so.
-- **Which side is page 1 on?** Here it's always alone on the left, as in any book that's bound on the
-  right. So even pages are on the right, and 2 faces 3. Covers aren't part of the folder.
-- **May a filler be used twice?** Here it may not, and no blank page is ever made up.
-- **Can a spread be one wide file?** Here it's always two files. No file is looked into, so each
-  counts as one page, even a PDF that has several.
 - **Should a damaged page be refused?** Here it's copied as it is, even if it has no bytes at all.
 - **What gives the order where the names' numbers don't?** Here words go in the order of their
   characters, with no warning. So ch2 is before "Chapter 1", IX before V, and 中編 before 前編. Kanji
   and full-width digits aren't read in a name that isn't UTF-8. And ch10.25 is after ch10.5, just as
   ch10.10 is after ch10.9. The alternative is a list of the chapters, required where a word decides.
-- **Is a copy of an ad still an ad?** Here a copy or a hard link is a page of its own. Comparing
-  contents would catch an ad that only one chapter's notes mention, but a preview would have to
-  read the pages.
-- **Must the copy match an earlier preview?** Here a run with `--out` reads and previews the book
-  afresh, and copies without asking. It could ask first.
 
 ## Rules that must always hold
 1. Every story page is in the book exactly once, and in its order.
@@ -31,6 +18,14 @@
    files is changed or lost in making it.
 
 ## Other rules that a user would notice
+- Page 1 is alone on the left, as in any book that's bound on the right. So even pages are on the
+  right, and 2 faces 3. Covers aren't part of the folder.
+- Fillers may go before each chapter and at the end of the book. A chapter's notes can open a place
+  inside it, or close the one before it. The place of a dropped ad isn't open unless they say so.
+- No filler is used twice, and no blank page is ever made up.
+- A spread is always two files. Each file counts as one page, even a PDF that has several.
+- A copy or a hard link of an ad is a page of its own.
+- A run with `--out` reads and previews the book afresh, and copies without asking.
 - A filler that's needed for a spread or a surprise goes at the latest chapter break that helps, or
   else at the latest other allowed place. Those that fill the last section go at the end.
 - A surprise on either half of a spread is about the whole spread.
