@@ -16,6 +16,8 @@
 6. The number of pages is a multiple of the printer's section size.
 7. The printer's folder is exactly what the preview shows, or isn't there at all, and none of my
    files is changed or lost in making it.
+8. Every chapter is printed exactly once, in the order of my list if there is one, or else the book
+   is refused.
 
 ## Other rules that a user would notice
 - Page 1 is alone on the left, as in any book that's bound on the right. So even pages are on the
@@ -44,6 +46,8 @@
 - In that order, a number comes before a word, unless it follows another number: p10, p10a, p10.5, p11.
   If a title's number may have put a chapter after its half chapter, as with "ch10 7 Samurai" and
   ch10.5, the book is refused. Naming it "ch10.0 7 Samurai" settles it.
+- chapters.txt is read only if it's a file, or a link to one, with exactly that name. Its lines match
+  folders in the same case. It can't bring in a hidden folder, and an empty one lists no chapter.
 - A chapter with no story pages is refused, and so is a book with no chapters. Notes are in UTF-8.
 - Any kind of line break ends a note or a comment, including a form feed and Unicode's separators.
 - Links are followed inside the book's folder. One that leads out of it is denied, unless it's

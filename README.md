@@ -18,8 +18,8 @@ Build it with `stet release -o out/stager`, and try it on the book in example/:
     Dropped the ad ch9/p4.svg
     8 pages in 1 section of 8: 7 of story, and 1 of 2 fillers
 
-Read the preview: the order comes from the names alone, and an ad or a correction that no note
-mentions is taken for a story page. When it's right, add `--out` to get 001.svg to 008.svg. The
+Read the preview: the pages' order comes from their names alone, and an ad or a correction that no
+note mentions is taken for a story page. When it's right, add `--out` to get 001.svg to 008.svg. The
 folder has to be new or empty, and outside the book.
 
     $ out/stager example --section 8 --out out/printer
@@ -29,9 +29,8 @@ be read, and 3 if the preview or the copy couldn't be written.
 
 ## The book's folder
 It holds a folder for each chapter, and `fillers/`, whose pages are each used at most once.
-Chapters, pages and fillers go in the order of their names, with 9 before 10. So name a prologue
-something like `ch0`. Each chapter has its page files (pictures or PDFs, one page in each) and a
-`notes.txt`, which may be empty:
+Each chapter has its page files (pictures or PDFs, one page in each) and a `notes.txt`, which may be
+empty:
 
 | Note | Meaning |
 |-|-|
@@ -45,6 +44,22 @@ something like `ch0`. Each chapter has its page files (pictures or PDFs, one pag
 
 Without a note, fillers may go only before a chapter and at the end of the book. Put double quotes
 around a name that has spaces. A word that starts with `#` begins a comment.
+
+## The order
+To give the chapters' order, put a `chapters.txt` beside them, with a folder's name on each line.
+Quotes and comments work as in notes. It has to name every chapter once, and nothing else.
+
+    # Volume 1
+    Prologue
+    "ch1 The Gate"
+    ch2
+    Epilogue
+
+Without it, chapters go in the order of their names, with 9 before 10.
+
+Pages and fillers always go by their names alone, and there's no list for them. Where words decide,
+they go in the order of their characters with no warning, so back.png is before front.png. And
+p10.25.png is after p10.5.png. So number them plainly.
 
 ## What's proved and what's tested
 **Proved of each chapter that's accepted,** from the list of its files and the notes that were read:

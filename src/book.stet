@@ -5,6 +5,7 @@ import ./chapter { Chapter, Entry }
 import ./layout { SectionSize, Slot }
 import ./names
 import ./notes
+import ./order
 import ./sides
 import ./story { Page, Story }
 
@@ -83,10 +84,17 @@ pub fn read(folder: Path) -> Book {
   }
 
   var book = Book { chapters: [], fillers: [] }, chapter_names = List<Text>()
+  var list: List<u8>? = none
   book.hidden = list_hidden(folder)
   for name in io.list_names(folder) {
     if names.is_clutter(name) { continue }
-    if kind_of("{folder}/{name}") is not :folder {
+    kind = kind_of("{folder}/{name}")
+    if kind is :file and name == order.list_name {
+      list = io.read("{folder}/{name}")
+      continue
+    }
+
+    if kind is not :folder {
       book.left_out.push(name)
       continue
     }
@@ -106,49 +114,35 @@ pub fn read(folder: Path) -> Book {
   }
 
   book.fillers = names.in_order(book.fillers, names.page_rank)
-  book.chapters = read_chapters(folder, chapter_names)
+  book.chapters = read_chapters(folder, chapter_names, list)
   book
 }
 
-spec fn are_in_order(chapter_names: [Text]) -> Bool {
-  every at in 1..chapter_names.size { comes_before(chapter_names[at - 1], chapter_names[at]) }
-}
-
-spec fn comes_before(earlier: Str, later: Str) -> Bool {
-  opaque
-  if names.chapter_rank(earlier) returns a {
-    if names.chapter_rank(later) returns b { a < b }
-  }
-}
-
 // Goes on past a chapter that has mistakes, so that one run reports them all.
-fn read_chapters(folder: Path, chapter_names: [Text]) -> List<Chapter> {
-  // Each chapter is there once, in the order of their names, and just as it was assembled.
+fn read_chapters(folder: Path, chapter_names: [Text], list: List<u8>?) -> List<Chapter> {
+  // Each chapter is there once, in its order, and just as it was assembled.
   claim if succeeds {
     is_permutation(result.map(found => found.name), chapter_names)
   }
 
-  claim if succeeds { are_in_order(result.map(found => found.name)) }
+  claim if succeeds and list is none { order.is_by_names(result.map(found => found.name)) }
   claim if succeeds {
     every found in result {
       any read_chapter returned assembled { identical(assembled, found) }
     }
   }
 
-  ordered = names.in_order(chapter_names, names.chapter_rank)
-  if ordered.is_empty() {
-    fail Refusal { messages: ["{folder} has no chapter folders"] }
+  found_order = match list {
+    some(contents) => order.by_list(chapter_names, contents)
+    none => order.by_names(chapter_names)
   }
 
-  ties = names.ties(ordered, names.chapter_rank)
-  in_doubt = ties + names.doubtful_halves(ordered).filter(pair => not ties.has(pair))
-
-  var chapters = List<Chapter>()
-  var messages = in_doubt.map(((a, b)) => "can't tell whether {a} or {b} comes first")
-  prove if messages.is_empty() { are_in_order(ordered) }
-  spec has_ties = not messages.is_empty()
+  ordered = found_order.chapter_names
+  var chapters = List<Chapter>(), messages = found_order.messages
+  if ordered.is_empty() { messages.push("{folder} has no chapter folders") }
+  spec is_in_doubt = not messages.is_empty()
   for done, name in ordered {
-    invariant if has_ties { not messages.is_empty() }
+    invariant if is_in_doubt { not messages.is_empty() }
     invariant if messages.is_empty() {
       chapters.size == done and every at, found in chapters {
         found.name == ordered[at]

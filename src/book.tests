@@ -153,3 +153,28 @@ test "whatever is in a chapter's folder, ignoring it leaves the story as it was"
 
   expect read("book").story().pages.map(page => page.name) == ["1.png"]
 }
+
+test "a list's mistakes are reported with those of every chapter, listed or not" {
+  put("ch1", "1.png", "ad 2.png")
+  put("ch2", "1.png", "ad 3.png")
+  put("fillers", "1.png", none)
+  put(".ch3", "1.png")
+  Fs.files["book/ch4.zip"] = []
+  Fs.files["book/chapters.txt"] = copy "ch2\nfillers\n.ch3\nch4.zip".bytes
+  expect read("book") fails Refusal {
+    messages: [
+      "chapters.txt:2: fillers isn't a chapter folder",
+      "chapters.txt:3: .ch3 isn't a chapter folder",
+      "chapters.txt:4: ch4.zip isn't a chapter folder",
+      "chapters.txt: ch1 isn't listed",
+      "ch2/notes.txt:1: 3.png isn't in this chapter",
+      "ch1/notes.txt:1: 2.png isn't in this chapter",
+    ],
+  }
+}
+
+test "a list that can't be reached doesn't leave the order to the names" {
+  put("ch1", "1.png")
+  file_details.make_symlink("gone", "book/chapters.txt")
+  expect read("book") fails io.Error { reason: :missing, .. }
+}

@@ -346,3 +346,41 @@ test "the example book is previewed as README.md shows" with scenarios {
     ]
   })
 }
+
+fn with_named_chapters(scene: fn()) {
+  with_machine(() => {
+    put("Prologue", "p1.png p2.png", "")
+    put("ch1 The Gate", "p1.png p2.png", "spread p1.png p2.png\n")
+    put("ch2", "p1.png", "")
+    put("Epilogue", "p1.png", "")
+    put("fillers", "a.png b.png")
+    scene()
+  })
+}
+
+test "chapters.txt gives the order, and isn't reported as left out" with scenarios {
+  with_named_chapters(() => {
+    list = "# Volume 1\nPrologue\n\n\"ch1 The Gate\"  # opens on a spread\nch2\nEpilogue\n"
+    write_file("book/chapters.txt", list)
+    expect run_command("book -s 4") == CommandResult {
+      stdout: """
+                              left page | right page (read first)
+                     Prologue/p1.png  1 | (front cover)
+                       fillers/a.png  3 | 2  Prologue/p2.png
+        ch1 The Gate/p2.png [spread]  5 | 4  ch1 The Gate/p1.png [spread]
+                     Epilogue/p1.png  7 | 6  ch2/p1.png
+                           (back cover) | 8  fillers/b.png
+
+        8 pages in 2 sections of 4: 6 of story, and 2 of 2 fillers
+
+        """,
+    }
+  })
+}
+
+test "a book is refused if chapters.txt leaves out a chapter" with scenarios {
+  with_named_chapters(() => {
+    write_file("book/chapters.txt", "Prologue\n\"ch1 The Gate\"\nch2\n")
+    expect run_command("book -s 4") == refusal("chapters.txt: Epilogue isn't listed")
+  })
+}

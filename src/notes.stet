@@ -24,15 +24,18 @@ pub data Mistake { line: Int? = none, message: Text }
 // that follow it.
 const other_line_ends: List<Text> = ["\r", "\u{b}", "\u{c}", "\u{85}", "\u{2028}", "\u{2029}"]
 
+pub fn split_lines(text: Str) -> List<Text> {
+  var lines = text.trim_prefix("\u{feff}").replace("\r\n", "\n")
+  for line_end in other_line_ends { lines = lines.replace(line_end, "\n") }
+  lines.lines().map(line => copy line)
+}
+
 // The notes that can be read, and a mistake for each line that can't.
 pub data Parsed { notes: List<Note>, mistakes: List<Mistake> }
 
 pub fn parse(text: Str) -> Parsed {
   var notes = List<Note>(), mistakes = List<Mistake>()
-
-  var lines = text.trim_prefix("\u{feff}").replace("\r\n", "\n")
-  for line_end in other_line_ends { lines = lines.replace(line_end, "\n") }
-  for at, line in lines.lines() {
+  for at, line in split_lines(text) {
     note = parse_line(line, at + 1) catch mistake {
       mistakes.push(mistake)
       continue
@@ -66,7 +69,7 @@ fn parse_line(text: Str, line: Int) -> Note? {
 }
 
 // Returns the words before any comment, or none if a quotation mark isn't closed.
-fn split_words(line: Str) -> List<Text>? {
+pub fn split_words(line: Str) -> List<Text>? {
   var words = List<Text>(), rest = unicode.trim(line)
   while not rest.is_empty() and not rest.starts_with("#") {
     if rest.strip_prefix("\"") is some(quoted) {

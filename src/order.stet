@@ -1,0 +1,83 @@
+// Puts a book's chapters in reading order, by the editor's list or else by their names.
+import ./names
+import ./notes { Mistake }
+
+pub const list_name = "chapters.txt"
+
+// The order is only right if there are no messages. Each names something to mend.
+pub data Order { chapter_names: List<Text>, messages: List<Text> }
+
+pub spec fn is_by_names(chapter_names: [Text]) -> Bool {
+  every at in 1..chapter_names.size { comes_before(chapter_names[at - 1], chapter_names[at]) }
+}
+
+spec fn comes_before(earlier: Str, later: Str) -> Bool {
+  opaque
+  if names.chapter_rank(earlier) returns a {
+    if names.chapter_rank(later) returns b { a < b }
+  }
+}
+
+pub fn by_names(chapter_names: [Text]) -> Order {
+  claim if result.messages.is_empty() {
+    is_permutation(result.chapter_names, chapter_names) and is_by_names(result.chapter_names)
+  }
+
+  sorted = names.in_order(chapter_names, names.chapter_rank)
+  ties = names.ties(sorted, names.chapter_rank)
+  in_doubt = ties + names.doubtful_halves(sorted).filter(pair => not ties.has(pair))
+  messages = in_doubt.map(((a, b)) => "can't tell whether {a} or {b} comes first")
+  Order { chapter_names: sorted, messages }
+}
+
+// A line of the list that has a name on it.
+data Listed { line: Int, name: Text }
+
+// The lines that can be read, and a mistake for each that can't.
+data Parsed { listed: List<Listed> = [], mistakes: List<Mistake> = [] }
+
+fn parse(text: Str) -> Parsed {
+  var parsed = Parsed {}
+  for at, written in notes.split_lines(text) {
+    line = at + 1
+    match notes.split_words(written) {
+      none => parsed.mistakes.push(Mistake { line, message: "a quotation mark isn't closed" })
+      some([]) => {}
+      some([name]) => parsed.listed.push(Listed { line, name: names.normalized(name) })
+      some(_) => {
+        message = "a line takes 1 folder name (put quotes around one with spaces)"
+        parsed.mistakes.push(Mistake { line, message })
+      }
+    }
+  }
+
+  parsed
+}
+
+// Chapters that aren't listed come last, so that their own mistakes can be found in the same run.
+pub fn by_list(chapter_names: [Text], contents: [u8]) -> Order {
+  text = contents.utf8()
+    else return Order { chapter_names, messages: ["{list_name} has to be saved as UTF-8"] }
+  parsed = parse(text)
+  folders = chapter_names.group_by(name => names.normalized(name))
+  var found = Set<Text>(), mistakes = parsed.mistakes
+  for Listed { line, name } in parsed.listed {
+    match folders.get(name) {
+      none => mistakes.push(Mistake { line, message: "{name} isn't a chapter folder" })
+      some([folder]) => if not found.add(folder) {
+        mistakes.push(Mistake { line, message: "{name} is already listed" })
+      }
+      some(_) => mistakes.push(Mistake { line, message: "two folders are named {name}" })
+    }
+  }
+
+  unlisted = chapter_names.filter(name => not found.has(name))
+  mistakes.append(unlisted.map(name => Mistake { message: "{name} isn't listed" }))
+  mistakes.sort_by(mistake => mistake.line else Int.max_value())
+  Order { chapter_names: found.keys() + unlisted, messages: mistakes.map(describe) }
+}
+
+fn describe(mistake: Mistake) -> Text {
+  line = mistake.line else return "{list_name}: {mistake.message}"
+  "{list_name}:{line}: {mistake.message}"
+}
