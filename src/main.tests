@@ -384,3 +384,28 @@ test "a book is refused if chapters.txt leaves out a chapter" with scenarios {
     expect run_command("book -s 4") == refusal("chapters.txt: Epilogue isn't listed")
   })
 }
+
+fn in_doubt(earlier: Str, later: Str) -> Text {
+  "can't tell whether {earlier} or {later} comes first (list the chapters in chapters.txt)"
+}
+
+test "without a list, a prologue isn't printed after the epilogue" with scenarios {
+  with_named_chapters(() => {
+    expect run_command("book -s 4")
+      == refusal("{in_doubt("ch2", "Epilogue")}\nstager: {in_doubt("Epilogue", "Prologue")}")
+  })
+}
+
+test "without a list, the last chapter isn't printed before the first" with scenarios {
+  with_machine(() => {
+    for folder in ["第一話", "最終話"] { put(folder, "p1.png", "") }
+    expect run_command("book -s 1") == refusal(in_doubt("最終話", "第一話"))
+  })
+}
+
+test "without a list, ch10.25 isn't printed after ch10.5" with scenarios {
+  with_machine(() => {
+    for folder in ["ch10", "ch10.25", "ch10.5"] { put(folder, "p1.png", "") }
+    expect run_command("book -s 1") == refusal(in_doubt("ch10.5", "ch10.25"))
+  })
+}
