@@ -44,3 +44,103 @@ test "every short list gives the order if it has each chapter once, and is refus
     }
   }
 }
+
+// A model of which names settle their order. A name is a list of these words and numbers.
+table Term | text: Str | value: Int? | hundredths: Int? {
+  gate     | " Gate"   | none        | none
+  rain     | ".rain"   | none        | none
+  five     | " 5"      | 5           | none
+  ten      | "-10"     | 10          | none
+  point_05 | ".05"     | 5           | 5
+  point_25 | ".25"     | 25          | 25
+  point_5  | ".5"      | 5           | 50
+  point_50 | ".50"     | 50          | 50
+  point_75 | ".75"     | 75          | 75
+}
+
+fn name_of(terms: [Term]) -> Text { "_{terms.map(term => term.text).join("")}" }
+
+fn surely_precedes(one: [Term], other: [Term]) -> Bool {
+  var have_same_points = true
+  for at, term in one {
+    rival = other.get(at) else return false
+    follows_number = at > 0 and one[at - 1].value is not none
+    (some(x), some(y)) = (term.value, rival.value) else {
+      if term == rival { continue }
+      return follows_number and rival.value is not none
+    }
+
+    if follows_number {
+      match (term.hundredths, rival.hundredths) {
+        (some(p), some(q)) => if p > q or (p == q and x != y) { return false }
+        // The other's number may be part of its title, as in ch10.5 and "ch10 7 Samurai".
+        (some(_), none) => if have_same_points { return false }
+        (none, some(_)) => have_same_points = false
+        (none, none) => {}
+      }
+    }
+
+    if x != y { return x < y }
+  }
+
+  one.size < other.size
+}
+
+fn short_names() -> List<List<Term>> {
+  var found: List<List<Term>> = [[]]
+  for first in Term.all {
+    found.push([first])
+    for second in Term.all { found.push([first, second]) }
+  }
+
+  found
+}
+
+test "two chapters are accepted just if their names settle which is first" {
+  start: List<Term> = each([], [:gate, :ten])
+  all = short_names().map(end => start + end)
+  for at, one in all {
+    for other in all[..at] {
+      found = by_names([name_of(one), name_of(other)])
+      if surely_precedes(one, other) {
+        expect found == Order { chapter_names: [name_of(one), name_of(other)], messages: [] }
+      } else if surely_precedes(other, one) {
+        expect found == Order { chapter_names: [name_of(other), name_of(one)], messages: [] }
+      } else {
+        [message] = found.messages else panic("{found.chapter_names} needs one message")
+        expect (found.chapter_names + [list_name]).all(name => message.contains(name))
+      }
+    }
+  }
+}
+
+// Only neighbors are compared, which mustn't let a third chapter hide a guess about two others.
+test "no chapter of an accepted book is put before another by a word or against its decimals" (
+  ends: List<List<Term>>,
+) {
+  // A name that's refused is left out, so that long books get through too.
+  var kept = Map<Text, List<Term>>()
+  for end in ends {
+    terms = [Term.ten] + end.first_items(3)
+    if by_names(kept.keys() + [name_of(terms)]).messages.is_empty() { kept[name_of(terms)] = terms }
+  }
+
+  book = by_names(kept.keys()).chapter_names.map(name => kept.get(name) else panic("it was kept"))
+  expect book.size == kept.size
+  for at, later in book {
+    for earlier in book[..at] {
+      var same = 0
+      while same < earlier.size and later.get(same) == earlier[same] { same += 1 }
+      (some(x), some(y)) = (earlier.get(same), later.get(same)) else {
+        expect earlier.size == same
+        continue
+      }
+
+      expect y.value is not none
+      if earlier[same - 1].value is not none
+          and (x.hundredths, y.hundredths) is (some(p), some(q)) {
+        expect p < q
+      }
+    }
+  }
+}
