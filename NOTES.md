@@ -2,10 +2,8 @@
 
 ## Open questions about the spec
 - **Should a damaged page be refused?** Here it's copied as it is, even if it has no bytes at all.
-- **What gives the order where the names' numbers don't?** Here words go in the order of their
-  characters, with no warning. So ch2 is before "Chapter 1", IX before V, and 中編 before 前編. Kanji
-  and full-width digits aren't read in a name that isn't UTF-8. And ch10.25 is after ch10.5, just as
-  ch10.10 is after ch10.9. The alternative is a list of the chapters, required where a word decides.
+- **Do ch1.5 and ch1.05a first differ at the 5, or where one ends?** Order ignores leading zeros, so
+  by that rule ch1.5 just ends first. But as a decimal it's the later one. Here such a pair is refused.
 
 ## Rules that must always hold
 1. Every story page is in the book exactly once, and in its order.
@@ -18,6 +16,7 @@
    files is changed or lost in making it.
 8. Every chapter is printed exactly once, in the order of my list if there is one, or else the book
    is refused.
+9. Without a list, no chapter's place is decided by comparing two words.
 
 ## Other rules that a user would notice
 - Page 1 is alone on the left, as in any book that's bound on the right. So even pages are on the
@@ -39,13 +38,14 @@
 - Anything else in a chapter is refused unless it's ignored. Other files beside the chapters or among
   the fillers are left out, and the preview lists them. Hidden names, Thumbs.db and desktop.ini are
   skipped everywhere. The preview lists the hidden ones too, apart from a Mac's .DS_Store and ._ files.
-- Order ignores case, ASCII punctuation, leading zeros and a page's extension. Two chapters or story
-  pages that then tie, such as p1.png and p01.tif, are refused.
+- Order ignores case, ASCII punctuation, leading zeros and a page's extension. Two story pages that
+  then tie, such as p1.png and p01.tif, are refused, and so are two chapters unless there's a list.
 - Kanji numerals count as numbers, as in 第十二話 or 十二話, but not where they only begin a word, as in
-  四コマ. A circled number is a number of its own, so ch1① is like ch1-1.
+  四コマ. A circled number is a number of its own, so ch1① is like ch1-1. Kanji and full-width digits
+  aren't read in a name that isn't UTF-8.
 - In that order, a number comes before a word, unless it follows another number: p10, p10a, p10.5, p11.
   If a title's number may have put a chapter after its half chapter, as with "ch10 7 Samurai" and
-  ch10.5, the book is refused. Naming it "ch10.0 7 Samurai" settles it.
+  ch10.5, the book is refused. A list settles it, and so does naming it "ch10.0 7 Samurai".
 - chapters.txt is read only if it's a file, or a link to one, with exactly that name. Its lines match
   folders in the same case. It can't bring in a hidden folder, and an empty one lists no chapter.
 - A chapter with no story pages is refused, and so is a book with no chapters. Notes are in UTF-8.

@@ -55,7 +55,12 @@ Quotes and comments work as in notes. It has to name every chapter once, and not
     ch2
     Epilogue
 
-Without it, chapters go in the order of their names, with 9 before 10.
+Without it, chapters go in the order of their names, with 9 before 10. But the book is refused unless
+each two neighbors are settled, at the first word or number where they differ, in one of these ways:
+- One name ends there, as with ch10 and ch10a.
+- Both have a number. After a number and a point, those must be in the same order as decimals, so
+  ch10.5 and ch10.25 need a list, and so do ch1.9 and ch1.10.
+- After a number, one has a word and the other a further number, as with "ch10 The Gate" and ch10.5.
 
 Pages and fillers always go by their names alone, and there's no list for them. Where words decide,
 they go in the order of their characters with no warning, so back.png is before front.png. And

@@ -22,6 +22,8 @@ test "reads chapters and fillers in order, and skips clutter" {
   expect book.hidden == [".git"]
 }
 
+const advice = "(list the chapters in chapters.txt)"
+
 test "reports the mistakes of every chapter at once" {
   put("ch01", "1.png", none)
   put("ch1", "1.png 2.png/inside.png", "\nad 3.png")
@@ -29,7 +31,7 @@ test "reports the mistakes of every chapter at once" {
   Fs.files["book/ch2/notes.txt"] = [0xff, 0xfe]
   expect read("book") fails Refusal {
     messages: [
-      "can't tell whether ch01 or ch1 comes first",
+      "can't tell whether ch01 or ch1 comes first {advice}",
       "ch01: there's no notes.txt (a chapter needs one, even if it's empty)",
       "ch1/notes.txt:2: 3.png isn't in this chapter",
       "ch1: 2.png isn't a page file (to leave it out, add an \"ignore\" note)",
@@ -103,7 +105,7 @@ test "a title that starts with a number doesn't put its chapter after the half c
   put("ch10 7 Samurai", "1.png")
   put("ch10.5 Bonus", "1.png")
   expect read("book") fails Refusal {
-    messages: ["can't tell whether ch10.5 Bonus or ch10 7 Samurai comes first"],
+    messages: ["can't tell whether ch10.5 Bonus or ch10 7 Samurai comes first {advice}"],
   }
 }
 
@@ -116,17 +118,33 @@ test "whatever its title, a chapter is never put after its half chapter" {
 
   book = read("book") catch Refusal(refusal) {
     expect title is not "Rain" | "七人の侍" | "3 Kings"
-    expect refusal.messages == ["can't tell whether {half} or {whole} comes first"]
+
+    // Only the words Aces and Bonus would have put this whole chapter first.
+    pair = if title == "5 Aces" and half.ends_with("Bonus") {
+      "{whole} or {half}"
+    } else {
+      "{half} or {whole}"
+    }
+
+    expect refusal.messages == ["can't tell whether {pair} comes first {advice}"]
     return
   }
 
   expect book.chapters.map(found => found.name) == [whole, half]
 }
 
-test "chapters in parts keep their order, whatever is between their numbers" {
+test "chapters in parts keep their order, but need a list if they could be decimals" {
   separator = each(" ", "_", "-", ".")
   chapter_names = [(1, 9), (1, 10), (2, 1)].map(((whole, part)) => "ch{whole}{separator}{part}")
   for name in chapter_names { put(name, "1.png") }
+  if separator == "." {
+    expect read("book") fails Refusal {
+      messages: ["can't tell whether ch1.9 or ch1.10 comes first {advice}"],
+    }
+
+    Fs.files["book/chapters.txt"] = copy chapter_names.join("\n").bytes
+  }
+
   expect read("book").chapters.map(found => found.name) == chapter_names
 }
 

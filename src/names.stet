@@ -112,14 +112,58 @@ pub fn ties(sorted: [Text], rank: fn(Str) -> Rank) -> List<(Text, Text)> {
   found
 }
 
-// Returns the neighbors in a sorted list of chapters that would change places if only a point could
-// make a half chapter. The 7 in "ch10 7 Samurai" may put it after ch10.5, or be part of its title.
-pub fn doubtful_halves(sorted: [Text]) -> List<(Text, Text)> {
-  var found = List<(Text, Text)>()
-  for at in 1..sorted.size {
-    if rank_of(sorted[at - 1], :fraction) > rank_of(sorted[at], :fraction) {
-      found.push((sorted[at - 1], sorted[at]))
+// Whether the names alone leave no doubt that these chapters come in this order.
+pub fn is_settled(earlier: Str, later: Str) -> Bool {
+  at = settling_part(chapter_rank(earlier), chapter_rank(later)) else return false
+  not is_doubtful_half(earlier, later) and decimals_agree(earlier, later, at)
+}
+
+// Returns where two ranks first differ, if that puts `a` first without comparing two words: it ends
+// there, both have a number, or it has a word where `b` has a further number.
+fn settling_part(a: Rank, b: Rank) -> Size? {
+  for at, part in b {
+    rival = a.get(at) else return at
+    if rival != part {
+      return if rival < part and part.0 != Int(Part.word) { at } else { none }
     }
+  }
+
+  none
+}
+
+// Whether they would change places if only a point could make a half chapter. The 7 in
+// "ch10 7 Samurai" may put it after ch10.5, or be part of its title.
+fn is_doubtful_half(earlier: Str, later: Str) -> Bool {
+  rank_of(earlier, :fraction) > rank_of(later, :fraction)
+}
+
+// Whether reading them as decimals gives the order that their part at `settled_at` does. The parts
+// before it count too, since a rank can't tell 1.5 from 1.05.
+fn decimals_agree(earlier: Str, later: Str, settled_at: Size) -> Bool {
+  theirs = decimals_of(later)
+  for at, decimals in decimals_of(earlier).first_items(settled_at + 1) {
+    (some(a), some(b)) = (decimals, theirs[at]) else continue
+    if a > b or (a == b and at == settled_at) { return false }
+  }
+
+  true
+}
+
+// Returns an item for each part of the name's rank. For a number that follows a number and a point,
+// it's the digits without their trailing zeros, which then sort as decimals do.
+fn decimals_of(name: Str) -> List<Text?> {
+  runs = plain_runs(name)
+  var found = List<Text?>()
+  for at, run in runs {
+    if kind_of(run[0]) is :separator { continue }
+
+    // A number that was written in kanji has underscores around it.
+    is_decimal = at >= 2
+      and kind_of(runs[at - 2][0]) is :digit
+      and text_of(runs[at - 1]).trim_chars("_") == "."
+      and kind_of(run[0]) is :digit
+    size = run.find_last_where(char => char != '0').map(last => last + 1) else 0
+    found.push(if is_decimal { text_of(run[..size]) } else { none })
   }
 
   found

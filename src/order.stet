@@ -24,9 +24,14 @@ pub fn by_names(chapter_names: [Text]) -> Order {
   }
 
   sorted = names.in_order(chapter_names, names.chapter_rank)
-  ties = names.ties(sorted, names.chapter_rank)
-  in_doubt = ties + names.doubtful_halves(sorted).filter(pair => not ties.has(pair))
-  messages = in_doubt.map(((a, b)) => "can't tell whether {a} or {b} comes first")
+  var messages = List<Text>()
+  for at in 1..sorted.size {
+    (a, b) = (sorted[at - 1], sorted[at])
+    if not names.is_settled(a, b) {
+      messages.push("can't tell whether {a} or {b} comes first (list the chapters in {list_name})")
+    }
+  }
+
   Order { chapter_names: sorted, messages }
 }
 

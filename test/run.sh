@@ -69,10 +69,11 @@ expect_text err 'fillers/0.png is the same file as ch1/2.png'
 rm book/fillers/0.png
 
 ln -s ch1 book/latest
+printf 'ch1\nlatest\n' > book/chapters.txt
 echo b > book/fillers/b.jpg
 expect_exit 1 "$PROGRAM" book --section 1
 expect_text err 'latest/1.png is the same file as ch1/1.png'
-rm book/latest book/fillers/b.jpg
+rm book/latest book/chapters.txt book/fillers/b.jpg
 
 echo linked > book/spare.png
 ln -s ../spare.png book/ch1/5.png
