@@ -409,3 +409,12 @@ test "without a list, ch10.25 isn't printed after ch10.5" with scenarios {
     expect run_command("book -s 1") == refusal(in_doubt("ch10.5", "ch10.25"))
   })
 }
+
+test "an empty page isn't sent to the printer" with scenarios {
+  with_machine(() => {
+    put("ch1", "p1.png", "")
+    write_file("book/ch1/p2.png", "")
+    expect run_command("book -s 2 -o out") == refusal("ch1/p2.png is an empty file")
+    expect files_under("out") == []
+  })
+}
