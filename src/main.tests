@@ -418,3 +418,65 @@ test "an empty page isn't sent to the printer" with scenarios {
     expect files_under("out") == []
   })
 }
+
+// Every kind of file that a book may have. Those that are printed are in the book's order.
+table Kind      | path: Str       | is_printed: Bool {
+  early_filler  | "fillers/a.png" | true
+  first_half    | "ch1/1.png"     | true
+  second_half   | "ch1/2.png"     | true
+  correction    | "ch1/fix.png"   | true
+  plain_page    | "ch2/1.png"     | true
+  last_filler   | "fillers/b.png" | true
+  corrected     | "ch1/3.png"     | false
+  ad            | "ch1/4.png"     | false
+  ignored       | "ch1/5.png"     | false
+  hidden        | "ch2/.2.png"    | false
+  unused_filler | "fillers/c.png" | false
+  left_out      | "cover.png"     | false
+}
+
+test "a book is refused for just those of its empty files that would be printed" (empty: List<Kind>)
+    with scenarios {
+  with_machine(() => {
+    put("ch1", "", "spread 1.png 2.png\ncorrection 3.png fix.png\nad 4.png\nignore 5.png")
+    put("ch2", "", "")
+    for kind in Kind.all {
+      write_file("book/{kind.path}", if empty.has(kind) { "" } else { "x" })
+    }
+
+    before = files_under("")
+    previewed = run_command("book -s 6")
+    copied = run_command("book -s 6 -o print")
+    harmful = Kind.all.filter(kind => kind.is_printed and empty.has(kind))
+    if harmful.is_empty() {
+      expect previewed.exit_code == 0 and copied.exit_code == 0
+      expect files_under("print") == List.filled_by(6, at => "print/00{at + 1}.png=x")
+    } else {
+      stderr = harmful.map(kind => "stager: {kind.path} is an empty file\n").join("")
+      expect previewed == CommandResult { exit_code: 1, stderr } and copied == previewed
+      expect files_under("") == before
+    }
+  })
+}
+
+test "empty files that aren't printed do no harm" with scenarios {
+  with_machine(() => {
+    put("ch9", "p1.png p3-fixed.png", "ad p2.png\ncorrection p3.png p3-fixed.png\n")
+    for folder in ["ch10 The Gate", "ch10.5 Bonus", "ch11"] { put(folder, "p1.png", "") }
+    put("fillers", "a.png")
+    for file in ["ch9/p2.png", "ch9/p3.png", "fillers/b.png"] { write_file("book/{file}", "") }
+    expect run_command("book -s 2") == CommandResult {
+      stdout: """
+                      left page | right page (read first)
+                  ch9/p1.png  1 | (front cover)
+        ch10 The Gate/p1.png  3 | 2  ch9/p3-fixed.png [corrects p3.png]
+                 ch11/p1.png  5 | 4  ch10.5 Bonus/p1.png
+                   (back cover) | 6  fillers/a.png
+
+        Dropped the ad ch9/p2.png
+        6 pages in 3 sections of 2: 5 of story, and 1 of 2 fillers
+
+        """,
+    }
+  })
+}

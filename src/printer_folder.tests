@@ -39,3 +39,20 @@ test "a page that's saved again during the copy is never printed half old and ha
     expect io.list_names(".") == ["book"]
   }
 }
+
+test "whenever a page is emptied after the preview, the folder has no empty page" {
+  Fs.files["book/fillers/a.png"] = [1]
+  Fs.files["book/fillers/b.png"] = [2]
+  slots: List<Slot> = [:filler("a.png"), :filler("b.png")]
+  simulate(only: [], () => {
+    _ = tasks.all(
+      () => save("book", slots, "print") catch _ {},
+      () => {
+        for _ in 0..Sim.below(32) { _ = tasks.yield_now() }
+        io.open_to_write("book/fillers/b.png", durable: false).resize(0)
+      },
+    )
+  })
+
+  if io.list_names(".") != ["book"] { expect io.read("print/002.png") == [2] }
+}
