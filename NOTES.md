@@ -1,7 +1,6 @@
 # Notes
 
 ## Open questions about the spec
-- **Should a damaged page be refused?** Here it's copied as it is, even if it has no bytes at all.
 - **Do ch1.5 and ch1.05a first differ at the 5, or where one ends?** Order ignores leading zeros, so
   by that rule ch1.5 just ends first. But as a decimal it's the later one. Here such a pair is refused.
 
@@ -17,6 +16,7 @@
 8. Every chapter is printed exactly once, in the order of my list if there is one, or else the book
    is refused.
 9. Without a list, no chapter's place is decided by comparing two words.
+10. The printer's folder never holds an empty page.
 
 ## Other rules that a user would notice
 - Page 1 is alone on the left, as in any book that's bound on the right. So even pages are on the
@@ -53,6 +53,8 @@
 - Links are followed inside the book's folder. One that leads out of it is denied, unless it's
   ignored. A book is refused if a link would print an ad, a corrected page, or any file twice.
 - The section size is any whole number from 1 up, and has no default.
+- Empty pages are looked for once the layout works, since that decides which fillers are printed. A
+  page that's emptied after the preview stops the copy, also with exit code 1.
 - A page that's saved again while it's being read stops the copy. The copies have the permissions of
   any new file.
 - A notes.txt among the fillers isn't read. The preview lists it as left out.

@@ -45,6 +45,8 @@ empty:
 Without a note, fillers may go only before a chapter and at the end of the book. Put double quotes
 around a name that has spaces. A word that starts with `#` begins a comment.
 
+A book is refused if a file that would be printed is empty. No other damage is looked for.
+
 ## The order
 To give the chapters' order, put a `chapters.txt` beside them, with a folder's name on each line.
 Quotes and comments work as in notes. It has to name every chapter once, and nothing else.

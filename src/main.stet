@@ -66,6 +66,7 @@ fn run(options: Options) {
   book_folder = options.book.path()
   source = book.read(book_folder)
   slots = source.lay_out(options.section)
+  printer_folder.refuse_empty_pages(book_folder, slots)
   links.refuse_repeats(book_folder, source, slots)
   print(preview.render(source, slots, options.section))
   if options.out is some(out) { copy_out(book_folder, slots, out.path()) }
@@ -79,6 +80,7 @@ fn copy_out(book_folder: Path, slots: [layout.Slot], out: Path) {
   } catch e {
     fail match e {
       Failure(failure) => failure
+      book.Refusal(refusal) => Failure { exit: :refused, messages: refusal.messages }
       io.Error(problem) => not_copied(problem.unquoted())
       error.Error(problem) => not_copied(problem.operator_message())
     }

@@ -2,13 +2,34 @@
 import file_trees
 import io
 import system
-import ./book
+import ./book { Refusal }
 import ./layout { Slot }
 import ./names
 
 // The numbers all have the same width, so that the files are in order in any listing.
 fn file_name(number: Int, total: Int, source: Str) -> Text {
   "{number.zero_pad(max("{total}".size, 3))}.{names.extension(source)}"
+}
+
+// Refuses a book in which any file that would be printed has no bytes, as after a failed download.
+pub fn refuse_empty_pages(book_folder: Path, slots: [Slot]) {
+  var messages = List<Text>()
+  for slot in slots {
+    if size_of(book_folder, slot) == 0 { messages.push(describe_empty(slot)) }
+  }
+
+  if not messages.is_empty() { fail Refusal { messages } }
+}
+
+fn size_of(book_folder: Path, slot: Slot) -> Int {
+  (folder, name) = book.source_of(slot)
+  path = book.path_of(book_folder, folder, name)
+  io.stat(path)?.size else fail io.error(path, :missing)
+}
+
+fn describe_empty(slot: Slot) -> Text {
+  (folder, name) = book.source_of(slot)
+  "{folder}/{name} is an empty file"
 }
 
 // The folder appears whole or not at all. It never replaces one that has anything in it.
@@ -68,7 +89,14 @@ fn copy_page(
 
   (folder, name) = book.source_of(slot)
   source = io.open(book.path_of(book_folder, folder, name))
+  var has_bytes = false
   tree.add_file(file_name(number, total, name), add => {
-    source.fail_if_changed(() => source.read_with(chunk => add(chunk)))
+    source.fail_if_changed(() => source.read_with(chunk => {
+      add(chunk)
+      if not chunk.is_empty() { has_bytes = true }
+    }))
   })
+
+  // It may have been emptied since the preview.
+  if not has_bytes { fail Refusal { messages: [describe_empty(slot)] } }
 }

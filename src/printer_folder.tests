@@ -17,6 +17,15 @@ test "a page that has gone since the preview leaves no folder" {
   expect io.list_names(".") == ["book"]
 }
 
+test "a page that has been emptied since the preview is named, and leaves no folder" {
+  Fs.files["book/fillers/a.png"] = []
+  expect save("book", [:filler("a.png")], "print") fails Refusal {
+    messages: ["fillers/a.png is an empty file"],
+  }
+
+  expect io.list_names(".") == ["book"]
+}
+
 test "a page that's saved again during the copy is never printed half old and half new" {
   // It has to be too long to read at once.
   before = List.filled(300_000, u8(1))

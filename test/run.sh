@@ -75,8 +75,14 @@ expect_exit 1 "$PROGRAM" book --section 1
 expect_text err 'latest/1.png is the same file as ch1/1.png'
 rm book/latest book/chapters.txt book/fillers/b.jpg
 
-echo linked > book/spare.png
+# A link has a size of its own, but it's the file that counts.
+: > book/spare.png
 ln -s ../spare.png book/ch1/5.png
+expect_exit 1 "$PROGRAM" book --section 1 --out blank
+expect_text err 'ch1/5.png is an empty file'
+[ ! -e blank ]
+
+echo linked > book/spare.png
 mv book/ch1/notes.txt book/ch1-notes.txt
 ln -s ../ch1-notes.txt book/ch1/notes.txt
 
