@@ -480,3 +480,18 @@ test "empty files that aren't printed do no harm" with scenarios {
     }
   })
 }
+
+test "a refusal names the no-filler-before that's in the way" with scenarios {
+  with_machine(() => {
+    put("ch1", "p1.png p2.png", "surprise p2.png\n")
+    put(
+      "ch2",
+      "p1.png",
+      "surprise p1.png\nno-filler-before p1.png\n{each("", "filler-before p1.png")}",
+    )
+    put("fillers", "a.png")
+    expect run_command("book -s 1") == refusal(
+      "the surprise at ch2/p1.png would start on the left, and a filler that would move it is ruled out by \"no-filler-before\" on ch2/p1.png"
+    )
+  })
+}
