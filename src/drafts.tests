@@ -22,10 +22,13 @@ pub type Drafts = List<Draft> where 1 <= it.size <= 3
 // What the rules say about one story page.
 pub data Wanted {
   source: Text,
+  noted_as: Text,      // its folder, and the name that notes know it by
   labels: List<Text>,  // what the preview says of it
   starts_pair: Bool,
   may_follow_filler: Bool,
   starts_chapter: Bool,
+  is_second_half: Bool,
+  has_no_filler_note: Bool,
 }
 
 // A book's chapters as they're saved, with paths that start at the book's folder.
@@ -68,10 +71,13 @@ fn Written.add_chapter(edit self, folder: Str, draft: Draft) {
 
       @story.push(Wanted {
         source: "{folder}/{if sheet.is_corrected { fix } else { page }}",
+        noted_as: "{folder}/{page}",
         labels,
         starts_pair: half == 0 and (sheets.size == 2 or sheet.is_surprise),
         may_follow_filler: half == 0 and piece.filler_notes.allow_fillers(at == 0),
         starts_chapter: at == 0 and half == 0,
+        is_second_half: half == 1,
+        has_no_filler_note: half == 0 and piece.filler_notes is :forbidden | :both,
       })
     }
 
@@ -145,9 +151,20 @@ fn are_on_their_sides(wanted: [Wanted], places: [Int]) -> Bool {
 }
 
 // Whether enough fillers would put every page on its side.
-pub fn can_be_made(drafts: [Draft]) -> Bool {
-  story = write_out(drafts).story
-  shortest_total(story, story.size, 1) is not none
+pub fn can_be_made(drafts: [Draft]) -> Bool { can_be_numbered(write_out(drafts).story) }
+
+fn can_be_numbered(story: [Wanted]) -> Bool { shortest_total(story, story.size, 1) is not none }
+
+// Finds the first page that can't be on its side, and returns each page before which allowing a
+// filler would put it there. That's empty if the book can be made.
+pub fn helpful_places(wanted: [Wanted]) -> List<Wanted> {
+  places = List.filled_by(wanted.size, at => at)
+  stuck = places.first_where(at => not can_be_numbered(wanted[..=at])) else return []
+  places[..=stuck].filter_map(place => {
+    var opened = copy wanted[..=stuck]
+    opened[place].may_follow_filler = not wanted[place].is_second_half
+    if can_be_numbered(opened) { wanted[place] } else { none }
+  })
 }
 
 // Most generated books can't be made. This allows a filler before each piece that gets in the way.

@@ -301,6 +301,37 @@ test "a book that can be made needs just so many fillers, and leaves any others"
   })
 }
 
+// Returns the story pages that this part of a message names.
+fn pages_in(text: Str, story: [drafts.Wanted]) -> List<drafts.Wanted> {
+  story.filter(page => text.contains(page.noted_as))
+}
+
+test "a refusal names just the notes that are in the way, and advises only what works" (
+  chapters: Drafts,
+) with scenarios {
+  written = drafts.write_out(chapters)
+  helpful = drafts.helpful_places(written.story)
+  if helpful.is_empty() { return }
+
+  with_machine(() => {
+    for file in written.files { write_file("book/{file}", file) }
+    for (file, text) in written.notes { write_file("book/{file}", text) }
+    message = run_command("book -s 1").stderr
+    (problem, advice) = message.cut_text("\"filler-before\"")
+    blamed = pages_in(problem.cut_text("\"no-filler-before\"").1 else "", written.story)
+    expect blamed == helpful.filter(page => page.has_no_filler_note)
+
+    free = helpful.filter(page => not page.has_no_filler_note)
+    expect (advice is none) == free.is_empty()
+    if not blamed.is_empty() and advice is some(text) {
+      // "On it" or "between" could take in a page that was blamed.
+      expect not text.contains("on it") and not text.contains("between")
+      advised = pages_in(text, written.story)
+      expect not advised.is_empty() and advised.all(page => free.has(page))
+    }
+  })
+}
+
 test "a chapter whose name starts with a dot isn't dropped without a word" with scenarios {
   with_machine(() => {
     put("ch1", "1.png", "")
