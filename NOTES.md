@@ -32,6 +32,8 @@
 - A surprise on either half of a spread is about the whole spread.
 - An ad may lie between a spread's halves. A `filler-before` between them is refused.
 - If a page has both `filler-before` and `no-filler-before`, no filler goes there.
+- If a spread or a surprise can't be put on the right, the refusal names each `no-filler-before` at a
+  place that would help. It then advises a `filler-before` only at the latest other such place.
 - A page has at most one correction. If there's an older one, `ignore` it.
 - Page files end in ai, avif, bmp, eps, gif, jp2, jpeg, jpg, jxl, pdf, png, psb, psd, svg, tif, tiff
   or webp, in either case. A copy keeps its extension, in lower case.

@@ -72,11 +72,25 @@ pub fn Book.lay_out(self, section: SectionSize) -> List<Slot> {
 fn describe_stuck(pages: [Page], stuck: sides.Stuck) -> Text {
   page = pages[stuck.at]
   what = if page.half is none { "surprise" } else { "spread" }
-  problem = "the {what} at {page.chapter}/{page.name} would start on the left"
-  after = stuck.after else return "{problem}, and the notes allow no filler before it"
-  earlier = "{pages[after].chapter}/{pages[after].name}"
-  "{problem}, and needs a \"filler-before\" note on it, or on a page between {earlier} and it"
+  problem = "the {what} at {name_of(page)} would start on the left"
+
+  // A filler would help before any of these. It can't go between a spread's halves.
+  first = stuck.after.map(after => after + 1) else 0
+  places = pages[first..=stuck.at].filter(place => place.half != :second)
+  forbidden = places.filter(place => place.gap is :forbidden).map(name_of)
+  if forbidden.is_empty() {
+    after = stuck.after else panic("only a note closes the place before the book's first page")
+    others = "a page between {name_of(pages[after])} and it"
+    return "{problem}, and needs a \"filler-before\" note on it, or on {others}"
+  }
+
+  cause =
+    "a filler that would move it is ruled out by \"no-filler-before\" on {forbidden.join(", ")}"
+  free = places.last_where(place => place.gap is :closed) else return "{problem}, and {cause}"
+  "{problem}, and {cause} (a \"filler-before\" note on {name_of(free)} would allow one there)"
 }
+
+fn name_of(page: Page) -> Text { "{page.chapter}/{page.name}" }
 
 pub fn read(folder: Path) -> Book {
   claim if succeeds {

@@ -320,7 +320,7 @@ fn mark(edit pages: List<Page>, positions: Map<Text, Size>, note: Note) {
 
       if pages[at].gap is :closed { pages[at].gap = :mid_chapter }
     }
-    :no_filler_before => pages[at].gap = :closed
+    :no_filler_before => pages[at].gap = :forbidden
   }
 }
 

@@ -63,11 +63,13 @@ test "refuses corrections that would lose a page or print one twice" {
 }
 
 // Writes the pages as `sketches.sketch` reads them, with a `!` before a spread that's a surprise.
+// An `x` is a place that a note has closed.
 fn marks(listing: Str, notes_text: Str) -> Text {
   var text = ""
   for page in chapter_of(listing, notes_text).pages {
     text.add(match page.gap {
       :closed => ""
+      :forbidden => "x"
       :mid_chapter => "_"
       :chapter_break => "|"
     })
@@ -89,7 +91,7 @@ test "marks spreads, surprises and places for fillers" {
   expect marks(four_pages, "") == "|...."
   expect marks(four_pages, "spread 1.png 2.png\nsurprise 4.png\nfiller-before 3.png") == "|()_.!"
   expect marks(four_pages, "filler-before 1.png") == "|...."
-  expect marks(four_pages, "no-filler-before 1.png") == "...."
+  expect marks(four_pages, "no-filler-before 1.png") == "x...."
 }
 
 test "a spread may have had an ad between its halves, and either half may be corrected" {
@@ -103,7 +105,7 @@ test "a surprise on either half is about the whole spread" {
 }
 
 test "where notes disagree about fillers, none may go there" {
-  expect marks(four_pages, "no-filler-before 2.png\nfiller-before 2.png") == "|...."
+  expect marks(four_pages, "no-filler-before 2.png\nfiller-before 2.png") == "|.x..."
 }
 
 test "refuses spreads that can't face each other" {

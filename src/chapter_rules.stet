@@ -96,7 +96,7 @@ spec fn has_surprises(pages: [Page], notes: [Note]) -> Bool {
 spec fn has_gaps(pages: [Page], notes: [Note]) -> Bool {
   every at, page in pages {
     if is_named(notes, :no_filler_before, 0, page.name) {
-      page.gap == :closed
+      page.gap == :forbidden
     } else if at == 0 {
       page.gap == :chapter_break
     } else if is_named(notes, :filler_before, 0, page.name) {

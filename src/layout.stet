@@ -43,7 +43,7 @@ pub fn lay_out(story: Story, fillers: [Text], section: SectionSize) -> List<Slot
   // Fillers go only where they're allowed, and none is used twice.
   claim if succeeds {
     every at in 1..result.size {
-      if result[at - 1] is :filler(_) and result[at] is :story(page) { page.gap != :closed }
+      if result[at - 1] is :filler(_) and result[at] is :story(page) { page.gap.is_open }
     }
   }
 
@@ -86,7 +86,7 @@ pub fn lay_out(story: Story, fillers: [Text], section: SectionSize) -> List<Slot
     }
 
     invariant every index in 1..at {
-      if slots[index - 1] is :filler(_) and slots[index] is :story(page) { page.gap != :closed }
+      if slots[index - 1] is :filler(_) and slots[index] is :story(page) { page.gap.is_open }
     }
 
     invariant every index, slot in slots {

@@ -30,9 +30,7 @@ fn can_finish(pages: [Page], book: [Slot], placed: Int, spare: Int) -> Bool {
   is_right_next = book.size % 2 == 1
   fits = is_right_next or not (page.is_surprise or page.half == :first)
   if fits and can_finish(pages, book + [Slot.story(page)], placed + 1, spare) { return true }
-  page.gap != :closed
-    and spare > 0
-    and can_finish(pages, book + [Slot.filler("")], placed, spare - 1)
+  page.gap.is_open and spare > 0 and can_finish(pages, book + [Slot.filler("")], placed, spare - 1)
 }
 
 test "is as short as the shortest book that a search finds" {

@@ -80,7 +80,7 @@ test "says why a book can't be made" with scenarios {
 
     put("ch9", "", "no-filler-before 1.png\nspread 1.png 2.png")
     expect run_command("book -s 4") == refusal(
-      "the spread at ch9/1.png would start on the left, and the notes allow no filler before it"
+      "the spread at ch9/1.png would start on the left, and a filler that would move it is ruled out by \"no-filler-before\" on ch9/1.png"
     )
 
     put("ch9", "", "spread 1.png 2.png\nsurprise 4.png")
@@ -306,9 +306,7 @@ fn pages_in(text: Str, story: [drafts.Wanted]) -> List<drafts.Wanted> {
   story.filter(page => text.contains(page.noted_as))
 }
 
-test "a refusal names just the notes that are in the way, and advises only what works" (
-  chapters: Drafts,
-) with scenarios {
+fn check_advice(chapters: [Draft]) {
   written = drafts.write_out(chapters)
   helpful = drafts.helpful_places(written.story)
   if helpful.is_empty() { return }
@@ -330,6 +328,25 @@ test "a refusal names just the notes that are in the way, and advises only what 
       expect not advised.is_empty() and advised.all(page => free.has(page))
     }
   })
+}
+
+test "a refusal names just the notes that are in the way, and advises only what works" (
+  chapters: Drafts,
+) with scenarios {
+  check_advice(chapters)
+}
+
+// Generated books seldom have both a place that's ruled out and one that could be opened.
+test "the advice works, whatever notes and chapter break are between two surprises" with scenarios {
+  pieces = List.filled_by(4, at => drafts.Piece {
+    first: drafts.Sheet { is_surprise: at is 0 | 3, is_corrected: false, follows_ad: false },
+    second: none,
+    filler_notes: if at == 0 { :neither } else { each(drafts.FillerNotes.all) },
+  })
+
+  check_advice(pieces.chunks(each(2..=4)).map(part => {
+    Draft { pieces: copy part, ends_with_ad: false, ignored: none, are_notes_reversed: false }
+  }))
 }
 
 test "a chapter whose name starts with a dot isn't dropped without a word" with scenarios {
@@ -524,5 +541,19 @@ test "a refusal names the no-filler-before that's in the way" with scenarios {
     expect run_command("book -s 1") == refusal(
       "the surprise at ch2/p1.png would start on the left, and a filler that would move it is ruled out by \"no-filler-before\" on ch2/p1.png"
     )
+  })
+}
+
+test "a refusal offers another place, and blames no note that's inside a spread" with scenarios {
+  with_machine(() => {
+    spreads = "spread 1.png 2.png\nspread 4.png 5.png\nno-filler-before 2.png"
+    put("ch1", "1.png 2.png 3.png 4.png 5.png", "{spreads}\nno-filler-before 4.png")
+    put("fillers", "a.png b.png")
+    expect run_command("book -s 1") == refusal(
+      "the spread at ch1/4.png would start on the left, and a filler that would move it is ruled out by \"no-filler-before\" on ch1/4.png (a \"filler-before\" note on ch1/3.png would allow one there)"
+    )
+
+    put("ch1", "", "{spreads}\nno-filler-before 4.png\nfiller-before 3.png")
+    expect run_command("book -s 1").exit_code == 0
   })
 }

@@ -18,7 +18,7 @@ pub spec fn number_before(numbers: [Int], at: Int) -> Int {
 pub spec fn is_proper(pages: [Page], numbers: [Int]) -> Bool {
   numbers.size == pages.size and every at, page in pages {
     numbers[at] > number_before(numbers, at)
-      and (page.gap != :closed or numbers[at] == number_before(numbers, at) + 1)
+      and (page.gap.is_open or numbers[at] == number_before(numbers, at) + 1)
       and (numbers[at] % 2 == 0 or not (page.is_surprise or page.half == :first))
   }
 }
@@ -41,7 +41,7 @@ spec fn is_best_place(pages: [Page], place: Int) -> Bool {
   0 <= place < pages.size and every other, page in pages {
     if move_the_same(pages, place, other) {
       match page.gap {
-        :closed => true
+        :closed | :forbidden => true
         :mid_chapter => pages[place].gap == :chapter_break or other <= place
         :chapter_break => pages[place].gap == :chapter_break and other <= place
       }
@@ -79,7 +79,7 @@ pub fn page_numbers(pages: [Page]) -> List<Int> {
     invariant 0 <= number_before(numbers, at) <= 2 * at
     invariant if opening is some(from) {
       from < at
-        and pages[from].gap != :closed
+        and pages[from].gap.is_open
         and every moved in from..at { not pages[moved].must_be_on_right() }
     }
 
@@ -98,7 +98,7 @@ pub fn page_numbers(pages: [Page]) -> List<Int> {
 
     invariant if last_on_right is some(last) { last < at and pages[last].must_be_on_right() }
     invariant every other in 0..at {
-      if (last_on_right else -1) < other and pages[other].gap != :closed {
+      if (last_on_right else -1) < other and pages[other].gap.is_open {
         opening is some(from)
           and (pages[other].gap == :mid_chapter or pages[from].gap == :chapter_break)
           and (other <= from or pages[other].gap != pages[from].gap)
@@ -124,7 +124,7 @@ pub fn page_numbers(pages: [Page]) -> List<Int> {
 // A filler disturbs the reader least between chapters. Among equal places, the latest is best.
 fn is_better_opening(page: Page, best: story.Gap?) -> Bool {
   match page.gap {
-    :closed => false
+    :closed | :forbidden => false
     :mid_chapter => best != :chapter_break
     :chapter_break => true
   }

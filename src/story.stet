@@ -1,7 +1,12 @@
 // The story as it will be printed: no advertisements, and each page with what its notes ask for.
 
 // Whether fillers may go just before a page.
-pub type Gap = closed | mid_chapter | chapter_break
+pub table Gap   | is_open: Bool {
+  closed        | false
+  forbidden     | false  // by a "no-filler-before" note, so that no other note can open it
+  mid_chapter   | true
+  chapter_break | true
+}
 
 pub type Half = first | second
 
@@ -26,7 +31,7 @@ pub fn has_whole_spreads(pages: [Page]) -> Bool {
   every at, page in pages {
     match page.half {
       some(:first) => at + 1 < pages.size and pages[at + 1].half == :second
-      some(:second) => at > 0 and pages[at - 1].half == :first and page.gap == :closed
+      some(:second) => at > 0 and pages[at - 1].half == :first and not page.gap.is_open
       none => true
     }
   }
