@@ -557,3 +557,18 @@ test "a refusal offers another place, and blames no note that's inside a spread"
     expect run_command("book -s 1").exit_code == 0
   })
 }
+
+test "each of 201 chapters reaches the book" with scenarios {
+  var rows = "        left page | right page (read first)\n  ch1/p1.png    1 | (front cover)\n"
+  for right in 2..=200 by 2 {
+    left = "ch{right + 1}/p1.png  {"{right + 1}".pad_start(3)}"
+    rows.add("{left.pad_start(17)} | {"{right}".pad_end(3)}  ch{right}/p1.png\n")
+  }
+
+  with_machine(() => {
+    for number in 1..=201 { put("ch{number}", "p1.png", "") }
+    expect run_command("book -s 3") == CommandResult {
+      stdout: "{rows}\n201 pages in 67 sections of 3: 201 of story, and 0 of 0 fillers\n",
+    }
+  })
+}
