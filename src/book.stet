@@ -92,19 +92,48 @@ fn describe_stuck(pages: [Page], stuck: sides.Stuck) -> Text {
 
 fn name_of(page: Page) -> Text { "{page.chapter}/{page.name}" }
 
+// Something in the book's own folder.
+data Item { name: Text, kind: system.FileKind }
+
+spec fn chapter_folders(items: [Item]) -> [Text] {
+  items.filter(item => item.kind == :folder and item.name != fillers_folder).map(item => item.name)
+}
+
+spec fn has_list(items: [Item]) -> Bool {
+  any item in items { item.kind == :file and item.name == order.list_name }
+}
+
 pub fn read(folder: Path) -> Book {
   claim if succeeds {
     last read_chapters returned chapters and identical(chapters, result.chapters)
   }
 
-  var book = Book { chapters: [], fillers: [] }, chapter_names = List<Text>()
-  var list: List<u8>? = none
+  // Every chapter folder reaches the book, and only once.
+  claim if succeeds {
+    last list_items(folder) returned items
+      and is_permutation(result.chapters.map(found => found.name), chapter_folders(items))
+  }
+
+  // They're in the order of the whole list if there is one, and otherwise of their names.
+  claim if succeeds {
+    last list_items(folder) returned items
+      and if has_list(items) {
+        last read_list(folder) returned contents
+          and order.is_by_list(result.chapters.map(found => found.name), contents)
+      } else {
+        order.is_by_names(result.chapters.map(found => found.name))
+      }
+  }
+
+  var book = Book { chapters: [], fillers: [] }, chapter_names = List<Text>(), is_listed = false
   book.hidden = list_hidden(folder)
-  for name in io.list_names(folder) {
-    if names.is_clutter(name) { continue }
-    kind = kind_of("{folder}/{name}")
+  items = list_items(folder)
+  for done, Item { name, kind } in items {
+    invariant chapter_names == chapter_folders(items[..done])
+    invariant is_listed == has_list(items[..done])
+
     if kind is :file and name == order.list_name {
-      list = io.read("{folder}/{name}")
+      is_listed = true
       continue
     }
 
@@ -128,8 +157,27 @@ pub fn read(folder: Path) -> Book {
   }
 
   book.fillers = names.in_order(book.fillers, names.page_rank)
+  list: List<u8>? = if is_listed { read_list(folder) } else { none }
   book.chapters = read_chapters(folder, chapter_names, list)
   book
+}
+
+fn list_items(folder: Path) -> List<Item> {
+  // Only clutter is passed over.
+  claim if succeeds {
+    last io.list_names(folder) returned listed
+      and result.map(item => item.name) == listed.filter(name => not names.is_clutter(name))
+  }
+
+  io.list_names(folder)
+    .filter(name => not names.is_clutter(name))
+    .map(name => Item { name, kind: kind_of("{folder}/{name}") })
+}
+
+fn read_list(folder: Path) -> List<u8> {
+  claim if succeeds { last io.read returned contents and contents == result }
+
+  io.read("{folder}/{order.list_name}")
 }
 
 // Goes on past a chapter that has mistakes, so that one run reports them all.
@@ -139,7 +187,13 @@ fn read_chapters(folder: Path, chapter_names: [Text], list: List<u8>?) -> List<C
     is_permutation(result.map(found => found.name), chapter_names)
   }
 
-  claim if succeeds and list is none { order.is_by_names(result.map(found => found.name)) }
+  claim if succeeds {
+    match list {
+      some(contents) => order.is_by_list(result.map(found => found.name), contents)
+      none => order.is_by_names(result.map(found => found.name))
+    }
+  }
+
   claim if succeeds {
     every found in result {
       any read_chapter returned assembled { identical(assembled, found) }

@@ -32,6 +32,12 @@ claim before preview.render(source, slots, _) {
     and last book.read(book_folder) returned _
 }
 
+// None of them was found to be empty.
+claim before preview.render(_, slots, _) {
+  last printer_folder.refuse_empty_pages(book_folder, slots) returned _
+    and last book.read(book_folder) returned _
+}
+
 // They're copied from that book, and never into it.
 claim before printer_folder.save(book_folder, _, out) {
   last book.read(book_folder) returned _ and io.is_within(out, book_folder) returned false

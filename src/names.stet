@@ -112,8 +112,22 @@ pub fn ties(sorted: [Text], rank: fn(Str) -> Rank) -> List<(Text, Text)> {
   found
 }
 
+pub spec fn comes_before_without_words(earlier: Str, later: Str) -> Bool {
+  if chapter_rank(earlier) returns a {
+    if chapter_rank(later) returns b { a < b and not first_differ_at_words(a, b) }
+  }
+}
+
+spec fn first_differ_at_words(a: Rank, b: Rank) -> Bool {
+  any at in 0..min(a.size, b.size) {
+    a[..at] == b[..at] and a[at] != b[at] and a[at].0 == Int(Part.word) and b[at].0 == a[at].0
+  }
+}
+
 // Whether the names alone leave no doubt that these chapters come in this order.
 pub fn is_settled(earlier: Str, later: Str) -> Bool {
+  claim if result { comes_before_without_words(earlier, later) }
+
   at = settling_part(chapter_rank(earlier), chapter_rank(later)) else return false
   not is_doubtful_half(earlier, later) and decimals_agree(earlier, later, at)
 }
@@ -121,7 +135,11 @@ pub fn is_settled(earlier: Str, later: Str) -> Bool {
 // Returns where two ranks first differ, if that puts `a` first without comparing two words: it ends
 // there, both have a number, or it has a word where `b` has a further number.
 fn settling_part(a: Rank, b: Rank) -> Size? {
+  claim if result is not none { a < b and not first_differ_at_words(a, b) }
+
   for at, part in b {
+    invariant at <= a.size and a[..at] == b[..at]
+
     rival = a.get(at) else return at
     if rival != part {
       return if rival < part and part.0 != Int(Part.word) { at } else { none }

@@ -8,13 +8,8 @@ pub const list_name = "chapters.txt"
 pub data Order { chapter_names: List<Text>, messages: List<Text> }
 
 pub spec fn is_by_names(chapter_names: [Text]) -> Bool {
-  every at in 1..chapter_names.size { comes_before(chapter_names[at - 1], chapter_names[at]) }
-}
-
-spec fn comes_before(earlier: Str, later: Str) -> Bool {
-  opaque
-  if names.chapter_rank(earlier) returns a {
-    if names.chapter_rank(later) returns b { a < b }
+  every at in 1..chapter_names.size {
+    names.comes_before_without_words(chapter_names[at - 1], chapter_names[at])
   }
 }
 
@@ -59,14 +54,56 @@ fn parse(text: Str) -> Parsed {
   parsed
 }
 
+// Whether each line of the list can be read, and they name just these chapters in this order.
+pub spec fn is_by_list(chapter_names: [Text], contents: [u8]) -> Bool {
+  contents.utf8() is some(text)
+    and if parse(text) returns parsed {
+      parsed.mistakes.is_empty() and are_named(chapter_names, parsed.listed)
+    }
+}
+
+spec fn are_named(chapter_names: [Text], listed: [Listed]) -> Bool {
+  chapter_names.size == listed.size and every at, name in chapter_names {
+    if names.normalized(name) returns spelling { spelling == listed[at].name }
+  }
+}
+
 // Chapters that aren't listed come last, so that their own mistakes can be found in the same run.
 pub fn by_list(chapter_names: [Text], contents: [u8]) -> Order {
+  claim if result.messages.is_empty() {
+    is_permutation(result.chapter_names, chapter_names)
+      and is_by_list(result.chapter_names, contents)
+  }
+
   text = contents.utf8()
     else return Order { chapter_names, messages: ["{list_name} has to be saved as UTF-8"] }
   parsed = parse(text)
+  var mistakes = parsed.mistakes
+  found = find_folders(parsed.listed, chapter_names, edit mistakes)
+  unlisted = chapter_names.filter(name => not found.has(name))
+  mistakes.append(unlisted.map(name => Mistake { message: "{name} isn't listed" }))
+  mistakes.sort_by(mistake => mistake.line else Int.max_value())
+  Order { chapter_names: found.keys() + unlisted, messages: mistakes.map(describe) }
+}
+
+// Returns the folders that the lines name, in the lines' order.
+fn find_folders(
+  listed: [Listed],
+  chapter_names: [Text],
+  edit mistakes: List<Mistake>,
+) -> Set<Text> {
+  claim if mistakes.is_empty() {
+    are_named(result.keys(), listed) and every name in result { chapter_names.count_of(name) == 1 }
+  }
+
+  claim mistakes.size >= old mistakes.size
+
   folders = chapter_names.group_by(name => names.normalized(name))
-  var found = Set<Text>(), mistakes = parsed.mistakes
-  for Listed { line, name } in parsed.listed {
+  var found = Set<Text>()
+  for done, Listed { line, name } in listed {
+    invariant if mistakes.is_empty() { are_named(found.keys(), listed[..done]) }
+    invariant every other in found { chapter_names.count_of(other) == 1 }
+
     match folders.get(name) {
       none => mistakes.push(Mistake { line, message: "{name} isn't a chapter folder" })
       some([folder]) => if not found.add(folder) {
@@ -76,10 +113,7 @@ pub fn by_list(chapter_names: [Text], contents: [u8]) -> Order {
     }
   }
 
-  unlisted = chapter_names.filter(name => not found.has(name))
-  mistakes.append(unlisted.map(name => Mistake { message: "{name} isn't listed" }))
-  mistakes.sort_by(mistake => mistake.line else Int.max_value())
-  Order { chapter_names: found.keys() + unlisted, messages: mistakes.map(describe) }
+  found
 }
 
 fn describe(mistake: Mistake) -> Text {

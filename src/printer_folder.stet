@@ -13,8 +13,24 @@ fn file_name(number: Int, total: Int, source: Str) -> Text {
 
 // Refuses a book in which any file that would be printed has no bytes, as after a failed download.
 pub fn refuse_empty_pages(book_folder: Path, slots: [Slot]) {
+  claim if succeeds {
+    every slot in slots {
+      any size_of(folder, sized) returned size {
+        folder == book_folder and sized == slot and size != 0
+      }
+    }
+  }
+
   var messages = List<Text>()
-  for slot in slots {
+  for done, slot in slots {
+    invariant if messages.is_empty() {
+      every earlier in slots[..done] {
+        any size_of(folder, sized) returned size {
+          folder == book_folder and sized == earlier and size != 0
+        }
+      }
+    }
+
     if size_of(book_folder, slot) == 0 { messages.push(describe_empty(slot)) }
   }
 
