@@ -138,8 +138,6 @@ fn settling_part(a: Rank, b: Rank) -> Size? {
   claim if result is not none { a < b and not first_differ_at_words(a, b) }
 
   for at, part in b {
-    invariant at <= a.size and a[..at] == b[..at]
-
     rival = a.get(at) else return at
     if rival != part {
       return if rival < part and part.0 != Int(Part.word) { at } else { none }

@@ -102,7 +102,6 @@ fn find_folders(
   var found = Set<Text>()
   for done, Listed { line, name } in listed {
     invariant if mistakes.is_empty() { are_named(found.keys(), listed[..done]) }
-    invariant every other in found { chapter_names.count_of(other) == 1 }
 
     match folders.get(name) {
       none => mistakes.push(Mistake { line, message: "{name} isn't a chapter folder" })

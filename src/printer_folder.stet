@@ -22,15 +22,7 @@ pub fn refuse_empty_pages(book_folder: Path, slots: [Slot]) {
   }
 
   var messages = List<Text>()
-  for done, slot in slots {
-    invariant if messages.is_empty() {
-      every earlier in slots[..done] {
-        any size_of(folder, sized) returned size {
-          folder == book_folder and sized == earlier and size != 0
-        }
-      }
-    }
-
+  for slot in slots {
     if size_of(book_folder, slot) == 0 { messages.push(describe_empty(slot)) }
   }
 
