@@ -3,6 +3,8 @@
 ## Open questions about the spec
 - **Do ch1.5 and ch1.05a first differ at the 5, or where one ends?** Order ignores leading zeros, so
   by that rule ch1.5 just ends first. But as a decimal it's the later one. Here such a pair is refused.
+- **Should a fraction sign need a list?** ½ is read as the numbers 1 and 2, so the rules settle ch10½
+  before ch10¼ and before ch10.25, with no warning. A chapters.txt puts them right.
 
 ## Rules that must always hold
 1. Every story page is in the book exactly once, and in its order.
@@ -50,6 +52,7 @@
   ch10.5, the book is refused. A list settles it, and so does naming it "ch10.0 7 Samurai".
 - chapters.txt is read only if it's a file, or a link to one, with exactly that name. Its lines match
   folders in the same case. It can't bring in a hidden folder, and an empty one lists no chapter.
+  A folder has to be renamed to be listed if its name isn't UTF-8, or needs quotes and has a `"`.
 - A chapter with no story pages is refused, and so is a book with no chapters. Notes are in UTF-8.
 - Any kind of line break ends a note or a comment, including a form feed and Unicode's separators.
 - Links are followed inside the book's folder. One that leads out of it is denied, unless it's

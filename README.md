@@ -90,9 +90,12 @@ of its own.
 
 **Proved of the steps between them:**
 - A chapter is assembled from all of its own listing, and all of its own notes.txt.
-- Each chapter that's passed on to be read reaches the layout once, unchanged and in the order of
-  their names.
-- The preview is made from that layout, for the section size that was asked for.
+- Everything in the book's listing that's found to be a folder, apart from clutter, hidden names and
+  `fillers`, reaches the layout as a chapter, once and unchanged.
+- If there's a chapters.txt, the chapters are just those that were read from its lines, in that order.
+  If not, they're in the order of their names, and no two neighbors first differ at two words.
+- The preview is made from that layout, for the section size that was asked for, and only if none of
+  its files was found to be empty.
 - Copying starts only after the preview has been printed, and is given the same layout. It takes each
   page in turn with its number, opens its correction if it has one, and succeeds only if all of
   them did. A run with `--out` succeeds only if the copy did.
@@ -105,11 +108,17 @@ a corrected page printed, or any file printed twice. The comparison is proved, b
 files and following their links is only tested.
 
 **Only tested,** since the proofs stop here:
-- Listing the folders, telling pages, chapters and fillers from everything else, and passing each
-  of them on once.
-- Reading the notes' text, and matching names whose accents are spelled differently.
-- Which of two names comes first, and putting the fillers in that order.
-- That a chapter whose notes make sense is accepted, and the exit codes.
+- Telling pages, folders and clutter from everything else, listing a chapter's files and the fillers,
+  and passing each filler on once.
+- Reading the text of the notes and of chapters.txt, and matching names whose accents are spelled
+  differently.
+- Splitting a name into words and numbers, and so which of two names comes first. Putting the fillers
+  in that order.
+- The rules about decimals and half chapters, and that words don't order two chapters that aren't
+  neighbors.
+- Looking up a page's size, and stopping the copy if a page has been emptied since the preview.
+- That notes, names and lists that make sense are accepted, what a refusal says and advises, and the
+  exit codes.
 - The preview's text, and the name and bytes of each copy. So it's only tested that the folder is
   exactly what the preview shows.
 - That the folder appears whole or not at all after a kill, a power cut, a failing disk or a second
@@ -117,4 +126,4 @@ files and following their links is only tested.
 
 Generated books are run through the whole command, and each one's preview and folder are compared
 with each other and with a separate model of the rules. A script also compares the preview and the
-folder of a book with 2,016 pages.
+folder of a book with 2,016 pages, and another copies 2,000 chapters with and without a list.
