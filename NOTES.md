@@ -1,17 +1,16 @@
 # Notes
 
 ## Open questions about the spec
-- **Do ch1.5 and ch1.05a first differ at the 5, or where one ends?** Order ignores leading zeros, so
-  by that rule ch1.5 just ends first. But as a decimal it's the later one. Here such a pair is refused.
-- **Should a fraction sign need a list?** ½ is read as the numbers 1 and 2, so the rules settle ch10½
-  before ch10¼ and before ch10.25, with no warning. A chapters.txt puts them right.
+- **Is a symbolic link to a filler the same filler?** If so, printing the link could give a chapter
+  away, or print half of a spread. Here a book is refused if a filler that has a note would be printed
+  under another name. A copy is a filler of its own.
 
 ## Rules that must always hold
 1. Every story page is in the book exactly once, and in its order.
 2. No advertisement is printed, and nor is a page that has been corrected: its correction is.
 3. A spread's halves face each other, with the first on the right.
 4. A surprise is the first thing that the reader sees after turning a page.
-5. Fillers go only where they're allowed, and none is printed twice.
+5. Fillers go only where they're allowed, and none is printed twice. Front pages are always allowed.
 6. The number of pages is a multiple of the printer's section size.
 7. The printer's folder is exactly what the preview shows, or isn't there at all, and none of my
    files is changed or lost in making it.
@@ -19,6 +18,9 @@
    is refused.
 9. Without a list, no chapter's place is decided by comparing two words.
 10. The printer's folder never holds an empty page.
+11. No filler is printed before the end of the chapter that it's noted to follow.
+12. Front pages open the book and back pages close it, each exactly once.
+13. `--scatter` changes neither the book's length nor any story page's side.
 
 ## Other rules that a user would notice
 - Page 1 is alone on the left, as in any book that's bound on the right. So even pages are on the
@@ -30,7 +32,14 @@
 - A copy or a hard link of an ad is a page of its own.
 - A run with `--out` reads and previews the book afresh, and copies without asking.
 - A filler that's needed for a spread or a surprise goes at the latest chapter break that helps, or
-  else at the latest other allowed place. Those that fill the last section go at the end.
+  else at the latest other allowed place. Those that only fill the last section are the padding, which goes
+  between the story and the back pages unless there's `--scatter`.
+- The book's length and the fillers' places are settled before any filler is chosen, counting the
+  front and back pages. So a book is never made longer, or a filler moved, to suit an `after` or a
+  `spread` note. A book that can be filled as it is may be refused with `--scatter`, or the reverse.
+- A layout is refused for the first of these that applies: a story page that can't be on its side,
+  too few fillers in all, front or back spreads that would start on the left (each is named), or a
+  page that no filler may go on (the first is named).
 - A surprise on either half of a spread is about the whole spread.
 - An ad may lie between a spread's halves. A `filler-before` between them is refused.
 - If a page has both `filler-before` and `no-filler-before`, no filler goes there.
@@ -47,6 +56,7 @@
 - Kanji numerals count as numbers, as in 第十二話 or 十二話, but not where they only begin a word, as in
   四コマ. A circled number is a number of its own, so ch1① is like ch1-1. Kanji and full-width digits
   aren't read in a name that isn't UTF-8.
+- ch1.5 beside ch1.05a is refused without a list. A fraction sign is two numbers, so ½ is 1 and 2.
 - In that order, a number comes before a word, unless it follows another number: p10, p10a, p10.5, p11.
   If a title's number may have put a chapter after its half chapter, as with "ch10 7 Samurai" and
   ch10.5, the book is refused. A list settles it, and so does naming it "ch10.0 7 Samurai".
@@ -62,7 +72,9 @@
   page that's emptied after the preview stops the copy, also with exit code 1.
 - A page that's saved again while it's being read stops the copy. The copies have the permissions of
   any new file.
-- A notes.txt among the fillers isn't read. The preview lists it as left out.
+- fillers/notes.txt is read only if it's a file, or a link to one, with exactly that name. It can name
+  only page files that aren't hidden. Where two of those differ only in how their accents are spelled,
+  it can name neither. The preview spells an `after` note's chapter as its folder does.
 - `--out` can't be `.` or a link, even to an empty folder.
 - If only the closing "Copied" line can't be printed, as after `| head`, the exit code is 3 though the
   folder is whole.

@@ -64,6 +64,9 @@ each two neighbors are settled, at the first word or number where they differ, i
   ch10.5 and ch10.25 need a list, and so do ch1.9 and ch1.10.
 - After a number, one has a word and the other a further number, as with "ch10 The Gate" and ch10.5.
 
+Chapters with fractions in their names need `chapters.txt`. A sign such as ½ is read as two numbers,
+so without a list ch10½ comes before ch10¼, with no warning.
+
 Pages and fillers always go by their names alone, and there's no list for them. Where words decide,
 they go in the order of their characters with no warning, so back.png is before front.png. And
 p10.25.png is after p10.5.png. So number them plainly.
