@@ -2,6 +2,8 @@
 import io
 import system
 import ./chapter { Chapter, Entry }
+import ./filler { Filler }
+import ./filler_notes
 import ./layout { SectionSize, Slot }
 import ./names
 import ./notes
@@ -13,7 +15,7 @@ pub const fillers_folder = "fillers"
 
 pub data Book {
   chapters: List<Chapter>,
-  fillers: List<Text>,
+  fillers: List<Filler>,
   left_out: List<Text> = [],  // what's neither a chapter nor a filler
   hidden: List<Text> = [],    // what was skipped for the dot at the start of its name
 }
@@ -27,12 +29,12 @@ pub fn Book.story(self) -> Story { Story { pages: @chapters.flat_map(found => fo
 pub fn source_of(slot: Slot) -> (Str, Str) {
   claim match slot {
     :story(page) => result.0 == page.chapter and result.1 == (page.correction else page.name)
-    :filler(name) => result.0 == fillers_folder and result.1 == name
+    :filler(found) => result.0 == fillers_folder and result.1 == found.name
   }
 
   match slot {
     :story(page) => (page.chapter, page.printed_file())
-    :filler(name) => (fillers_folder, name)
+    :filler(found) => (fillers_folder, found.name)
   }
 }
 
@@ -126,6 +128,7 @@ pub fn read(folder: Path) -> Book {
   }
 
   var book = Book { chapters: [], fillers: [] }, chapter_names = List<Text>(), is_listed = false
+  var filler_files = List<Text>(), filler_text = List<u8>()
   book.hidden = list_hidden(folder)
   items = list_items(folder)
   for done, Item { name, kind } in items {
@@ -146,7 +149,10 @@ pub fn read(folder: Path) -> Book {
     if name == fillers_folder {
       for entry in list_entries(folder, name, ignored: Set()) {
         if entry.is_page {
-          book.fillers.push(entry.name)
+          filler_files.push(entry.name)
+        } else if entry.name == notes.file_name
+            and kind_of(path_of(folder, name, entry.name)) is :file {
+          filler_text = io.read(path_of(folder, name, entry.name))
         } else {
           book.left_out.push("{name}/{entry.name}")
         }
@@ -156,9 +162,15 @@ pub fn read(folder: Path) -> Book {
     }
   }
 
-  book.fillers = names.in_order(book.fillers, names.page_rank)
+  noted = filler_notes.assemble(names.in_order(filler_files, names.page_rank), filler_text)
+  messages = noted.mistakes.map(mistake => describe(fillers_folder, mistake))
   list: List<u8>? = if is_listed { read_list(folder) } else { none }
-  book.chapters = read_chapters(folder, chapter_names, list)
+  book.chapters = read_chapters(folder, chapter_names, list) catch Refusal(refusal) {
+    fail Refusal { messages: refusal.messages + messages }
+  }
+
+  if not messages.is_empty() { fail Refusal { messages } }
+  book.fillers = noted.fillers
   book
 }
 
@@ -263,9 +275,9 @@ fn only_mistake(message: Str) -> chapter.Mistakes {
   chapter.Mistakes { found: [notes.Mistake { message }] }
 }
 
-fn describe(chapter_name: Str, mistake: notes.Mistake) -> Text {
-  line = mistake.line else return "{chapter_name}: {mistake.message}"
-  "{chapter_name}/{notes.file_name}:{line}: {mistake.message}"
+fn describe(folder: Str, mistake: notes.Mistake) -> Text {
+  line = mistake.line else return "{folder}: {mistake.message}"
+  "{folder}/{notes.file_name}:{line}: {mistake.message}"
 }
 
 // What's ignored isn't looked up, since it may be a broken link. It's listed even if it's clutter,

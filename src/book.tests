@@ -17,7 +17,7 @@ test "reads chapters and fillers in order, and skips clutter" {
 
   book = read("book")
   expect book.story().pages.map(page => "{page.chapter}/{page.name}") == ["ch9/2.png", "ch10/1.png"]
-  expect book.fillers == ["2.png", "10.png"]
+  expect book.fillers.map(found => found.name) == ["2.png", "10.png"]
   expect book.left_out == ["ch11.zip", "fillers/list.txt"]
   expect book.hidden == [".git"]
 }
@@ -56,7 +56,7 @@ test "a chapter or a page that can't be reached is never skipped" {
   expect read("book") fails io.Error { reason: :missing, .. }
 }
 
-type Role = story | filler | left_out | clutter
+type Role = story | filler | notes | left_out | clutter
 
 // Files that a book's folder may hold, in the order that they should be read or listed.
 table Found      | path: Str               | role: Role {
@@ -73,7 +73,7 @@ table Found      | path: Str               | role: Role {
   next_filler    | "fillers/9a.jpg"        | :filler
   late_filler    | "fillers/10.png"        | :filler
   hidden_filler  | "fillers/._9.png"       | :clutter
-  filler_notes   | "fillers/notes.txt"     | :left_out
+  filler_notes   | "fillers/notes.txt"     | :notes
   filler_folder  | "fillers/old.png/1.png" | :left_out
   loose_notes    | "notes.txt"             | :left_out
 }
@@ -86,7 +86,9 @@ fn paths_with(role: Role, present: [Found]) -> List<Text> {
 }
 
 // The claims start from the listings, so they wouldn't notice a name that never got into one.
-test "all but clutter is a story page, a filler or listed as left out" (missing: List<Found>) {
+test "all but clutter and notes is a story page, a filler or listed as left out" (
+  missing: List<Found>,
+) {
   put("ch1", "0.png")
   present = Found.all.filter(found => not missing.has(found))
   for found in present {
@@ -97,7 +99,7 @@ test "all but clutter is a story page, a filler or listed as left out" (missing:
   book = read("book")
   pages = book.story().pages.map(page => "{page.chapter}/{page.name}")
   expect pages[0] == "ch1/0.png" and pages[1..] == paths_with(:story, present)
-  expect book.fillers.map(name => "fillers/{name}") == paths_with(:filler, present)
+  expect book.fillers.map(found => "fillers/{found.name}") == paths_with(:filler, present)
   expect book.left_out == paths_with(:left_out, present)
 }
 
@@ -195,4 +197,30 @@ test "a list that can't be reached doesn't leave the order to the names" {
   put("ch1", "1.png")
   file_details.make_symlink("gone", "book/chapters.txt")
   expect read("book") fails io.Error { reason: :missing, .. }
+}
+
+test "the fillers' mistakes are reported with those of the chapters" {
+  put("ch1", "1.png", "ad 2.png")
+  put("fillers", "a.png .b.png c.txt d.png/1.png", "front .b.png\nfront c.txt\nback d.png")
+  expect read("book") fails Refusal {
+    messages: [
+      "ch1/notes.txt:1: 2.png isn't in this chapter",
+      "fillers/notes.txt:1: .b.png isn't a filler",
+      "fillers/notes.txt:2: c.txt isn't a filler",
+      "fillers/notes.txt:3: d.png isn't a filler",
+    ],
+  }
+}
+
+test "fillers' notes that can't be reached aren't passed over" {
+  put("ch1", "1.png")
+  put("fillers", "a.png", none)
+  file_details.make_symlink("gone", "book/fillers/notes.txt")
+  expect read("book") fails io.Error { reason: :missing, .. }
+}
+
+test "a folder that's named like the fillers' notes is listed as left out" {
+  put("ch1", "1.png")
+  put("fillers", "notes.txt/a.png", none)
+  expect read("book").left_out == ["fillers/notes.txt"]
 }

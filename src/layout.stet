@@ -1,11 +1,12 @@
 // Lays out the whole book: the story on its proper sides, and fillers up to a whole section.
+import ./filler { Filler }
 import ./sides { is_proper, number_before }
 import ./story { Page, Story }
 
 pub type SectionSize = Int where it >= 1, "has to be at least 1"
 
 // What's printed on one page of the book. Page 1 is at index 0, so odd indexes are on the right.
-pub type Slot = story(Page) | filler(Text)
+pub type Slot = story(Page) | filler(Filler)
 
 pub data TooFewFillers { needed: Int }
 
@@ -13,11 +14,19 @@ pub fn Slot.page(self) -> Page? {
   if self is :story(page) { page } else { none }
 }
 
-pub fn Slot.filler_name(self) -> Text? {
-  if self is :filler(name) { name } else { none }
+pub fn Slot.as_filler(self) -> Filler? {
+  if self is :filler(found) { found } else { none }
 }
 
-pub fn lay_out(story: Story, fillers: [Text], section: SectionSize) -> List<Slot> {
+// Returns the front pages or the back pages, in their order.
+fn pages_at(place: filler.Place, fillers: [Filler]) -> List<Slot> {
+  fillers.filter(found => found.place == place).map(found => Slot.filler(found))
+}
+
+pub fn lay_out(story: Story, fillers: [Filler], section: SectionSize) -> List<Slot> {
+  spec opening = pages_at(:front, fillers)
+  spec closing = pages_at(:back, fillers)
+
   // Story pages keep their order, and each appears exactly once.
   claim if succeeds { result.filter_map(slot => slot.page()) == story.pages }
 
@@ -40,21 +49,28 @@ pub fn lay_out(story: Story, fillers: [Text], section: SectionSize) -> List<Slot
     }
   }
 
-  // Fillers go only where they're allowed, and none is used twice.
+  // Front pages open the book, and back pages close it.
+  claim if succeeds { result.starts_with(opening) and result.ends_with(closing) }
+
+  // Other fillers go only where they're allowed, and none is used twice.
   claim if succeeds {
-    every at in 1..result.size {
+    every at in opening.size + 1..result.size {
       if result[at - 1] is :filler(_) and result[at] is :story(page) { page.gap.is_open }
     }
   }
 
   claim if succeeds {
-    fillers.starts_with(result.filter_map(slot => slot.filler_name()))
+    fillers
+      .filter(found => not found.place.is_fixed())
+      .starts_with(
+        result[opening.size..result.size - closing.size].filter_map(slot => slot.as_filler())
+      )
   }
 
   // Each story page is where `page_numbers` put it. So a filler that moves a page is at the best
   // place for it, and all of the others are at the end.
   claim if succeeds {
-    sides.page_numbers(story.pages) returns numbers
+    sides.page_numbers(story.pages, opening.size) returns numbers
       and every at, page in story.pages { result.get(numbers[at] - 1) == Slot.story(page) }
   }
 
@@ -62,30 +78,35 @@ pub fn lay_out(story: Story, fillers: [Text], section: SectionSize) -> List<Slot
 
   // If any book keeps these rules with the fillers at hand, there's a result, and it's no longer.
   claim every numbers: List<Int>, total: Int {
-    if is_proper(story.pages, numbers)
-        and number_before(numbers, numbers.size) <= total <= story.pages.size + fillers.size
+    if is_proper(story.pages, opening.size, numbers)
+        and number_before(opening.size, numbers, numbers.size) + closing.size <= total
+        and total <= story.pages.size + fillers.size
         and total % section == 0 {
       succeeds and result.size <= total
     }
   }
 
-  numbers = sides.page_numbers(story.pages)
-  total = (numbers.last() else 0).round_up(section)
+  front = pages_at(:front, fillers)
+  back = pages_at(:back, fillers)
+  numbers = sides.page_numbers(story.pages, front.size)
+  total = ((numbers.last() else front.size) + back.size).round_up(section)
   needed = total - story.pages.size
   if needed > fillers.size { fail TooFewFillers { needed } }
 
-  var slots = List<Slot>(), placed = 0
-  for at in 0..total {
+  spare = fillers.filter(found => not found.place.is_fixed())
+  var slots = front, placed = 0
+  for at in front.size..total - back.size {
     // The slots so far hold the first `placed` story pages and keep each of the rules.
     invariant slots.size == at and 0 <= placed <= min(at, numbers.size)
     invariant placed == numbers.size or at < numbers[placed]
     invariant slots.filter_map(slot => slot.page()) == story.pages[..placed]
-    invariant slots.filter_map(slot => slot.filler_name()) == fillers[..at - placed]
+    invariant slots[front.size..].filter_map(slot => slot.as_filler())
+      == spare[..at - front.size - placed]
     invariant every index in 0..placed {
       slots.get(numbers[index] - 1) == Slot.story(story.pages[index])
     }
 
-    invariant every index in 1..at {
+    invariant every index in front.size + 1..at {
       if slots[index - 1] is :filler(_) and slots[index] is :story(page) { page.gap.is_open }
     }
 
@@ -106,9 +127,9 @@ pub fn lay_out(story: Story, fillers: [Text], section: SectionSize) -> List<Slot
       slots.push(:story(story.pages[placed]))
       placed += 1
     } else {
-      slots.push(:filler(fillers[at - placed]))
+      slots.push(:filler(spare[at - front.size - placed]))
     }
   }
 
-  slots
+  slots + back
 }

@@ -1,12 +1,12 @@
 import ./sketches { sketch }
 
-const fillers: List<Text> = ["a", "b", "c", "d", "e"]
+const fillers: List<Filler> = ["a", "b", "c", "d", "e"].map(name => Filler { name })
 
-fn laid_out(marks: Str, section: SectionSize) -> Text {
-  lay_out(Story { pages: sketch(marks) }, fillers, section)
+fn laid_out(marks: Str, section: SectionSize, noted: [Filler] = []) -> Text {
+  lay_out(Story { pages: sketch(marks) }, noted + fillers, section)
     .map(slot => match slot {
       :story(page) => page.name
-      :filler(name) => name
+      :filler(found) => found.name
     })
     .join(" ")
 }
@@ -24,13 +24,26 @@ test "says how many fillers the book needs" {
   expect laid_out("|.", Int.max_value()) fails TooFewFillers { needed: Int.max_value() - 1 }
 }
 
+const title = Filler { name: "T", place: :front }
+const colophon = Filler { name: "C", place: :back }
+
+test "front and back pages are always printed, outside all of the other fillers" {
+  expect laid_out("|..", 1, [colophon, title]) == "T 1 2 C"
+  expect laid_out("|.()", 8, [colophon, title]) == "T a 1 2 3 b c C"
+  expect laid_out("()", 1, [title]) == "T 1 2"
+  expect laid_out("|..", 9, [colophon, title]) == "T 1 2 a b c d e C"
+  expect laid_out("|..", 10, [colophon, title]) fails TooFewFillers { needed: 8 }
+}
+
 // Tries every way to put `spare` fillers after `book`, in which `placed` story pages have been put.
 fn can_finish(pages: [Page], book: [Slot], placed: Int, spare: Int) -> Bool {
   page = pages.get(placed) else return true
   is_right_next = book.size % 2 == 1
   fits = is_right_next or not (page.is_surprise or page.half == :first)
   if fits and can_finish(pages, book + [Slot.story(page)], placed + 1, spare) { return true }
-  page.gap.is_open and spare > 0 and can_finish(pages, book + [Slot.filler("")], placed, spare - 1)
+  page.gap.is_open
+    and spare > 0
+    and can_finish(pages, book + [Slot.filler(fillers[0])], placed, spare - 1)
 }
 
 test "is as short as the shortest book that a search finds" {

@@ -572,3 +572,50 @@ test "each of 201 chapters reaches the book" with scenarios {
     }
   })
 }
+
+test "front pages open the book, and back pages close it after the padding" with scenarios {
+  with_machine(() => {
+    put("ch1", "p1.png p2.png p3.png", "spread p2.png p3.png\n")
+    put("ch2", "p1.png", "")
+    put(
+      "fillers",
+      "a.png b.png colophon.png contents.png title.png z.png",
+      "front title.png\nfront contents.png\nback colophon.png\n",
+    )
+
+    expect run_command("book -s 8 -o out") == CommandResult {
+      stdout: """
+                           left page | right page (read first)
+        fillers/title.png [front]  1 | (front cover)
+                       ch1/p1.png  3 | 2  fillers/contents.png [front]
+              ch1/p3.png [spread]  5 | 4  ch1/p2.png [spread]
+                    fillers/a.png  7 | 6  ch2/p1.png
+                        (back cover) | 8  fillers/colophon.png [back]
+
+        8 pages in 1 section of 8: 4 of story, and 4 of 6 fillers
+        Copied 8 pages to out
+
+        """,
+    }
+
+    expect files_under("out") == [
+      "out/001.png=fillers/title.png",
+      "out/002.png=fillers/contents.png",
+      "out/003.png=ch1/p1.png",
+      "out/004.png=ch1/p2.png",
+      "out/005.png=ch1/p3.png",
+      "out/006.png=ch2/p1.png",
+      "out/007.png=fillers/a.png",
+      "out/008.png=fillers/colophon.png",
+    ]
+  })
+}
+
+test "a filler can't be both a front page and a back page" with scenarios {
+  with_machine(() => {
+    put("ch1", "p1.png p2.png p3.png", "")
+    put("fillers", "a.png", "front a.png\nback a.png\n")
+    expect run_command("book -s 4")
+      == refusal("fillers/notes.txt:2: a.png already has its place, from line 1")
+  })
+}

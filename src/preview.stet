@@ -2,6 +2,7 @@
 import printf
 import unicode
 import ./book { Book }
+import ./filler { Filler }
 import ./layout { SectionSize, Slot }
 
 pub fn render(source: Book, slots: [Slot], section: SectionSize) -> Text {
@@ -37,13 +38,24 @@ fn facing_pairs(slots: [Slot]) -> List<Text> {
 fn describe(slot: Slot) -> Text {
   (folder, file) = book.source_of(slot)
   var text = "{folder}/{file}"
-  if slot is :story(page) {
-    if page.correction is not none { text.add(" [corrects {page.name}]") }
-    if page.half is not none { text.add(" [spread]") }
-    if page.is_surprise { text.add(" [surprise]") }
+  match slot {
+    :story(page) => {
+      if page.correction is not none { text.add(" [corrects {page.name}]") }
+      if page.half is not none { text.add(" [spread]") }
+      if page.is_surprise { text.add(" [surprise]") }
+    }
+    :filler(found) => text.add(marks_of(found))
   }
 
   printf.replace_control_chars(text)
+}
+
+fn marks_of(found: Filler) -> Text {
+  match found.place {
+    :anywhere => ""
+    :front => " [front]"
+    :back => " [back]"
+  }
 }
 
 fn summary(source: Book, slots: [Slot], section: SectionSize) -> List<Text> {

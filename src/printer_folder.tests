@@ -2,6 +2,7 @@ import sim
 import system { FakeDisk }
 import tasks
 import unix
+import ./filler { Filler }
 
 test "numbers have one width, and files keep their kind" {
   expect file_name(7, 16, "p.1.TIF") == "007.tif"
@@ -12,14 +13,14 @@ with Fs, Disk, FileInfo, FileControl = FakeDisk.new(), Process = unix.FakeProces
 
 test "a page that has gone since the preview leaves no folder" {
   Fs.files["book/fillers/a.png"] = [1]
-  slots: List<Slot> = [:filler("a.png"), :filler("b.png")]
+  slots: List<Slot> = [:filler(Filler { name: "a.png" }), :filler(Filler { name: "b.png" })]
   expect save("book", slots, "print") fails io.Error { path: "book/fillers/b.png", .. }
   expect io.list_names(".") == ["book"]
 }
 
 test "a page that has been emptied since the preview is named, and leaves no folder" {
   Fs.files["book/fillers/a.png"] = []
-  expect save("book", [:filler("a.png")], "print") fails Refusal {
+  expect save("book", [:filler(Filler { name: "a.png" })], "print") fails Refusal {
     messages: ["fillers/a.png is an empty file"],
   }
 
@@ -31,7 +32,7 @@ test "a page that's saved again during the copy is never printed half old and ha
   before = List.filled(300_000, u8(1))
   after = List.filled(300_001, u8(2))
   Fs.files["book/fillers/a.png"] = before
-  slots: List<Slot> = [:filler("a.png")]
+  slots: List<Slot> = [:filler(Filler { name: "a.png" })]
   simulate(only: [], () => {
     _ = tasks.all(
       () => save("book", slots, "print") catch _ {},
@@ -52,7 +53,7 @@ test "a page that's saved again during the copy is never printed half old and ha
 test "whenever a page is emptied after the preview, the folder has no empty page" {
   Fs.files["book/fillers/a.png"] = [1]
   Fs.files["book/fillers/b.png"] = [2]
-  slots: List<Slot> = [:filler("a.png"), :filler("b.png")]
+  slots: List<Slot> = [:filler(Filler { name: "a.png" }), :filler(Filler { name: "b.png" })]
   simulate(only: [], () => {
     _ = tasks.all(
       () => save("book", slots, "print") catch _ {},

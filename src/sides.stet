@@ -8,23 +8,23 @@ pub data Stuck { at: Size, after: Size? }
 // The book is bound on the right, so page 1 is alone on the left, and then 2 faces 3.
 pub fn is_on_right(number: Int) -> Bool { number % 2 == 0 }
 
-// The number of the page before the one at `at`, or 0 at the start of the book.
-pub spec fn number_before(numbers: [Int], at: Int) -> Int {
-  if 0 < at <= numbers.size { numbers[at - 1] } else { 0 }
+// The number of the page before the one at `at`. The story starts after `front` front pages.
+pub spec fn number_before(front: Int, numbers: [Int], at: Int) -> Int {
+  if 0 < at <= numbers.size { numbers[at - 1] } else { front }
 }
 
 // Whether these page numbers keep the story's order, skip numbers only where fillers are allowed,
 // and have every surprise and every spread's first half on the right.
-pub spec fn is_proper(pages: [Page], numbers: [Int]) -> Bool {
+pub spec fn is_proper(pages: [Page], front: Int, numbers: [Int]) -> Bool {
   numbers.size == pages.size and every at, page in pages {
-    numbers[at] > number_before(numbers, at)
-      and (page.gap.is_open or numbers[at] == number_before(numbers, at) + 1)
+    numbers[at] > number_before(front, numbers, at)
+      and (page.gap.is_open or numbers[at] == number_before(front, numbers, at) + 1)
       and (numbers[at] % 2 == 0 or not (page.is_surprise or page.half == :first))
   }
 }
 
-spec fn follows_filler(numbers: [Int], at: Int) -> Bool {
-  0 <= at < numbers.size and numbers[at] > number_before(numbers, at) + 1
+spec fn follows_filler(front: Int, numbers: [Int], at: Int) -> Bool {
+  0 <= at < numbers.size and numbers[at] > number_before(front, numbers, at) + 1
 }
 
 // Whether a filler before one of these pages would move the same spreads and surprises as a filler
@@ -49,21 +49,22 @@ spec fn is_best_place(pages: [Page], place: Int) -> Bool {
   }
 }
 
-// Returns the number of each page in the book.
-pub fn page_numbers(pages: [Page]) -> List<Int> {
-  claim if succeeds { is_proper(pages, result) }
+// Returns the number of each page in a book that opens with `front` front pages.
+pub fn page_numbers(pages: [Page], front: Size) -> List<Int> {
+  claim if succeeds { is_proper(pages, front, result) }
 
   // A filler goes at the latest chapter break that helps, or else at the latest other place.
   claim if succeeds {
     every at in 0..pages.size {
-      if follows_filler(result, at) { is_best_place(pages, at) }
+      if follows_filler(front, result, at) { is_best_place(pages, at) }
     }
   }
 
   // It only fails if there's no way to do it, and no other way has fewer fillers.
   claim every other: List<Int> {
-    if is_proper(pages, other) {
-      succeeds and number_before(result, pages.size) <= number_before(other, pages.size)
+    if is_proper(pages, front, other) {
+      succeeds
+        and number_before(front, result, pages.size) <= number_before(front, other, pages.size)
     }
   }
 
@@ -75,8 +76,8 @@ pub fn page_numbers(pages: [Page]) -> List<Int> {
   for at, page in pages {
     // The pages so far are properly numbered, and no other numbering ends lower. Unless there's an
     // opening, every other one also ends on the same side, so none can succeed where this fails.
-    invariant is_proper(pages[..at], numbers)
-    invariant 0 <= number_before(numbers, at) <= 2 * at
+    invariant is_proper(pages[..at], front, numbers)
+    invariant front <= number_before(front, numbers, at) <= front + 2 * at
     invariant if opening is some(from) {
       from < at
         and pages[from].gap.is_open
@@ -84,16 +85,16 @@ pub fn page_numbers(pages: [Page]) -> List<Int> {
     }
 
     invariant every other: List<Int> {
-      if is_proper(pages, other) {
-        number_before(numbers, at) <= number_before(other, at)
+      if is_proper(pages, front, other) {
+        number_before(front, numbers, at) <= number_before(front, other, at)
           and (opening is not none
-            or number_before(numbers, at) % 2 == number_before(other, at) % 2)
+            or number_before(front, numbers, at) % 2 == number_before(front, other, at) % 2)
       }
     }
 
     // Each filler so far is at its best place, and no place since `last_on_right` beats `opening`.
     invariant every place in 0..at {
-      if follows_filler(numbers, place) { is_best_place(pages, place) }
+      if follows_filler(front, numbers, place) { is_best_place(pages, place) }
     }
 
     invariant if last_on_right is some(last) { last < at and pages[last].must_be_on_right() }
@@ -106,7 +107,7 @@ pub fn page_numbers(pages: [Page]) -> List<Int> {
     }
 
     if is_better_opening(page, opening.map(from => pages[from].gap)) { opening = at }
-    numbers.push((numbers.last() else 0) + 1)
+    numbers.push((numbers.last() else front) + 1)
     if not page.must_be_on_right() { continue }
 
     if not is_on_right(numbers[at]) {

@@ -1,0 +1,101 @@
+// Works out the fillers from the names of their files and from fillers/notes.txt.
+import ./filler { Filler, Place }
+import ./names
+import ./notes { Mistake }
+
+// The fillers are only right if there are no mistakes.
+pub data Noted { fillers: List<Filler>, mistakes: List<Mistake> }
+
+// Front and back pages come first, in the order of their lines. The rest keep the order of `files`.
+pub fn assemble(files: [Text], contents: [u8]) -> Noted {
+  text = contents.utf8() else return Noted {
+    fillers: [],
+    mistakes: [Mistake { message: "{notes.file_name} has to be saved as UTF-8" }],
+  }
+
+  parsed = parse(text, files)
+  var mistakes = parsed.mistakes
+  places = find_places(parsed.placings, edit mistakes)
+  fixed = parsed.placings.map(placing => Filler { name: placing.file, place: placing.place })
+  spare = files.filter(name => not places.has(name)).map(name => Filler { name })
+  Noted { fillers: fixed + spare, mistakes: mistakes.sorted_by(mistake => mistake.line else 0) }
+}
+
+table Keyword | name_count: Int | takes: Str {
+  front       | 1               | "1 file name"
+  back        | 1               | "1 file name"
+}
+
+// A note that says where a filler goes.
+data Placing { line: Int, file: Text, place: Place }
+
+// The notes that can be read, with their names as the folders spell them. A name that isn't found
+// is a mistake, but its note is kept, so that the same run finds any clash with another note.
+data Parsed { placings: List<Placing> = [], mistakes: List<Mistake> = [] }
+
+// The names in a folder, by the spelling that notes are matched with.
+data Listing { kind: Text, spellings: Map<Text, List<Text>> }
+
+fn Listing.new(kind: Str, listed: [Text]) -> Listing {
+  Listing { kind, spellings: listed.group_by(name => names.normalized(name)) }
+}
+
+fn parse(text: Str, files: [Text]) -> Parsed {
+  fillers = Listing("filler", files)
+  var parsed = Parsed {}
+  for at, written in notes.split_lines(text) {
+    parsed.add_line(written, at + 1, fillers) catch mistake { parsed.mistakes.push(mistake) }
+  }
+
+  parsed
+}
+
+fn Parsed.add_line(edit self, text: Str, line: Int, fillers: Listing) {
+  words = notes.split_words(text)
+    else fail Mistake { line, message: "a quotation mark isn't closed" }
+  word = words.first() else return
+  keyword = Keyword.from_name(word) else {
+    choices = Keyword.all.map(known => known.name).join(", ")
+    fail Mistake { line, message: "\"{word}\" isn't one of: {choices}" }
+  }
+
+  if words.size - 1 != keyword.name_count {
+    message = "\"{word}\" takes {keyword.takes} (put quotes around one with spaces)"
+    fail Mistake { line, message }
+  }
+
+  place: Place = match keyword {
+    :front => :front
+    :back => :back
+  }
+
+  file = @look_up(words[1], fillers, line)
+  @placings.push(Placing { line, file, place })
+}
+
+fn Parsed.look_up(edit self, written: Str, listing: Listing, line: Int) -> Text {
+  name = names.normalized(written)
+  message = match listing.spellings.get(name) {
+    some([found]) => return found
+    some(_) => "two {listing.kind}s are named {name}"
+    none => "{name} isn't a {listing.kind}"
+  }
+
+  @mistakes.push(Mistake { line, message })
+  name
+}
+
+// Returns each file's note. It may have only one.
+fn find_places(placings: [Placing], edit mistakes: List<Mistake>) -> Map<Text, Placing> {
+  var places = Map<Text, Placing>()
+  for placing in placings {
+    if places.get(placing.file) is some(earlier) {
+      message = "{placing.file} already has its place, from line {earlier.line}"
+      mistakes.push(Mistake { line: placing.line, message })
+    } else {
+      places[placing.file] = placing
+    }
+  }
+
+  places
+}

@@ -1,0 +1,52 @@
+const files: List<Text> = ["a.png", "b c.png", "d.png", "か\u{3099}.png"]
+
+fn fillers_by(text: Str) -> List<Filler> {
+  Noted { fillers, mistakes } = assemble(files, text)
+  expect mistakes == []
+  fillers
+}
+
+fn mistakes_in(text: Str) -> List<Text> {
+  assemble(files, text).mistakes.map(mistake => "{mistake.line else 0}: {mistake.message}")
+}
+
+test "without notes, every file is a filler that may go anywhere" {
+  expect fillers_by("") == files.map(name => Filler { name })
+}
+
+test "front and back pages are in the order of their lines, written as in a chapter's notes" {
+  expect fillers_by("\u{feff}# Volume 1\r\nfront が.png\n\nback d.png  # last\rfront \"b c.png\"")
+    == [
+      Filler { name: "か\u{3099}.png", place: :front },
+      Filler { name: "d.png", place: :back },
+      Filler { name: "b c.png", place: :front },
+      Filler { name: "a.png" },
+    ]
+}
+
+test "reports every line that it can't read, and every name that it can't find" {
+  expect mistakes_in("ad a.png\nfront\nback b c.png\nfront \"a.png\nback A.png") == [
+    "1: \"ad\" isn't one of: front, back",
+    "2: \"front\" takes 1 file name (put quotes around one with spaces)",
+    "3: \"back\" takes 1 file name (put quotes around one with spaces)",
+    "4: a quotation mark isn't closed",
+    "5: A.png isn't a filler",
+  ]
+}
+
+test "a filler has only one place, even if its notes agree" {
+  expect mistakes_in("front a.png\nback x.png\n{each("front", "back")} a.png")
+    == ["2: x.png isn't a filler", "3: a.png already has its place, from line 1"]
+}
+
+test "two files that are spelled alike are only a mistake if a note names them" {
+  alike: List<Text> = ["か\u{3099}.png", "が.png"]
+  expect assemble(alike, "").mistakes == []
+  expect assemble(alike, "front が.png").mistakes
+    == [Mistake { line: 1, message: "two fillers are named が.png" }]
+}
+
+test "notes that aren't in UTF-8 aren't passed over" {
+  expect assemble(files, [0xff, 0xfe]).mistakes
+    == [Mistake { message: "notes.txt has to be saved as UTF-8" }]
+}
