@@ -4,6 +4,7 @@ import system
 import ./chapter { Chapter, Entry }
 import ./filler { Filler }
 import ./filler_notes
+import ./filling
 import ./layout { SectionSize, Slot }
 import ./names
 import ./notes
@@ -64,6 +65,10 @@ pub fn Book.lay_out(self, section: SectionSize) -> List<Slot> {
       layout.TooFewFillers(short) => {
         needed = short.needed.with_noun("filler", "fillers")
         "the book needs {needed}, but has {@fillers.size} in {fillers_folder}/"
+      }
+      filling.Unfilled(blank) => {
+        cause = "{fillers_folder}/{notes.file_name} rules out each of the unused ones"
+        "no filler may go on page {blank.number}, since {cause}"
       }
     }
 
@@ -162,7 +167,8 @@ pub fn read(folder: Path) -> Book {
     }
   }
 
-  noted = filler_notes.assemble(names.in_order(filler_files, names.page_rank), filler_text)
+  filler_files = names.in_order(filler_files, names.page_rank)
+  noted = filler_notes.assemble(filler_files, chapter_names, filler_text)
   messages = noted.mistakes.map(mistake => describe(fillers_folder, mistake))
   list: List<u8>? = if is_listed { read_list(folder) } else { none }
   book.chapters = read_chapters(folder, chapter_names, list) catch Refusal(refusal) {

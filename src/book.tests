@@ -201,7 +201,7 @@ test "a list that can't be reached doesn't leave the order to the names" {
 
 test "the fillers' mistakes are reported with those of the chapters" {
   put("ch1", "1.png", "ad 2.png")
-  put("fillers", "a.png .b.png c.txt d.png/1.png", "front .b.png\nfront c.txt\nback d.png")
+  put("fillers", "a.png .b.png c.txt d.png/1.png", "front .b.png\nfront c.txt\nafter ch1 d.png")
   expect read("book") fails Refusal {
     messages: [
       "ch1/notes.txt:1: 2.png isn't in this chapter",

@@ -7,23 +7,28 @@ import ./notes { Mistake }
 pub data Noted { fillers: List<Filler>, mistakes: List<Mistake> }
 
 // Front and back pages come first, in the order of their lines. The rest keep the order of `files`.
-pub fn assemble(files: [Text], contents: [u8]) -> Noted {
+pub fn assemble(files: [Text], chapter_names: [Text], contents: [u8]) -> Noted {
   text = contents.utf8() else return Noted {
     fillers: [],
     mistakes: [Mistake { message: "{notes.file_name} has to be saved as UTF-8" }],
   }
 
-  parsed = parse(text, files)
+  parsed = parse(text, files, chapter_names)
   var mistakes = parsed.mistakes
   places = find_places(parsed.placings, edit mistakes)
-  fixed = parsed.placings.map(placing => Filler { name: placing.file, place: placing.place })
-  spare = files.filter(name => not places.has(name)).map(name => Filler { name })
+  fixed = parsed.placings
+    .filter(placing => placing.place.is_fixed())
+    .map(placing => Filler { name: placing.file, place: placing.place })
+  spare = files
+    .map(name => Filler { name, place: places.get(name)?.place else :anywhere })
+    .filter(found => not found.place.is_fixed())
   Noted { fillers: fixed + spare, mistakes: mistakes.sorted_by(mistake => mistake.line else 0) }
 }
 
 table Keyword | name_count: Int | takes: Str {
   front       | 1               | "1 file name"
   back        | 1               | "1 file name"
+  after       | 2               | "a chapter's name and a file name"
 }
 
 // A note that says where a filler goes.
@@ -40,17 +45,20 @@ fn Listing.new(kind: Str, listed: [Text]) -> Listing {
   Listing { kind, spellings: listed.group_by(name => names.normalized(name)) }
 }
 
-fn parse(text: Str, files: [Text]) -> Parsed {
+fn parse(text: Str, files: [Text], chapter_names: [Text]) -> Parsed {
   fillers = Listing("filler", files)
+  chapters = Listing("chapter folder", chapter_names)
   var parsed = Parsed {}
   for at, written in notes.split_lines(text) {
-    parsed.add_line(written, at + 1, fillers) catch mistake { parsed.mistakes.push(mistake) }
+    parsed.add_line(written, at + 1, fillers, chapters) catch mistake {
+      parsed.mistakes.push(mistake)
+    }
   }
 
   parsed
 }
 
-fn Parsed.add_line(edit self, text: Str, line: Int, fillers: Listing) {
+fn Parsed.add_line(edit self, text: Str, line: Int, fillers: Listing, chapters: Listing) {
   words = notes.split_words(text)
     else fail Mistake { line, message: "a quotation mark isn't closed" }
   word = words.first() else return
@@ -67,9 +75,10 @@ fn Parsed.add_line(edit self, text: Str, line: Int, fillers: Listing) {
   place: Place = match keyword {
     :front => :front
     :back => :back
+    :after => :after(@look_up(words[1], chapters, line))
   }
 
-  file = @look_up(words[1], fillers, line)
+  file = @look_up(words[keyword.name_count], fillers, line)
   @placings.push(Placing { line, file, place })
 }
 

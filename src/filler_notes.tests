@@ -1,13 +1,15 @@
 const files: List<Text> = ["a.png", "b c.png", "d.png", "か\u{3099}.png"]
+const chapters: List<Text> = ["ch1", "ch2 The Gate", "き\u{3099}"]
 
 fn fillers_by(text: Str) -> List<Filler> {
-  Noted { fillers, mistakes } = assemble(files, text)
+  Noted { fillers, mistakes } = assemble(files, chapters, text)
   expect mistakes == []
   fillers
 }
 
 fn mistakes_in(text: Str) -> List<Text> {
-  assemble(files, text).mistakes.map(mistake => "{mistake.line else 0}: {mistake.message}")
+  assemble(files, chapters, text).mistakes
+    .map(mistake => "{mistake.line else 0}: {mistake.message}")
 }
 
 test "without notes, every file is a filler that may go anywhere" {
@@ -24,9 +26,28 @@ test "front and back pages are in the order of their lines, written as in a chap
     ]
 }
 
+test "an after note names its chapter as chapters.txt does, and doesn't change the order" {
+  expect fillers_by("after ぎ d.png\nafter \"ch2 The Gate\" a.png") == [
+    Filler { name: "a.png", place: :after("ch2 The Gate") },
+    Filler { name: "b c.png" },
+    Filler { name: "d.png", place: :after("き\u{3099}") },
+    Filler { name: "か\u{3099}.png" },
+  ]
+}
+
+test "every mistake in an after note is reported" {
+  expect mistakes_in("after a.png\nafter ch2 x.png\nafter fillers a.png\nafter ch1 a.png") == [
+    "1: \"after\" takes a chapter's name and a file name (put quotes around one with spaces)",
+    "2: ch2 isn't a chapter folder",
+    "2: x.png isn't a filler",
+    "3: fillers isn't a chapter folder",
+    "4: a.png already has its place, from line 3",
+  ]
+}
+
 test "reports every line that it can't read, and every name that it can't find" {
   expect mistakes_in("ad a.png\nfront\nback b c.png\nfront \"a.png\nback A.png") == [
-    "1: \"ad\" isn't one of: front, back",
+    "1: \"ad\" isn't one of: front, back, after",
     "2: \"front\" takes 1 file name (put quotes around one with spaces)",
     "3: \"back\" takes 1 file name (put quotes around one with spaces)",
     "4: a quotation mark isn't closed",
@@ -35,18 +56,18 @@ test "reports every line that it can't read, and every name that it can't find" 
 }
 
 test "a filler has only one place, even if its notes agree" {
-  expect mistakes_in("front a.png\nback x.png\n{each("front", "back")} a.png")
+  expect mistakes_in("front a.png\nback x.png\n{each("front", "back", "after ch1")} a.png")
     == ["2: x.png isn't a filler", "3: a.png already has its place, from line 1"]
 }
 
 test "two files that are spelled alike are only a mistake if a note names them" {
   alike: List<Text> = ["か\u{3099}.png", "が.png"]
-  expect assemble(alike, "").mistakes == []
-  expect assemble(alike, "front が.png").mistakes
+  expect assemble(alike, chapters, "").mistakes == []
+  expect assemble(alike, chapters, "front が.png").mistakes
     == [Mistake { line: 1, message: "two fillers are named が.png" }]
 }
 
 test "notes that aren't in UTF-8 aren't passed over" {
-  expect assemble(files, [0xff, 0xfe]).mistakes
+  expect assemble(files, chapters, [0xff, 0xfe]).mistakes
     == [Mistake { message: "notes.txt has to be saved as UTF-8" }]
 }

@@ -1,5 +1,6 @@
 // Lays out the whole book: the story on its proper sides, and fillers up to a whole section.
 import ./filler { Filler }
+import ./filling
 import ./sides { is_proper, number_before }
 import ./story { Page, Story }
 
@@ -52,19 +53,18 @@ pub fn lay_out(story: Story, fillers: [Filler], section: SectionSize) -> List<Sl
   // Front pages open the book, and back pages close it.
   claim if succeeds { result.starts_with(opening) and result.ends_with(closing) }
 
-  // Other fillers go only where they're allowed, and none is used twice.
+  // Other fillers go only where they're allowed.
   claim if succeeds {
     every at in opening.size + 1..result.size {
       if result[at - 1] is :filler(_) and result[at] is :story(page) { page.gap.is_open }
     }
   }
 
+  // None is used twice.
   claim if succeeds {
-    fillers
-      .filter(found => not found.place.is_fixed())
-      .starts_with(
-        result[opening.size..result.size - closing.size].filter_map(slot => slot.as_filler())
-      )
+    every found: Filler {
+      result.count_of(Slot.filler(found)) <= fillers.count_of(found)
+    }
   }
 
   // Each story page is where `page_numbers` put it. So a filler that moves a page is at the best
@@ -76,13 +76,14 @@ pub fn lay_out(story: Story, fillers: [Filler], section: SectionSize) -> List<Sl
 
   claim if succeeds { result.size % section == 0 }
 
-  // If any book keeps these rules with the fillers at hand, there's a result, and it's no longer.
+  // If any book keeps these rules with as many fillers as there are, the result is no longer. It
+  // can then only be refused for the notes of the fillers.
   claim every numbers: List<Int>, total: Int {
     if is_proper(story.pages, opening.size, numbers)
         and number_before(opening.size, numbers, numbers.size) + closing.size <= total
         and total <= story.pages.size + fillers.size
         and total % section == 0 {
-      succeeds and result.size <= total
+      if succeeds { result.size <= total } else { fillers.any(found => found.place is :after(_)) }
     }
   }
 
@@ -93,43 +94,19 @@ pub fn lay_out(story: Story, fillers: [Filler], section: SectionSize) -> List<Sl
   needed = total - story.pages.size
   if needed > fillers.size { fail TooFewFillers { needed } }
 
-  spare = fillers.filter(found => not found.place.is_fixed())
-  var slots = front, placed = 0
-  for at in front.size..total - back.size {
-    // The slots so far hold the first `placed` story pages and keep each of the rules.
-    invariant slots.size == at and 0 <= placed <= min(at, numbers.size)
-    invariant placed == numbers.size or at < numbers[placed]
-    invariant slots.filter_map(slot => slot.page()) == story.pages[..placed]
-    invariant slots[front.size..].filter_map(slot => slot.as_filler())
-      == spare[..at - front.size - placed]
-    invariant every index in 0..placed {
-      slots.get(numbers[index] - 1) == Slot.story(story.pages[index])
-    }
+  filling.fill(plan(front, story, numbers, back, total), fillers)
+}
 
-    invariant every index in front.size + 1..at {
-      if slots[index - 1] is :filler(_) and slots[index] is :story(page) { page.gap.is_open }
-    }
-
-    invariant every index, slot in slots {
-      if slot is :story(page) and page.half == :first {
-        index % 2 == 1
-          and if index + 1 < at {
-            slots[index + 1] is :story(facing) and facing.half == :second
-          } else {
-            placed < numbers.size
-              and story.pages[placed].half == :second
-              and numbers[placed] == at + 1
-          }
-      }
-    }
-
-    if numbers.get(placed) == at + 1 {
-      slots.push(:story(story.pages[placed]))
-      placed += 1
-    } else {
-      slots.push(:filler(spare[at - front.size - placed]))
-    }
+// Puts the pages that are always printed in their slots, and leaves the other slots blank.
+fn plan(front: [Slot], story: Story, numbers: [Int], back: [Slot], total: Int) -> List<Slot?> {
+  var slots = List<Slot?>()
+  for slot in front { slots.push(slot) }
+  for at, page in story.pages {
+    slots.grow_to(numbers[at] - 1, none)
+    slots.push(Slot.story(page))
   }
 
-  slots + back
+  slots.grow_to(total - back.size, none)
+  for slot in back { slots.push(slot) }
+  slots
 }

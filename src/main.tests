@@ -619,3 +619,40 @@ test "a filler can't be both a front page and a back page" with scenarios {
       == refusal("fillers/notes.txt:2: a.png already has its place, from line 1")
   })
 }
+
+test "a filler waits for the end of the chapter that it follows" with scenarios {
+  with_machine(() => {
+    put("ch1", "p1.png p2.png", "")
+    put("ch2", "p1.png p2.png p3.png", "surprise p1.png\n")
+    put("fillers", "a.png b.png c.png", "after ch2 a.png\n")
+    expect run_command("book -s 4") == CommandResult {
+      stdout: """
+                           left page | right page (read first)
+                       ch1/p1.png  1 | (front cover)
+                    fillers/b.png  3 | 2  ch1/p2.png
+                       ch2/p2.png  5 | 4  ch2/p1.png [surprise]
+        fillers/a.png [after ch2]  7 | 6  ch2/p3.png
+                        (back cover) | 8  fillers/c.png
+
+        8 pages in 2 sections of 4: 5 of story, and 3 of 3 fillers
+
+        """,
+    }
+  })
+}
+
+fn unfilled(number: Int) -> CommandResult {
+  refusal(
+    "no filler may go on page {number}, since fillers/notes.txt rules out each of the unused ones"
+  )
+}
+
+test "a book is refused at the first page that no filler may go on" with scenarios {
+  with_machine(() => {
+    put("ch1", "p1.png p2.png", "")
+    put("ch2", "p1.png", "surprise p1.png\n")
+    put("fillers", "a.png b.png", "after ch2 a.png\nafter ch2 b.png\n")
+    expect run_command("book -s 4 -o out") == unfilled(3)
+    expect files_under("out") == []
+  })
+}

@@ -55,6 +55,7 @@ fn marks_of(found: Filler) -> Text {
     :anywhere => ""
     :front => " [front]"
     :back => " [back]"
+    :after(chapter) => " [after {chapter}]"
   }
 }
 
