@@ -31,11 +31,13 @@ pub fn source_of(slot: Slot) -> (Str, Str) {
   claim match slot {
     :story(page) => result.0 == page.chapter and result.1 == (page.correction else page.name)
     :filler(found) => result.0 == fillers_folder and result.1 == found.name
+    :second_half(found) => result.0 == fillers_folder and result.1 == found.second
   }
 
   match slot {
     :story(page) => (page.chapter, page.printed_file())
     :filler(found) => (fillers_folder, found.name)
+    :second_half(found) => (fillers_folder, found.second else panic("only a spread has one"))
   }
 }
 
@@ -60,19 +62,22 @@ pub fn Book.lay_out(self, section: SectionSize) -> List<Slot> {
 
   whole = @story()
   layout.lay_out(whole, @fillers, section) catch e {
-    message = match e {
-      sides.Stuck(stuck) => describe_stuck(whole.pages, stuck)
+    messages: List<Text> = match e {
+      sides.Stuck(stuck) => [describe_stuck(whole.pages, stuck)]
       layout.TooFewFillers(short) => {
         needed = short.needed.with_noun("filler", "fillers")
-        "the book needs {needed}, but has {@fillers.size} in {fillers_folder}/"
+        ["the book needs {needed}, but has {filler.page_count(@fillers)} in {fillers_folder}/"]
+      }
+      layout.OnTheLeft(spreads) => {
+        spreads.names.map(name => "the spread at {fillers_folder}/{name} would start on the left")
       }
       filling.Unfilled(blank) => {
         cause = "{fillers_folder}/{notes.file_name} rules out each of the unused ones"
-        "no filler may go on page {blank.number}, since {cause}"
+        ["no filler may go on page {blank.number}, since {cause}"]
       }
     }
 
-    fail Refusal { messages: [message] }
+    fail Refusal { messages }
   }
 }
 

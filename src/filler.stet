@@ -3,6 +3,13 @@
 // Front and back pages are always printed, and the others only if they're needed.
 pub type Place = anywhere | front | back | after(chapter: Text)
 
-pub data Filler { name: Text, place: Place = :anywhere }
+// One page, or a spread if it has a second half.
+pub data Filler { name: Text, place: Place = :anywhere, second: Text? = none }
+
+pub fn Filler.is_spread(self) -> Bool { @second is not none }
+
+pub fn page_count(fillers: [Filler]) -> Int {
+  fillers.size + fillers.count(found => found.is_spread())
+}
 
 pub fn Place.is_fixed(self) -> Bool { self is :front | :back }

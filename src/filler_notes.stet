@@ -16,27 +16,40 @@ pub fn assemble(files: [Text], chapter_names: [Text], contents: [u8]) -> Noted {
   parsed = parse(text, files, chapter_names)
   var mistakes = parsed.mistakes
   places = find_places(parsed.placings, edit mistakes)
+  halves = find_halves(parsed.spreads, places, edit mistakes)
   fixed = parsed.placings
     .filter(placing => placing.place.is_fixed())
-    .map(placing => Filler { name: placing.file, place: placing.place })
+    .map(placing => filler_of(placing.file, places, halves))
   spare = files
-    .map(name => Filler { name, place: places.get(name)?.place else :anywhere })
+    .filter(name => halves.get(name)?.second != name)
+    .map(name => filler_of(name, places, halves))
     .filter(found => not found.place.is_fixed())
   Noted { fillers: fixed + spare, mistakes: mistakes.sorted_by(mistake => mistake.line else 0) }
+}
+
+fn filler_of(name: Str, places: Map<Text, Placing>, halves: Map<Text, Spread>) -> Filler {
+  Filler { name, place: places.get(name)?.place else :anywhere, second: halves.get(name)?.second }
 }
 
 table Keyword | name_count: Int | takes: Str {
   front       | 1               | "1 file name"
   back        | 1               | "1 file name"
   after       | 2               | "a chapter's name and a file name"
+  spread      | 2               | "2 file names"
 }
 
 // A note that says where a filler goes.
 data Placing { line: Int, file: Text, place: Place }
 
+data Spread { line: Int, first: Text, second: Text }
+
 // The notes that can be read, with their names as the folders spell them. A name that isn't found
 // is a mistake, but its note is kept, so that the same run finds any clash with another note.
-data Parsed { placings: List<Placing> = [], mistakes: List<Mistake> = [] }
+data Parsed {
+  placings: List<Placing> = [],
+  spreads: List<Spread> = [],
+  mistakes: List<Mistake> = [],
+}
 
 // The names in a folder, by the spelling that notes are matched with.
 data Listing { kind: Text, spellings: Map<Text, List<Text>> }
@@ -76,6 +89,12 @@ fn Parsed.add_line(edit self, text: Str, line: Int, fillers: Listing, chapters: 
     :front => :front
     :back => :back
     :after => :after(@look_up(words[1], chapters, line))
+    :spread => {
+      first = @look_up(words[1], fillers, line)
+      second = @look_up(words[2], fillers, line)
+      @spreads.push(Spread { line, first, second })
+      return
+    }
   }
 
   file = @look_up(words[keyword.name_count], fillers, line)
@@ -107,4 +126,38 @@ fn find_places(placings: [Placing], edit mistakes: List<Mistake>) -> Map<Text, P
   }
 
   places
+}
+
+// Returns the spread that each file is half of. A second half goes wherever its first half does.
+fn find_halves(
+  spreads: [Spread],
+  places: Map<Text, Placing>,
+  edit mistakes: List<Mistake>,
+) -> Map<Text, Spread> {
+  var halves = Map<Text, Spread>()
+  for spread in spreads {
+    add_half(edit halves, spread.first, spread, edit mistakes)
+    add_half(edit halves, spread.second, spread, edit mistakes)
+    if places.get(spread.second) is some(placing) {
+      cause = "it's the second half of the spread on line {spread.line}"
+      message = "{spread.second} can't have a place of its own, since {cause}"
+      mistakes.push(Mistake { line: placing.line, message })
+    }
+  }
+
+  halves
+}
+
+fn add_half(
+  edit halves: Map<Text, Spread>,
+  file: Str,
+  spread: Spread,
+  edit mistakes: List<Mistake>,
+) {
+  if halves.get(file) is some(earlier) {
+    message = "{file} is already half of a spread, from line {earlier.line}"
+    mistakes.push(Mistake { line: spread.line, message })
+  } else {
+    halves[file] = spread
+  }
 }

@@ -47,7 +47,7 @@ test "every mistake in an after note is reported" {
 
 test "reports every line that it can't read, and every name that it can't find" {
   expect mistakes_in("ad a.png\nfront\nback b c.png\nfront \"a.png\nback A.png") == [
-    "1: \"ad\" isn't one of: front, back, after",
+    "1: \"ad\" isn't one of: front, back, after, spread",
     "2: \"front\" takes 1 file name (put quotes around one with spaces)",
     "3: \"back\" takes 1 file name (put quotes around one with spaces)",
     "4: a quotation mark isn't closed",
@@ -58,6 +58,29 @@ test "reports every line that it can't read, and every name that it can't find" 
 test "a filler has only one place, even if its notes agree" {
   expect mistakes_in("front a.png\nback x.png\n{each("front", "back", "after ch1")} a.png")
     == ["2: x.png isn't a filler", "3: a.png already has its place, from line 1"]
+}
+
+test "a spread is one filler, which goes by its first half's name and note" {
+  expect fillers_by("spread d.png a.png\nspread が.png \"b c.png\"\nback が.png") == [
+    Filler { name: "か\u{3099}.png", place: :back, second: "b c.png" },
+    Filler { name: "d.png", second: "a.png" },
+  ]
+}
+
+test "a filler is half of a spread only once" {
+  expect mistakes_in("spread a.png a.png\nspread x.png d.png\nspread d.png a.png") == [
+    "1: a.png is already half of a spread, from line 1",
+    "2: x.png isn't a filler",
+    "3: d.png is already half of a spread, from line 2",
+    "3: a.png is already half of a spread, from line 1",
+  ]
+}
+
+test "a second half has no place of its own, whichever note comes first" {
+  placing = "{each("front", "back", "after ch1")} d.png"
+  problem = "d.png can't have a place of its own, since it's the second half of the spread on line"
+  expect mistakes_in("spread a.png d.png\n{placing}") == ["2: {problem} 1"]
+  expect mistakes_in("{placing}\nspread a.png d.png") == ["1: {problem} 2"]
 }
 
 test "two files that are spelled alike are only a mistake if a note names them" {

@@ -10,6 +10,7 @@ fn filled(marks: Str, fillers: [Filler]) -> Text {
     .map(slot => match slot {
       :story(page) => page.name
       :filler(found) => found.name
+      :second_half(found) => found.second else panic("it's a spread")
     })
     .join("")
 }
@@ -26,4 +27,21 @@ test "a page takes the first unused filler that may go there" {
 test "a filler doesn't go inside the chapter that it follows" {
   expect filled("1_12_2", [after("1", "a"), Filler { name: "b" }]) == "1b12a2"
   expect filled("1_1_", [after("1", "a"), after("1", "b")]) fails Unfilled { number: 2 }
+}
+
+const singles: List<Filler> = ["a", "b", "c"].map(name => Filler { name })
+const spread = Filler { name: "(", second: ")" }
+
+test "only two blanks that face each other take a spread, and they take it first" {
+  expect filled("1__", singles + [spread]) == "1()"
+  expect filled("__1", singles + [spread]) == "ab1"
+  expect filled("11____", singles + [spread]) == "11a()b"
+  expect filled("1_2", [spread]) fails Unfilled { number: 2 }
+}
+
+test "a spread waits for its chapter, and is used only once" {
+  late = Filler { name: "[", second: "]", place: :after("2") }
+  expect filled("1__22____", singles + [late, spread]) == "1()22[]ab"
+  expect filled("1__22__", singles + [late]) == "1ab22[]"
+  expect filled("1__22", [singles[0], late]) fails Unfilled { number: 3 }
 }

@@ -7,21 +7,27 @@ import ./story { Page, Story }
 pub type SectionSize = Int where it >= 1, "has to be at least 1"
 
 // What's printed on one page of the book. Page 1 is at index 0, so odd indexes are on the right.
-pub type Slot = story(Page) | filler(Filler)
+pub type Slot =
+  | story(Page)
+  | filler(Filler)  // or the first half, if it's a spread
+  | second_half(Filler)
 
 pub data TooFewFillers { needed: Int }
+
+// Front or back spreads would start on the left. These are their first halves.
+pub data OnTheLeft { names: List<Text> }
 
 pub fn Slot.page(self) -> Page? {
   if self is :story(page) { page } else { none }
 }
 
-pub fn Slot.as_filler(self) -> Filler? {
-  if self is :filler(found) { found } else { none }
+pub fn slots_of(found: Filler) -> List<Slot> {
+  if found.is_spread() { [:filler(found), :second_half(found)] } else { [:filler(found)] }
 }
 
 // Returns the front pages or the back pages, in their order.
 fn pages_at(place: filler.Place, fillers: [Filler]) -> List<Slot> {
-  fillers.filter(found => found.place == place).map(found => Slot.filler(found))
+  fillers.filter(found => found.place == place).flat_map(found => slots_of(found))
 }
 
 pub fn lay_out(story: Story, fillers: [Filler], section: SectionSize) -> List<Slot> {
@@ -56,7 +62,7 @@ pub fn lay_out(story: Story, fillers: [Filler], section: SectionSize) -> List<Sl
   // Other fillers go only where they're allowed.
   claim if succeeds {
     every at in opening.size + 1..result.size {
-      if result[at - 1] is :filler(_) and result[at] is :story(page) { page.gap.is_open }
+      if result[at - 1] is not :story(_) and result[at] is :story(page) { page.gap.is_open }
     }
   }
 
@@ -81,9 +87,13 @@ pub fn lay_out(story: Story, fillers: [Filler], section: SectionSize) -> List<Sl
   claim every numbers: List<Int>, total: Int {
     if is_proper(story.pages, opening.size, numbers)
         and number_before(opening.size, numbers, numbers.size) + closing.size <= total
-        and total <= story.pages.size + fillers.size
+        and total <= story.pages.size + filler.page_count(fillers)
         and total % section == 0 {
-      if succeeds { result.size <= total } else { fillers.any(found => found.place is :after(_)) }
+      if succeeds {
+        result.size <= total
+      } else {
+        fillers.any(found => found.place is :after(_) or found.is_spread())
+      }
     }
   }
 
@@ -92,9 +102,23 @@ pub fn lay_out(story: Story, fillers: [Filler], section: SectionSize) -> List<Sl
   numbers = sides.page_numbers(story.pages, front.size)
   total = ((numbers.last() else front.size) + back.size).round_up(section)
   needed = total - story.pages.size
-  if needed > fillers.size { fail TooFewFillers { needed } }
+  if needed > filler.page_count(fillers) { fail TooFewFillers { needed } }
+
+  names = spreads_on_left(front, 1) + spreads_on_left(back, total - back.size + 1)
+  if not names.is_empty() { fail OnTheLeft { names } }
 
   filling.fill(plan(front, story, numbers, back, total), fillers)
+}
+
+fn spreads_on_left(slots: [Slot], first_number: Int) -> List<Text> {
+  var names = List<Text>()
+  for at, slot in slots {
+    if slot is :filler(found) and found.is_spread() and not sides.is_on_right(first_number + at) {
+      names.push(found.name)
+    }
+  }
+
+  names
 }
 
 // Puts the pages that are always printed in their slots, and leaves the other slots blank.

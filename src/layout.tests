@@ -7,6 +7,7 @@ fn laid_out(marks: Str, section: SectionSize, noted: [Filler] = []) -> Text {
     .map(slot => match slot {
       :story(page) => page.name
       :filler(found) => found.name
+      :second_half(found) => found.second else panic("it's a spread")
     })
     .join(" ")
 }
@@ -33,6 +34,16 @@ test "front and back pages are always printed, outside all of the other fillers"
   expect laid_out("()", 1, [title]) == "T 1 2"
   expect laid_out("|..", 9, [colophon, title]) == "T 1 2 a b c d e C"
   expect laid_out("|..", 10, [colophon, title]) fails TooFewFillers { needed: 8 }
+}
+
+test "a front or a back spread has to start on the right, and no filler is added to move it" {
+  map = Filler { name: "M", second: "m", place: :front }
+  poster = Filler { name: "P", second: "p", place: :back }
+  expect laid_out("|.", 8, [title, map, poster, colophon]) == "T M m 1 a P p C"
+  expect laid_out("|.", 3, [poster]) == "1 P p"
+  expect laid_out("|.", 4, [poster]) fails OnTheLeft { names: ["P"] }
+  expect laid_out("|.", 6, [map, poster]) fails OnTheLeft { names: ["M", "P"] }
+  expect laid_out("|.", 9, [map]) fails TooFewFillers { needed: 8 }
 }
 
 // Tries every way to put `spare` fillers after `book`, in which `placed` story pages have been put.

@@ -656,3 +656,34 @@ test "a book is refused at the first page that no filler may go on" with scenari
     expect files_under("out") == []
   })
 }
+
+test "a filler spread waits for two pages that face each other" with scenarios {
+  with_machine(() => {
+    put("ch1", "p1.png p2.png p3.png p4.png", "")
+    put("fillers", "a.png b.png c.png d.png e.png", "spread a.png b.png\nafter ch1 a.png\n")
+    expect run_command("book -s 8") == CommandResult {
+      stdout: """
+                                    left page | right page (read first)
+                                ch1/p1.png  1 | (front cover)
+                                ch1/p3.png  3 | 2  ch1/p2.png
+                             fillers/c.png  5 | 4  ch1/p4.png
+        fillers/b.png [after ch1] [spread]  7 | 6  fillers/a.png [after ch1] [spread]
+                                 (back cover) | 8  fillers/d.png
+
+        8 pages in 1 section of 8: 4 of story, and 4 of 5 fillers
+
+        """,
+    }
+
+    expect run_command("book -s 10") == refusal("the book needs 6 fillers, but has 5 in fillers/")
+  })
+}
+
+test "a book can't open with a front spread" with scenarios {
+  with_machine(() => {
+    put("ch1", "p1.png p2.png", "")
+    put("fillers", "map1.png map2.png", "front map1.png\nspread map1.png map2.png\n")
+    expect run_command("book -s 4")
+      == refusal("the spread at fillers/map1.png would start on the left")
+  })
+}

@@ -44,27 +44,30 @@ fn describe(slot: Slot) -> Text {
       if page.half is not none { text.add(" [spread]") }
       if page.is_surprise { text.add(" [surprise]") }
     }
-    :filler(found) => text.add(marks_of(found))
+    :filler(found) | :second_half(found) => text.add(marks_of(found))
   }
 
   printf.replace_control_chars(text)
 }
 
 fn marks_of(found: Filler) -> Text {
-  match found.place {
+  place = match found.place {
     :anywhere => ""
     :front => " [front]"
     :back => " [back]"
     :after(chapter) => " [after {chapter}]"
   }
+
+  if found.is_spread() { "{place} [spread]" } else { place }
 }
 
 fn summary(source: Book, slots: [Slot], section: SectionSize) -> List<Text> {
-  used = slots.count(slot => slot is :filler(_))
+  used = slots.count(slot => slot is not :story(_))
   pages = slots.size.with_noun("page", "pages")
   sections = (slots.size / section).with_noun("section", "sections")
   story_pages = (slots.size - used).with_commas()
-  fillers = "{used.with_commas()} of {source.fillers.size.with_noun("filler", "fillers")}"
+  at_hand = filler.page_count(source.fillers).with_noun("filler", "fillers")
+  fillers = "{used.with_commas()} of {at_hand}"
 
   var lines: List<Text> = []
   for chapter in source.chapters {
