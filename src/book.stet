@@ -46,12 +46,13 @@ pub fn path_of(book_folder: Path, folder: Str, name: Str) -> Path {
   book_folder.inside("{folder}/{name}") else panic("both names came from listings")
 }
 
-pub fn Book.lay_out(self, section: SectionSize) -> List<Slot> {
+pub fn Book.lay_out(self, section: SectionSize, is_scattered: Bool) -> List<Slot> {
   // The layout gets every chapter's pages and every filler, and has the last word.
-  claim before layout.lay_out(whole, fillers, size) {
+  claim before layout.lay_out(whole, fillers, size, scatters) {
     whole.pages == @chapters.flat_map(found => found.pages)
       and fillers == @fillers
       and size == section
+      and scatters == is_scattered
   }
 
   claim if succeeds {
@@ -61,7 +62,7 @@ pub fn Book.lay_out(self, section: SectionSize) -> List<Slot> {
   }
 
   whole = @story()
-  layout.lay_out(whole, @fillers, section) catch e {
+  layout.lay_out(whole, @fillers, section, is_scattered) catch e {
     messages: List<Text> = match e {
       sides.Stuck(stuck) => [describe_stuck(whole.pages, stuck)]
       layout.TooFewFillers(short) => {

@@ -1,6 +1,7 @@
 // Lays out the whole book: the story on its proper sides, and fillers up to a whole section.
 import ./filler { Filler }
 import ./filling
+import ./padding
 import ./sides { is_proper, number_before }
 import ./story { Page, Story }
 
@@ -30,7 +31,12 @@ fn pages_at(place: filler.Place, fillers: [Filler]) -> List<Slot> {
   fillers.filter(found => found.place == place).flat_map(found => slots_of(found))
 }
 
-pub fn lay_out(story: Story, fillers: [Filler], section: SectionSize) -> List<Slot> {
+pub fn lay_out(
+  story: Story,
+  fillers: [Filler],
+  section: SectionSize,
+  is_scattered: Bool,
+) -> List<Slot> {
   spec opening = pages_at(:front, fillers)
   spec closing = pages_at(:back, fillers)
 
@@ -73,9 +79,9 @@ pub fn lay_out(story: Story, fillers: [Filler], section: SectionSize) -> List<Sl
     }
   }
 
-  // Each story page is where `page_numbers` put it. So a filler that moves a page is at the best
-  // place for it, and all of the others are at the end.
-  claim if succeeds {
+  // Unless the padding is scattered, each story page is where `page_numbers` put it. So a filler
+  // that moves a page is at the best place for it, and all of the others are at the end.
+  claim if succeeds and not is_scattered {
     sides.page_numbers(story.pages, opening.size) returns numbers
       and every at, page in story.pages { result.get(numbers[at] - 1) == Slot.story(page) }
   }
@@ -99,13 +105,18 @@ pub fn lay_out(story: Story, fillers: [Filler], section: SectionSize) -> List<Sl
 
   front = pages_at(:front, fillers)
   back = pages_at(:back, fillers)
-  numbers = sides.page_numbers(story.pages, front.size)
-  total = ((numbers.last() else front.size) + back.size).round_up(section)
+  var numbers = sides.page_numbers(story.pages, front.size)
+  unpadded = (numbers.last() else front.size) + back.size
+  total = unpadded.round_up(section)
   needed = total - story.pages.size
   if needed > filler.page_count(fillers) { fail TooFewFillers { needed } }
 
   names = spreads_on_left(front, 1) + spreads_on_left(back, total - back.size + 1)
   if not names.is_empty() { fail OnTheLeft { names } }
+
+  if is_scattered {
+    numbers = padding.scatter(story.pages, numbers, total - unpadded)
+  }
 
   filling.fill(plan(front, story, numbers, back, total), fillers)
 }

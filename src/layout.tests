@@ -3,7 +3,7 @@ import ./sketches { sketch }
 const fillers: List<Filler> = ["a", "b", "c", "d", "e"].map(name => Filler { name })
 
 fn laid_out(marks: Str, section: SectionSize, noted: [Filler] = []) -> Text {
-  lay_out(Story { pages: sketch(marks) }, noted + fillers, section)
+  lay_out(Story { pages: sketch(marks) }, noted + fillers, section, is_scattered: false)
     .map(slot => match slot {
       :story(page) => page.name
       :filler(found) => found.name
@@ -69,7 +69,10 @@ test "is as short as the shortest book that a search finds" {
           total % section == 0 and can_finish(pages, [], 0, total - pages.size)
         })
 
-      size: Int? = lay_out(Story { pages }, fillers, section).size catch _ { none }
+      size: Int? = lay_out(Story { pages }, fillers, section, is_scattered: false).size catch _ {
+        none
+      }
+
       expect size == shortest
     }
   }

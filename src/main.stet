@@ -13,15 +13,16 @@ claim before printer_folder.save(_, saved, _) {
   last preview.render(_, saved, _) returned text and print(text) returned _
 }
 
-// Those pages are the layout of the book that was read, in sections of the size that was asked for.
+// Those pages are the layout of the book that was read, with the options that were asked for.
 claim before preview.render(source, slots, section) {
   last cli.read<Options>(_, _, _, _, _) returned options
     and section == options.section
     and last book.read returned found
     and identical(found, source)
-    and last book.Book.lay_out(laid_out, size) returned pages
+    and last book.Book.lay_out(laid_out, size, is_scattered) returned pages
     and identical(laid_out, source)
     and size == section
+    and is_scattered == options.scatter
     and pages == slots
 }
 
@@ -49,6 +50,7 @@ claim never uses files except [files.read, printer_folder.save]
 data Options {
   book: cli.File,               // holds a folder for each chapter, and one named fillers
   section: layout.SectionSize,  // the number of pages in one of the printer's sections
+  scatter: Bool,                // deal the padding out between the chapters, and not all at the end
   out: cli.File?,               // then copy the numbered pages into this new folder
 }
 
@@ -71,7 +73,7 @@ fn run(options: Options) {
 
   book_folder = options.book.path()
   source = book.read(book_folder)
-  slots = source.lay_out(options.section)
+  slots = source.lay_out(options.section, options.scatter)
   printer_folder.refuse_empty_pages(book_folder, slots)
   links.refuse_repeats(book_folder, source, slots)
   print(preview.render(source, slots, options.section))

@@ -687,3 +687,69 @@ test "a book can't open with a front spread" with scenarios {
       == refusal("the spread at fillers/map1.png would start on the left")
   })
 }
+
+test "--scatter deals out the padding, and needs no notes" with scenarios {
+  with_machine(() => {
+    put("ch1", "p1.png", "")
+    put("ch2", "p1.png p2.png", "filler-before p2.png\n")
+    put("ch3", "p1.png", "no-filler-before p1.png\n")
+    put("ch4", "p1.png p2.png", "surprise p1.png\n")
+    put("fillers", "a.png b.png c.png d.png e.png f.png g.png h.png i.png j.png")
+    expect run_command("book -s 16 --scatter") == CommandResult {
+      stdout: """
+                left page | right page (read first)
+           ch1/p1.png   1 | (front cover)
+        fillers/b.png   3 | 2   fillers/a.png
+           ch2/p2.png   5 | 4   ch2/p1.png
+        fillers/c.png   7 | 6   ch3/p1.png
+        fillers/e.png   9 | 8   fillers/d.png
+           ch4/p2.png  11 | 10  ch4/p1.png [surprise]
+        fillers/g.png  13 | 12  fillers/f.png
+        fillers/i.png  15 | 14  fillers/h.png
+             (back cover) | 16  fillers/j.png
+
+        16 pages in 1 section of 16: 6 of story, and 10 of 10 fillers
+
+        """,
+    }
+  })
+}
+
+test "--scatter works with a list of chapters and every kind of filler note" with scenarios {
+  filler_notes = """
+    front title.png
+    spread map1.png map2.png
+    front map1.png
+    back colophon.png
+    after "ch1 The Gate" a.png
+    spread c.png d.png
+    after Prologue c.png
+
+    """
+  with_machine(() => {
+    put("Prologue", "p1.png p2.png", "no-filler-before p1.png\n")
+    put("ch1 The Gate", "p1.png p2.png p3.png", "ad p2.png\n")
+    put("Epilogue", "p1.png", "")
+    put("fillers", "a.png b.png c.png colophon.png d.png e.png f.png")
+    put("fillers", "map1.png map2.png title.png z.png", filler_notes)
+    write_file("book/chapters.txt", "Prologue\n\"ch1 The Gate\"\nEpilogue\n")
+    expect run_command("book -s 16 --scatter") == CommandResult {
+      stdout: """
+                                          left page | right page (read first)
+                      fillers/title.png [front]   1 | (front cover)
+              fillers/map2.png [front] [spread]   3 | 2   fillers/map1.png [front] [spread]
+                                Prologue/p2.png   5 | 4   Prologue/p1.png
+        fillers/d.png [after Prologue] [spread]   7 | 6   fillers/c.png [after Prologue] [spread]
+                            ch1 The Gate/p3.png   9 | 8   ch1 The Gate/p1.png
+                                  fillers/b.png  11 | 10  fillers/a.png [after ch1 The Gate]
+                                  fillers/e.png  13 | 12  Epilogue/p1.png
+                                  fillers/z.png  15 | 14  fillers/f.png
+                                       (back cover) | 16  fillers/colophon.png [back]
+
+        Dropped the ad ch1 The Gate/p2.png
+        16 pages in 1 section of 16: 5 of story, and 11 of 11 fillers
+
+        """,
+    }
+  })
+}
