@@ -3,6 +3,7 @@ import server/scenarios {
   CommandResult, check_all_or_nothing, check_concurrent, main_host, run_command, write_file,
 }
 import ./drafts { Draft, Drafts }
+import ./extras { Extra, Extras, Shown }
 
 // Each page file holds its own path, so that a copy shows where it came from.
 fn put(folder: Str, listing: Str, notes_text: Str? = none) {
@@ -183,9 +184,6 @@ test "two runs at once never mix their pages" with scenarios {
     check_concurrent("book -s 2 -o print", "book -s 3 -o print", busy: ["busy"])
   })
 }
-
-// A page in the preview, with what's in square brackets after it.
-data Shown { source: Text, labels: List<Text> }
 
 fn read_shown(cell: Str) -> Shown {
   parts = cell.split_text(" [").list()
@@ -752,4 +750,85 @@ test "--scatter works with a list of chapters and every kind of filler note" wit
         """,
     }
   })
+}
+
+// Stages a book with and without --scatter, and compares each outcome with the rules.
+fn check_extras(chapters: [Draft], noted: [Extra], section: Int) {
+  written = drafts.write_out(chapters)
+  saved = extras.write_out(noted, written.story)
+  filler_files = saved.flat_map(extra => extra.pages).map(page => page.source)
+  with_machine(() => {
+    for file in written.files + filler_files { write_file("book/{file}", file) }
+    for (file, text) in written.notes { write_file("book/{file}", text) }
+    write_file("book/fillers/notes.txt", extras.notes_text(saved))
+
+    var books = List<List<Shown>>()
+    for (out, option) in [("plain", ""), ("scattered", " --scatter")] {
+      ran = run_command("book -s {section} -o {out}{option}")
+      match extras.outcome(written.story, saved, section, option != "") {
+        :refused(words) => {
+          expect ran.exit_code == 1 and ran.stdout == "" and ran.stderr.contains(words)
+          expect files_under(out) == []
+        }
+        :printed(pages) => {
+          expect ran.exit_code == 0 and ran.stderr == ""
+          shown = read_preview(ran.stdout.cut_text("\n\n").0.lines())
+          expect shown == pages
+          expect files_under(out).map(file => copy file.cut('=').1)
+            == pages.map(page => some(page.source))
+          used = pages.size - written.story.size
+          expect ran.stdout.contains("of story, and {used} of {filler_files.size} filler")
+          books.push(shown)
+        }
+      }
+    }
+
+    if books is [plain, scattered] {
+      expect plain.size == scattered.size and story_sides(plain) == story_sides(scattered)
+    }
+  })
+}
+
+fn story_sides(pages: [Shown]) -> List<(Text, Int)> {
+  List
+    .filled_by(pages.size, at => (pages[at].source, at % 2))
+    .filter(((source, _)) => not source.starts_with("fillers/"))
+}
+
+type Small = Int where 1 <= it <= 12
+
+test "any fillers are placed by their notes, or refused because they can't be" (
+  chapters: Drafts,
+  noted: Extras,
+  section: Small,
+) with scenarios {
+  check_extras(drafts.mended(chapters), noted, section)
+}
+
+// Most of the books above run out of fillers, or have a front or back spread on the left.
+test "with fillers to spare, each page takes the first that may go there" (
+  chapters: Drafts,
+  noted: Extras,
+  section: Small,
+) with scenarios {
+  fitting = noted.map(extra => {
+    Extra { ..extra, is_spread: extra.is_spread and extra.note is not :front | :back }
+  })
+
+  spare = List.filled(24, Extra { note: :no_note, is_spread: false, line_key: 0 })
+  check_extras(drafts.mended(chapters), fitting + spare, section + 8)
+}
+
+test "any three fillers are placed by their notes, in a book with room for them" with scenarios {
+  sheet = drafts.Sheet { is_surprise: false, is_corrected: false, follows_ad: false }
+  piece = drafts.Piece { first: sheet, second: none, filler_notes: :neither }
+  chapter = Draft { pieces: [piece], ends_with_ad: false, ignored: none, are_notes_reversed: false }
+  noted = List.filled_by(3, at => Extra {
+    note: each(extras.Note.front, :back, :after(u8(at % 2))),
+    is_spread: each(false, true),
+    line_key: u8(2 - at),
+  })
+
+  spare = List.filled(4, Extra { note: :no_note, is_spread: false, line_key: 0 })
+  check_extras([chapter, chapter], noted + spare, 8)
 }
