@@ -829,6 +829,17 @@ test "any three fillers are placed by their notes, in a book with room for them"
     line_key: u8(2 - at),
   })
 
-  spare = List.filled(4, Extra { note: :no_note, is_spread: false, line_key: 0 })
-  check_extras([chapter, chapter], noted + spare, 8)
+  spare = List.filled(5, Extra { note: :no_note, is_spread: false, line_key: 0 })
+
+  // After an odd number of front pages, this needs a filler between its two pages.
+  surprise = drafts.Sheet { ..sheet, is_surprise: true }
+  opening = Draft {
+    ..chapter,
+    pieces: [
+      drafts.Piece { ..piece, filler_notes: :forbidden },
+      drafts.Piece { ..piece, first: surprise, filler_notes: :allowed },
+    ],
+  }
+
+  check_extras([opening, chapter], noted + spare, 9)
 }
