@@ -8,6 +8,8 @@ pub data Filler { name: Text, place: Place = :anywhere, second: Text? = none }
 
 pub fn Filler.is_spread(self) -> Bool { @second is not none }
 
+pub fn Filler.has_note(self) -> Bool { @place != :anywhere or @is_spread() }
+
 pub fn page_count(fillers: [Filler]) -> Int {
   fillers.size + fillers.count(found => found.is_spread())
 }

@@ -1,31 +1,48 @@
 // Everywhere else, files are told apart by their names. But a link gives a file a second name.
 import file_details
 import ./book { Book, Refusal }
+import ./filler { Filler }
 import ./layout { Slot }
 
-// A file's path in the book, and its path once every link has been followed.
-data Followed { path: Text, target: Text }
+// What a message calls a file, and its path once every link has been followed.
+data Followed { label: Text, target: Text }
 
-// Refuses a book in which a link would get a file printed twice, or printed though it was dropped.
+// Refuses a book in which a link would get a file printed twice, printed though it was dropped, or
+// printed without regard to its note as a filler.
 pub fn refuse_repeats(book_folder: Path, source: Book, slots: [Slot]) {
   claim if succeeds { last find_repeats returned found and found.is_empty() }
 
-  printed = slots.map(slot => {
-    (folder, name) = book.source_of(slot)
-    follow(book_folder, "{folder}/{name}")
-  })
-
+  printed = slots.map(slot => follow(book_folder, path_in_book(slot)))
   dropped = source.chapters.flat_map(chapter => {
     corrected = chapter.pages.filter(page => page.correction is not none).map(page => page.name)
-    (chapter.ads + corrected).map(name => follow(book_folder, "{chapter.name}/{name}"))
+    (chapter.ads + corrected).map(name => {
+      follow(book_folder, "{chapter.name}/{name}", ", which mustn't be printed")
+    })
   })
 
-  messages = find_repeats(printed, dropped)
+  held_back = unused_with_notes(source.fillers, slots).map(slot => {
+    follow(book_folder, path_in_book(slot), ", which has a note")
+  })
+
+  messages = find_repeats(printed, dropped + held_back)
   if not messages.is_empty() { fail Refusal { messages } }
 }
 
-fn follow(book_folder: Path, path: Str) -> Followed {
-  Followed { path, target: file_details.resolve_inside_text(book_folder, path, :follow) }
+fn unused_with_notes(fillers: [Filler], slots: [Slot]) -> List<Slot> {
+  used = Set.of(slots.filter_map(slot => if slot is :filler(found) { found.name } else { none }))
+  fillers
+    .filter(found => found.has_note() and not used.has(found.name))
+    .flat_map(found => layout.slots_of(found))
+}
+
+fn path_in_book(slot: Slot) -> Text {
+  (folder, name) = book.source_of(slot)
+  "{folder}/{name}"
+}
+
+fn follow(book_folder: Path, path: Str, remark: Str = "") -> Followed {
+  target = file_details.resolve_inside_text(book_folder, path, :follow)
+  Followed { label: "{path}{remark}", target }
 }
 
 spec fn leads_to(files: [Followed], target: Str) -> Bool {
@@ -45,7 +62,7 @@ fn find_repeats(printed: [Followed], dropped: [Followed]) -> List<Text> {
   for done, file in dropped {
     invariant every target: Text { seen.has(target) == leads_to(dropped[..done], target) }
 
-    seen[file.target] = "{file.path}, which mustn't be printed"
+    seen[file.target] = file.label
   }
 
   for done, file in printed {
@@ -56,9 +73,9 @@ fn find_repeats(printed: [Followed], dropped: [Followed]) -> List<Text> {
     }
 
     if seen.get(file.target) is some(other) {
-      messages.push("{file.path} is the same file as {other}")
+      messages.push("{file.label} is the same file as {other}")
     } else {
-      seen[file.target] = "{file.path} (to print a page twice, use a copy and not a link)"
+      seen[file.target] = "{file.label} (to print a page twice, use a copy and not a link)"
     }
   }
 
