@@ -138,6 +138,13 @@ pub fn read(folder: Path) -> Book {
       }
   }
 
+  // The fillers are as their notes left them, and those had no mistakes.
+  claim if succeeds {
+    last filler_notes.assemble returned noted
+      and noted.mistakes.is_empty()
+      and noted.fillers == result.fillers
+  }
+
   var book = Book { chapters: [], fillers: [] }, chapter_names = List<Text>(), is_listed = false
   var filler_files = List<Text>(), filler_text = List<u8>()
   book.hidden = list_hidden(folder)

@@ -6,8 +6,49 @@ import ./notes { Mistake }
 // The fillers are only right if there are no mistakes.
 pub data Noted { fillers: List<Filler>, mistakes: List<Mistake> }
 
-// Front and back pages come first, in the order of their lines. The rest keep the order of `files`.
+// Whether each line of the notes can be read, and the fillers have just what those lines ask for.
+pub spec fn is_noted(
+  fillers: [Filler],
+  files: [Text],
+  chapter_names: [Text],
+  contents: [u8],
+) -> Bool {
+  contents.utf8() is some(text)
+    and if parse(text, files, chapter_names) returns parsed {
+      parsed.mistakes.is_empty() and follow_notes(fillers, parsed.placings, parsed.spreads)
+    }
+}
+
+spec fn follow_notes(fillers: [Filler], placings: [Placing], spreads: [Spread]) -> Bool {
+  are_in_line_order(:front, fillers, placings)
+    and are_in_line_order(:back, fillers, placings)
+    and every found in fillers {
+      has_its_place(found, placings) and has_its_half(found, spreads)
+    }
+}
+
+spec fn has_its_place(found: Filler, placings: [Placing]) -> Bool {
+  every placing in placings {
+    found.second != placing.file and if placing.file == found.name { placing.place == found.place }
+  } and (found.place == :anywhere or any placing in placings { placing.file == found.name })
+}
+
+spec fn has_its_half(found: Filler, spreads: [Spread]) -> Bool {
+  every spread in spreads {
+    found.name != spread.second
+      and found.second != spread.first
+      and (found.name == spread.first) == (found.second == spread.second)
+  } and (found.second is none or any spread in spreads { spread.first == found.name })
+}
+
+spec fn are_in_line_order(place: Place, fillers: [Filler], placings: [Placing]) -> Bool {
+  fillers.filter(found => found.place == place).map(found => found.name)
+    == placings.filter(placing => placing.place == place).map(placing => placing.file)
+}
+
 pub fn assemble(files: [Text], chapter_names: [Text], contents: [u8]) -> Noted {
+  claim if result.mistakes.is_empty() { is_noted(result.fillers, files, chapter_names, contents) }
+
   text = contents.utf8() else return Noted {
     fillers: [],
     mistakes: [Mistake { message: "{notes.file_name} has to be saved as UTF-8" }],
@@ -15,16 +56,50 @@ pub fn assemble(files: [Text], chapter_names: [Text], contents: [u8]) -> Noted {
 
   parsed = parse(text, files, chapter_names)
   var mistakes = parsed.mistakes
-  places = find_places(parsed.placings, edit mistakes)
-  halves = find_halves(parsed.spreads, places, edit mistakes)
-  fixed = parsed.placings
-    .filter(placing => placing.place.is_fixed())
-    .map(placing => filler_of(placing.file, places, halves))
+  fillers = arrange(files, parsed.placings, parsed.spreads, edit mistakes)
+  Noted { fillers, mistakes: mistakes.sorted_by(mistake => mistake.line else 0) }
+}
+
+// Front and back pages come first, in the order of their lines. The rest keep the order of `files`.
+fn arrange(
+  files: [Text],
+  placings: [Placing],
+  spreads: [Spread],
+  edit mistakes: List<Mistake>,
+) -> List<Filler> {
+  claim mistakes.size >= old mistakes.size
+  claim if mistakes.is_empty() { follow_notes(result, placings, spreads) }
+
+  places = find_places(placings, edit mistakes)
+  halves = find_halves(spreads, places, edit mistakes)
+  fixing = placings.filter(placing => placing.place.is_fixed())
+  fixed = fixing.map(placing => filler_of(placing.file, places, halves))
   spare = files
     .filter(name => halves.get(name)?.second != name)
     .map(name => filler_of(name, places, halves))
     .filter(found => not found.place.is_fixed())
-  Noted { fillers: fixed + spare, mistakes: mistakes.sorted_by(mistake => mistake.line else 0) }
+
+  prove if mistakes.is_empty() {
+    every found in fixed {
+      has_its_place(found, placings) and has_its_half(found, spreads)
+    }
+  }
+
+  prove if mistakes.is_empty() {
+    every found in spare {
+      has_its_place(found, placings) and has_its_half(found, spreads)
+    }
+  }
+
+  prove if mistakes.is_empty() { are_in_line_order(:front, fixed + spare, placings) } by {
+    lines_give_order(:front, fixed, spare, placings)
+  }
+
+  prove if mistakes.is_empty() { are_in_line_order(:back, fixed + spare, placings) } by {
+    lines_give_order(:back, fixed, spare, placings)
+  }
+
+  fixed + spare
 }
 
 fn filler_of(name: Str, places: Map<Text, Placing>, halves: Map<Text, Spread>) -> Filler {
@@ -113,10 +188,20 @@ fn Parsed.look_up(edit self, written: Str, listing: Listing, line: Int) -> Text 
   name
 }
 
+spec fn are_places(places: Map<Text, Placing>, placings: [Placing]) -> Bool {
+  every placing in placings { places.get(placing.file) == placing }
+    and every file, placing in places { placings.has(placing) and placing.file == file }
+}
+
 // Returns each file's note. It may have only one.
 fn find_places(placings: [Placing], edit mistakes: List<Mistake>) -> Map<Text, Placing> {
+  claim mistakes.size >= old mistakes.size
+  claim if mistakes.is_empty() { are_places(result, placings) }
+
   var places = Map<Text, Placing>()
-  for placing in placings {
+  for done, placing in placings {
+    invariant if mistakes.is_empty() { are_places(places, placings[..done]) }
+
     if places.get(placing.file) is some(earlier) {
       message = "{placing.file} already has its place, from line {earlier.line}"
       mistakes.push(Mistake { line: placing.line, message })
@@ -128,14 +213,35 @@ fn find_places(placings: [Placing], edit mistakes: List<Mistake>) -> Map<Text, P
   places
 }
 
+spec fn are_halves(halves: Map<Text, Spread>, spreads: [Spread]) -> Bool {
+  every spread in spreads {
+    spread.first != spread.second
+      and halves.get(spread.first) == spread
+      and halves.get(spread.second) == spread
+  }
+    and every file, spread in halves {
+      spreads.has(spread) and (spread.first == file or spread.second == file)
+    }
+}
+
 // Returns the spread that each file is half of. A second half goes wherever its first half does.
 fn find_halves(
   spreads: [Spread],
   places: Map<Text, Placing>,
   edit mistakes: List<Mistake>,
 ) -> Map<Text, Spread> {
+  claim mistakes.size >= old mistakes.size
+  claim if mistakes.is_empty() {
+    are_halves(result, spreads) and every spread in spreads { not places.has(spread.second) }
+  }
+
   var halves = Map<Text, Spread>()
-  for spread in spreads {
+  for done, spread in spreads {
+    invariant if mistakes.is_empty() { are_halves(halves, spreads[..done]) }
+    invariant if mistakes.is_empty() {
+      every earlier in spreads[..done] { not places.has(earlier.second) }
+    }
+
     add_half(edit halves, spread.first, spread, edit mistakes)
     add_half(edit halves, spread.second, spread, edit mistakes)
     if places.get(spread.second) is some(placing) {
@@ -160,4 +266,36 @@ fn add_half(
   } else {
     halves[file] = spread
   }
+}
+
+spec fn are_placed_by(fillers: [Filler], placings: [Placing]) -> Bool {
+  fillers.size == placings.size and every at, found in fillers {
+    found.name == placings[at].file and found.place == placings[at].place
+  }
+}
+
+proof fn lines_give_order(place: Place, fixed: [Filler], spare: [Filler], placings: [Placing]) {
+  require place.is_fixed(), every found in spare { not found.place.is_fixed() }
+  require are_placed_by(fixed, placings.filter(placing => placing.place.is_fixed()))
+  claim are_in_line_order(place, fixed + spare, placings)
+
+  filter_none(spare, found => found.place == place)
+  matches_keep_order(place, fixed, placings.filter(placing => placing.place.is_fixed()))
+  fixed_keep_order(place, placings)
+}
+
+proof fn matches_keep_order(place: Place, fillers: [Filler], placings: [Placing]) {
+  require are_placed_by(fillers, placings)
+  claim are_in_line_order(place, fillers, placings)
+
+  last = fillers.size - 1
+  if last >= 0 { matches_keep_order(place, fillers[..last], placings[..last]) }
+}
+
+proof fn fixed_keep_order(place: Place, placings: [Placing]) {
+  require place.is_fixed()
+  claim placings
+      .filter(placing => placing.place.is_fixed())
+      .filter(placing => placing.place == place)
+    == placings.filter(placing => placing.place == place)
 }

@@ -1,17 +1,123 @@
 // Chooses a filler for each page that the layout has left blank.
 import ./filler { Filler }
 import ./layout { Slot }
+import ./layout_rules {
+  filler_in, holds_spare, is_easy_to_place, is_spare, is_whole_at, starts_spread,
+}
 import ./sides
 
 // No unused filler may go on the page with this number.
 pub data Unfilled { number: Int }
 
+// Whether the chapter that it's noted to follow, if there is one, has no page at `at` or later.
+pub spec fn may_go(found: Filler, plan: [Slot?], at: Int) -> Bool {
+  every later, planned in plan {
+    if later >= at and planned is some(:story(page)) { found.place != :after(page.chapter) }
+  }
+}
+
+// Whether it's unused, and may go in the slot after those that are `done`.
+spec fn is_free(found: Filler, plan: [Slot?], done: [Slot]) -> Bool {
+  is_spare(found) and may_go(found, plan, done.size) and not done.has(Slot.filler(found))
+}
+
+// Whether no free filler of its kind comes before it, and no spread could have gone there instead.
+spec fn is_first_choice(chosen: Filler, fillers: [Filler], plan: [Slot?], done: [Slot]) -> Bool {
+  opaque
+  at = done.size
+  has_room = at % 2 == 1 and at + 1 < plan.size and plan[at + 1] is none
+  (any index, found in fillers {
+    found == chosen and every earlier in 0..index {
+      fillers[earlier].is_spread() != chosen.is_spread()
+        or not is_free(fillers[earlier], plan, done)
+    }
+  })
+    and if has_room and not chosen.is_spread() {
+      every found in fillers { not (found.is_spread() and is_free(found, plan, done)) }
+    }
+}
+
+// Whether the planned slots are kept, and each blank has a spare filler that may go there.
+pub spec fn follows_plan(slots: [Slot], plan: [Slot?]) -> Bool {
+  slots.size <= plan.size and every at, slot in slots {
+    match plan[at] {
+      some(planned) => slot == planned
+      none => filler_in(slot) is some(found) and is_spare(found) and may_go(found, plan, at)
+    }
+  }
+}
+
+pub spec fn fills_with_whole_spreads(slots: [Slot], plan: [Slot?]) -> Bool {
+  slots.size <= plan.size and every at, slot in slots {
+    if plan[at] is none {
+      is_whole_at(slots, at) and (at % 2 == 1 or not starts_spread(slot))
+    }
+  }
+}
+
+spec fn has_first_choices(slots: [Slot], fillers: [Filler], plan: [Slot?]) -> Bool {
+  every at, slot in slots {
+    if slot is :filler(chosen) and is_spare(chosen) {
+      is_first_choice(chosen, fillers, plan, slots[..at])
+    }
+  }
+}
+
 // In `plan`, a blank page is none.
 pub fn fill(plan: [Slot?], fillers: [Filler]) -> List<Slot> {
+  proved require every planned in plan {
+    if planned is some(slot) { not holds_spare(slot) }
+  }
+
+  claim if succeeds { result.size == plan.size and follows_plan(result, plan) }
+  claim if succeeds {
+    result.filter_map(slot => slot.page()) == plan.filter_map(planned => planned?.page())
+  }
+
+  claim if succeeds { fills_with_whole_spreads(result, plan) }
+
+  // Each blank takes the first unused filler that may go there, and none is used twice.
+  claim if succeeds { has_first_choices(result, fillers, plan) }
+  claim if succeeds {
+    every found: Filler {
+      if is_spare(found) {
+        result.count_of(Slot.filler(found)) <= fillers.count_of(found)
+      }
+    }
+  }
+
+  // If there are enough fillers, only their notes can leave a page without one.
+  claim if fillers.all(found => is_easy_to_place(found))
+      and plan.count(planned => planned is none) <= fillers.count(found => is_spare(found)) {
+    succeeds
+  }
+
   earliest = earliest_slots(plan, fillers)
   var singles = spares(fillers, are_spreads: false), spreads = spares(fillers, are_spreads: true)
   var slots = List<Slot>()
   while slots.size < plan.size {
+    invariant follows_plan(slots, plan)
+    invariant slots.filter_map(slot => slot.page())
+      == plan[..slots.size].filter_map(planned => planned?.page())
+    invariant fills_with_whole_spreads(slots, plan)
+    invariant are_spares(singles, fillers, false) and are_spares(spreads, fillers, true)
+    invariant are_left(singles, fillers, false, slots)
+    invariant are_left(spreads, fillers, true, slots)
+    invariant has_first_choices(slots, fillers, plan)
+    invariant every found: Filler {
+      if is_spare(found) {
+        slots.count_of(Slot.filler(found))
+            + copies(singles, fillers, found)
+            + copies(spreads, fillers, found)
+          <= fillers.count_of(found)
+      }
+    }
+
+    invariant if fillers.all(found => is_easy_to_place(found)) {
+      singles.size + plan[..slots.size].count(planned => planned is none)
+        == fillers.count(found => is_spare(found))
+    }
+
     at = slots.size
     if plan[at] is some(slot) {
       slots.push(slot)
@@ -19,6 +125,11 @@ pub fn fill(plan: [Slot?], fillers: [Filler]) -> List<Slot> {
       slots.push(:filler(fillers[index]))
       slots.push(:second_half(fillers[index]))
     } else {
+      prove plan[..at].count(planned => planned is none) < plan.count(planned => planned is none)
+      prove if singles.size > 0 and fillers.all(found => is_easy_to_place(found)) {
+        may_go(fillers[singles[0]], plan, at) and earliest[singles[0]] <= at
+      }
+
       index = take_first(edit singles, earliest, at) else fail Unfilled { number: at + 1 }
       slots.push(:filler(fillers[index]))
     }
@@ -34,8 +145,21 @@ fn faces_blank(plan: [Slot?], at: Size) -> Bool {
 
 // Returns the index of the first slot that each filler may go in.
 fn earliest_slots(plan: [Slot?], fillers: [Filler]) -> List<Int> {
+  claim result.size == fillers.size
+  claim every index, found in fillers {
+    every at in 0..=plan.size { (result[index] <= at) == may_go(found, plan, at) }
+  }
+
   var ends = Map<Text, Int>()
   for at, planned in plan {
+    invariant every chapter, end in ends {
+      0 < end <= at and plan[end - 1] is some(:story(page)) and page.chapter == chapter
+    }
+
+    invariant every done in 0..at {
+      if plan[done] is some(:story(page)) { ends.get(page.chapter) is some(end) and done < end }
+    }
+
     if planned is some(:story(page)) { ends[page.chapter] = at + 1 }
   }
 
@@ -45,11 +169,60 @@ fn earliest_slots(plan: [Slot?], fillers: [Filler]) -> List<Int> {
   })
 }
 
+// Whether these are indexes of spare fillers of one kind, from last to first.
+spec fn are_spares(unused: [Size], fillers: [Filler], are_spreads: Bool) -> Bool {
+  every at, index in unused {
+    index < fillers.size
+      and is_spare(fillers[index])
+      and fillers[index].is_spread() == are_spreads
+      and every earlier in 0..at { unused[earlier] > index }
+  }
+}
+
+// Whether every spare filler of that kind is either among them or in a slot.
+spec fn are_left(unused: [Size], fillers: [Filler], are_spreads: Bool, slots: [Slot]) -> Bool {
+  every index, found in fillers {
+    if is_spare(found) and found.is_spread() == are_spreads {
+      unused.has(index) or slots.has(Slot.filler(found))
+    }
+  }
+}
+
+spec fn copies(unused: [Size], fillers: [Filler], found: Filler) -> Int {
+  unused.count(index => index < fillers.size and fillers[index] == found)
+}
+
 // Returns the indexes of the spreads, or else of the single pages, that are only printed if they're
 // needed. The first is at the end, where it's quick to remove.
 fn spares(fillers: [Filler], are_spreads: Bool) -> List<Size> {
+  claim are_spares(result, fillers, are_spreads) and are_left(result, fillers, are_spreads, [])
+  claim every found: Filler {
+    copies(result, fillers, found)
+      <= if found.is_spread() == are_spreads { fillers.count_of(found) } else { 0 }
+  }
+
+  claim if not are_spreads and fillers.all(found => is_easy_to_place(found)) {
+    result.size == fillers.count(found => is_spare(found))
+  }
+
   var unused = List<Size>()
   for index, found in reverse fillers {
+    invariant are_spares(unused, fillers, are_spreads) and unused.all(later => later >= index)
+    invariant every later in index..fillers.size {
+      if is_spare(fillers[later]) and fillers[later].is_spread() == are_spreads {
+        unused.has(later)
+      }
+    }
+
+    invariant every other: Filler {
+      copies(unused, fillers, other)
+        <= if other.is_spread() == are_spreads { fillers[index..].count_of(other) } else { 0 }
+    }
+
+    invariant if not are_spreads and fillers.all(other => is_easy_to_place(other)) {
+      unused.size == fillers[index..].count(other => is_spare(other))
+    }
+
     if not found.place.is_fixed() and found.is_spread() == are_spreads { unused.push(index) }
   }
 

@@ -1,6 +1,9 @@
 // Lays out the whole book: the story on its proper sides, and fillers up to a whole section.
 import ./filler { Filler }
 import ./filling
+import ./layout_rules {
+  filler_in, has_place, holds_spare, is_easy_to_place, is_spare, is_whole_at, starts_spread,
+}
 import ./padding
 import ./sides { is_proper, number_before }
 import ./story { Page, Story }
@@ -22,13 +25,37 @@ pub fn Slot.page(self) -> Page? {
   if self is :story(page) { page } else { none }
 }
 
+// Returns the filler that's printed here, unless this is its second half.
+pub fn Slot.started(self) -> Filler? {
+  if self is :filler(found) { found } else { none }
+}
+
 pub fn slots_of(found: Filler) -> List<Slot> {
   if found.is_spread() { [:filler(found), :second_half(found)] } else { [:filler(found)] }
 }
 
 // Returns the front pages or the back pages, in their order.
 fn pages_at(place: filler.Place, fillers: [Filler]) -> List<Slot> {
-  fillers.filter(found => found.place == place).flat_map(found => slots_of(found))
+  // Each filler with that place is there once, with its second half if it has one.
+  claim result.filter_map(slot => slot.started()) == fillers.filter(found => found.place == place)
+  claim every at, slot in result { has_place(slot, place) and is_whole_at(result, at) }
+  claim result.size
+    == fillers.count(found => found.place == place)
+      + fillers.count(found => found.place == place and found.is_spread())
+
+  var slots = List<Slot>()
+  for done, found in fillers {
+    invariant slots.filter_map(slot => slot.started())
+      == fillers[..done].filter(other => other.place == place)
+    invariant every at, slot in slots { has_place(slot, place) and is_whole_at(slots, at) }
+    invariant slots.size
+      == fillers[..done].count(other => other.place == place)
+        + fillers[..done].count(other => other.place == place and other.is_spread())
+
+    if found.place == place { slots.append(slots_of(found)) }
+  }
+
+  slots
 }
 
 pub fn lay_out(
@@ -62,8 +89,30 @@ pub fn lay_out(
     }
   }
 
-  // Front pages open the book, and back pages close it.
+  // A filler spread's halves face each other too, and neither is printed without the other.
+  claim if succeeds {
+    every at, slot in result {
+      is_whole_at(result, at) and (at % 2 == 1 or not starts_spread(slot))
+    }
+  }
+
+  // Front pages open the book and back pages close it, and they're nowhere else.
   claim if succeeds { result.starts_with(opening) and result.ends_with(closing) }
+  claim if succeeds {
+    every at, slot in result {
+      has_place(slot, :front) == (at < opening.size)
+        and has_place(slot, :back) == (at >= result.size - closing.size)
+    }
+  }
+
+  // No filler gives away any of the chapter that it's noted to follow.
+  claim if succeeds {
+    every at, slot in result {
+      if slot is :story(page) {
+        every earlier in 0..at { not has_place(result[earlier], :after(page.chapter)) }
+      }
+    }
+  }
 
   // Other fillers go only where they're allowed.
   claim if succeeds {
@@ -72,11 +121,17 @@ pub fn lay_out(
     }
   }
 
-  // None is used twice.
+  // None of them is used twice, and `fill` has the last word on which goes where.
   claim if succeeds {
     every found: Filler {
-      result.count_of(Slot.filler(found)) <= fillers.count_of(found)
+      if is_spare(found) {
+        result.count_of(Slot.filler(found)) <= fillers.count_of(found)
+      }
     }
+  }
+
+  claim if succeeds {
+    last filling.fill(_, fillers) returned filled and filled == result
   }
 
   // Unless the padding is scattered, each story page is where `page_numbers` put it. So a filler
@@ -84,6 +139,24 @@ pub fn lay_out(
   claim if succeeds and not is_scattered {
     sides.page_numbers(story.pages, opening.size) returns numbers
       and every at, page in story.pages { result.get(numbers[at] - 1) == Slot.story(page) }
+  }
+
+  // Whether or not it's scattered, the book has the same length, and each page the same side.
+  claim if succeeds {
+    sides.page_numbers(story.pages, opening.size) returns numbers
+      and 0
+        <= result.size - closing.size - number_before(opening.size, numbers, numbers.size)
+        < section
+  }
+
+  claim if succeeds and is_scattered {
+    sides.page_numbers(story.pages, opening.size) returns numbers
+      and last padding.scatter(pages, unmoved, _) returned moved
+      and pages == story.pages
+      and unmoved == numbers
+      and every at, page in story.pages {
+        result.get(moved[at] - 1) == Slot.story(page) and (moved[at] - numbers[at]) % 2 == 0
+      }
   }
 
   claim if succeeds { result.size % section == 0 }
@@ -98,7 +171,8 @@ pub fn lay_out(
       if succeeds {
         result.size <= total
       } else {
-        fillers.any(found => found.place is :after(_) or found.is_spread())
+        (fails OnTheLeft or fails filling.Unfilled)
+          and not fillers.all(found => is_easy_to_place(found))
       }
     }
   }
@@ -122,8 +196,16 @@ pub fn lay_out(
 }
 
 fn spreads_on_left(slots: [Slot], first_number: Int) -> List<Text> {
+  proved require first_number > 0
+  claim result.is_empty()
+    == every at, slot in slots { (first_number + at) % 2 == 0 or not starts_spread(slot) }
+
   var names = List<Text>()
   for at, slot in slots {
+    invariant names.is_empty() == every done in 0..at {
+      (first_number + done) % 2 == 0 or not starts_spread(slots[done])
+    }
+
     if slot is :filler(found) and found.is_spread() and not sides.is_on_right(first_number + at) {
       names.push(found.name)
     }
@@ -134,14 +216,52 @@ fn spreads_on_left(slots: [Slot], first_number: Int) -> List<Text> {
 
 // Puts the pages that are always printed in their slots, and leaves the other slots blank.
 fn plan(front: [Slot], story: Story, numbers: [Int], back: [Slot], total: Int) -> List<Slot?> {
-  var slots = List<Slot?>()
-  for slot in front { slots.push(slot) }
+  proved require is_proper(story.pages, front.size, numbers)
+  proved require number_before(front.size, numbers, numbers.size) + back.size <= total
+  proved require every slot in front { slot is not :story(_) }
+  proved require every slot in back { slot is not :story(_) }
+  claim result.size == total
+  claim every at, slot in front { result[at] == slot }
+  claim every at in total - back.size..total { result[at] == back[at - (total - back.size)] }
+  claim every at, page in story.pages {
+    result.get(numbers[at] - 1) == some(some(Slot.story(page)))
+  }
+
+  claim result.filter_map(planned => planned?.page()) == story.pages
+  claim every at in front.size..total - back.size {
+    is_numbered_at(result, at, story.pages, numbers)
+  }
+
+  claim result.count(planned => planned is none)
+    == total - front.size - story.pages.size - back.size
+
+  var slots = front.map(slot => some(slot))
+  prove slots.filter_map(planned => planned?.page()) == []
   for at, page in story.pages {
+    invariant slots.size == number_before(front.size, numbers, at) and slots.size >= front.size
+    invariant every index, slot in front { slots[index] == slot }
+    invariant every done in 0..at {
+      slots.get(numbers[done] - 1) == some(some(Slot.story(story.pages[done])))
+    }
+
+    invariant slots.filter_map(planned => planned?.page()) == story.pages[..at]
+    invariant slots.count(planned => planned is none) == slots.size - front.size - at
+    invariant every index in front.size..slots.size {
+      is_numbered_at(slots, index, story.pages, numbers)
+    }
+
     slots.grow_to(numbers[at] - 1, none)
     slots.push(Slot.story(page))
   }
 
   slots.grow_to(total - back.size, none)
-  for slot in back { slots.push(slot) }
-  slots
+  slots + back.map(slot => some(slot))
+}
+
+// Whether this slot is blank, or has the story page with its number.
+spec fn is_numbered_at(slots: [Slot?], at: Int, pages: [Page], numbers: [Int]) -> Bool {
+  0 <= at < slots.size
+    and numbers.size == pages.size
+    and (slots[at] is none
+      or any index, page in pages { numbers[index] == at + 1 and slots[at] == Slot.story(page) })
 }
