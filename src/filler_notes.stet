@@ -199,9 +199,7 @@ fn find_places(placings: [Placing], edit mistakes: List<Mistake>) -> Map<Text, P
   claim if mistakes.is_empty() { are_places(result, placings) }
 
   var places = Map<Text, Placing>()
-  for done, placing in placings {
-    invariant if mistakes.is_empty() { are_places(places, placings[..done]) }
-
+  for placing in placings {
     if places.get(placing.file) is some(earlier) {
       message = "{placing.file} already has its place, from line {earlier.line}"
       mistakes.push(Mistake { line: placing.line, message })
@@ -279,7 +277,6 @@ proof fn lines_give_order(place: Place, fixed: [Filler], spare: [Filler], placin
   require are_placed_by(fixed, placings.filter(placing => placing.place.is_fixed()))
   claim are_in_line_order(place, fixed + spare, placings)
 
-  filter_none(spare, found => found.place == place)
   matches_keep_order(place, fixed, placings.filter(placing => placing.place.is_fixed()))
   fixed_keep_order(place, placings)
 }

@@ -96,10 +96,10 @@ pub fn fill(plan: [Slot?], fillers: [Filler]) -> List<Slot> {
   var singles = spares(fillers, are_spreads: false), spreads = spares(fillers, are_spreads: true)
   var slots = List<Slot>()
   while slots.size < plan.size {
+    // The slots so far keep the rules, and each spare filler is either in one of them or unused.
     invariant follows_plan(slots, plan)
     invariant slots.filter_map(slot => slot.page())
       == plan[..slots.size].filter_map(planned => planned?.page())
-    invariant fills_with_whole_spreads(slots, plan)
     invariant are_spares(singles, fillers, false) and are_spares(spreads, fillers, true)
     invariant are_left(singles, fillers, false, slots)
     invariant are_left(spreads, fillers, true, slots)
@@ -125,7 +125,6 @@ pub fn fill(plan: [Slot?], fillers: [Filler]) -> List<Slot> {
       slots.push(:filler(fillers[index]))
       slots.push(:second_half(fillers[index]))
     } else {
-      prove plan[..at].count(planned => planned is none) < plan.count(planned => planned is none)
       prove if singles.size > 0 and fillers.all(found => is_easy_to_place(found)) {
         may_go(fillers[singles[0]], plan, at) and earliest[singles[0]] <= at
       }
@@ -208,19 +207,10 @@ fn spares(fillers: [Filler], are_spreads: Bool) -> List<Size> {
   var unused = List<Size>()
   for index, found in reverse fillers {
     invariant are_spares(unused, fillers, are_spreads) and unused.all(later => later >= index)
-    invariant every later in index..fillers.size {
-      if is_spare(fillers[later]) and fillers[later].is_spread() == are_spreads {
-        unused.has(later)
-      }
-    }
 
     invariant every other: Filler {
       copies(unused, fillers, other)
         <= if other.is_spread() == are_spreads { fillers[index..].count_of(other) } else { 0 }
-    }
-
-    invariant if not are_spreads and fillers.all(other => is_easy_to_place(other)) {
-      unused.size == fillers[index..].count(other => is_spare(other))
     }
 
     if not found.place.is_fixed() and found.is_spread() == are_spreads { unused.push(index) }

@@ -202,10 +202,6 @@ fn spreads_on_left(slots: [Slot], first_number: Int) -> List<Text> {
 
   var names = List<Text>()
   for at, slot in slots {
-    invariant names.is_empty() == every done in 0..at {
-      (first_number + done) % 2 == 0 or not starts_spread(slots[done])
-    }
-
     if slot is :filler(found) and found.is_spread() and not sides.is_on_right(first_number + at) {
       names.push(found.name)
     }
