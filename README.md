@@ -47,6 +47,32 @@ around a name that has spaces. A word that starts with `#` begins a comment.
 
 A book is refused if a file that would be printed is empty. No other damage is looked for.
 
+## The fillers
+`fillers/` may have a `notes.txt` too. It's written like a chapter's, but takes only these:
+
+| Note | Meaning |
+|-|-|
+| `front title.png` | Always print this, at the very start. `no-filler-before` doesn't stop it. |
+| `back colophon.png` | Always print this, at the very end, after any padding. |
+| `after "ch1 The Gate" profile.png` | Print this only if it's needed, and only after that chapter's last page. |
+| `spread map1.png map2.png` | Print both or neither, facing each other, with the first on the right. |
+
+A filler may have one `front`, `back` or `after` note. A spread's goes on its first half, and covers
+both. Several front or back pages go in the order of their lines. The preview marks each noted filler.
+
+The book's length and the fillers' places are settled first, counting the front and back pages. A
+front or back spread that would then start on the left is refused. So a book can't open with one, and
+nor can a book with an even number of pages close with one.
+
+Then the blank pages are filled, from first to last. Two that face each other take the first unused
+spread that may go there, by its first half's name. Otherwise a page takes the first unused filler
+that may go there and isn't half of a spread. If there's none, the book is refused, naming that page.
+
+The padding, which is the fillers that only complete the last section, goes at the end of the story.
+`--scatter` deals it out in twos: to the end of the story, then to each break between chapters from
+last to first, and round again. An odd one stays at the end. It skips a break that `no-filler-before`
+closes, and needs no notes.
+
 ## The order
 To give the chapters' order, put a `chapters.txt` beside them, with a folder's name on each line.
 Quotes and comments work as in notes. It has to name every chapter once, and nothing else.
@@ -81,15 +107,26 @@ p10.25.png is after p10.5.png. So number them plainly.
 These claims tell files apart by their names, so a copy of an ad, or a hard link to it, needs a note
 of its own.
 
+**Proved of the fillers' notes,** from the lines that were read, if they have no mistakes:
+- Each filler has the place and the second half that its notes give it, and no others. A second half
+  is never a filler of its own.
+- Each front and back note gives one filler, in the order of their lines.
+
 **Proved of the layout,** for any list of story pages with those marks, and any list of fillers:
 - The story pages keep their order, and each appears exactly once.
 - A spread's halves face each other, with the first on the right, and a surprise follows a page turn.
-- Fillers go only where they're allowed, in their order, and no entry of the list is used twice.
+  A filler spread is printed whole or not at all.
+- Front pages open the book and back pages close it, in their order, and each exactly once.
+- No filler is printed before the end of the chapter that it's noted to follow.
+- Other fillers go only where they're allowed, and no entry of the list is used twice. Each blank takes
+  the first unused one in the list that may go there, and two that face each other prefer a spread.
 - A filler goes at the latest chapter break that helps, or else at the latest other allowed place.
-  Those that only fill the last section go at the end.
-- The total is a multiple of the section size.
-- The layout is refused only if no book keeps these rules with the fillers at hand, and no such book
-  is shorter.
+  Without `--scatter`, those that only fill the last section go at the end of the story.
+- `--scatter` changes neither the book's length nor any story page's side. It takes away no filler that
+  a page needs, and moves padding only to the open breaks between chapters.
+- The total is a multiple of the section size, and no book that keeps these rules is shorter.
+- Unless there's a filler spread or an `after` note, the layout is refused only if no book keeps these
+  rules with the fillers at hand.
 
 **Proved of the steps between them:**
 - A chapter is assembled from all of its own listing, and all of its own notes.txt.
@@ -97,8 +134,9 @@ of its own.
   `fillers`, reaches the layout as a chapter, once and unchanged.
 - If there's a chapters.txt, the chapters are just those that were read from its lines, in that order.
   If not, they're in the order of their names, and no two neighbors first differ at two words.
-- The preview is made from that layout, for the section size that was asked for, and only if none of
-  its files was found to be empty.
+- The layout gets the fillers as their notes left them, and only if those had no mistakes.
+- The preview is made from that layout, for the section size and the `--scatter` that were asked for,
+  and only if none of its files was found to be empty.
 - Copying starts only after the preview has been printed, and is given the same layout. It takes each
   page in turn with its number, opens its correction if it has one, and succeeds only if all of
   them did. A run with `--out` succeeds only if the copy did.
@@ -107,18 +145,20 @@ of its own.
 
 **Checked on every run:** before the layout, that each half of a spread is still next to its other
 half once the chapters have been joined. And before the preview, that no symbolic link gets an ad or
-a corrected page printed, or any file printed twice. The comparison is proved, but gathering those
-files and following their links is only tested.
+a corrected page printed, any file printed twice, or a noted filler printed under another name. The
+comparison is proved, but gathering those files and following their links is only tested.
 
 **Only tested,** since the proofs stop here:
 - Telling pages, folders and clutter from everything else, listing a chapter's files and the fillers,
   and passing each filler on once.
 - Reading the text of the notes and of chapters.txt, and matching names whose accents are spelled
-  differently.
+  differently. Finding fillers/notes.txt, and the files and chapters that it names.
 - Splitting a name into words and numbers, and so which of two names comes first. Putting the fillers
   in that order.
 - The rules about decimals and half chapters, and that words don't order two chapters that aren't
   neighbors.
+- How much of the padding `--scatter` deals to each place.
+- That a book with filler spreads or `after` notes is refused only when the rules above say so.
 - Looking up a page's size, and stopping the copy if a page has been emptied since the preview.
 - That notes, names and lists that make sense are accepted, what a refusal says and advises, and the
   exit codes.
@@ -129,4 +169,5 @@ files and following their links is only tested.
 
 Generated books are run through the whole command, and each one's preview and folder are compared
 with each other and with a separate model of the rules. A script also compares the preview and the
-folder of a book with 2,016 pages, and another copies 2,000 chapters with and without a list.
+folder of a book with 2,016 pages. Others copy 2,000 chapters with and without a list, and scatter
+1,000 spreads that each have to wait for a chapter.
