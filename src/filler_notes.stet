@@ -49,11 +49,7 @@ spec fn are_in_line_order(place: Place, fillers: [Filler], placings: [Placing]) 
 pub fn assemble(files: [Text], chapter_names: [Text], contents: [u8]) -> Noted {
   claim if result.mistakes.is_empty() { is_noted(result.fillers, files, chapter_names, contents) }
 
-  text = contents.utf8() else return Noted {
-    fillers: [],
-    mistakes: [Mistake { message: "{notes.file_name} has to be saved as UTF-8" }],
-  }
-
+  text = contents.utf8() else return Noted { fillers: [], mistakes: [not_utf8(contents)] }
   parsed = parse(text, files, chapter_names)
   var mistakes = parsed.mistakes
   fillers = arrange(files, parsed.placings, parsed.spreads, edit mistakes)
@@ -104,6 +100,12 @@ fn arrange(
 
 fn filler_of(name: Str, places: Map<Text, Placing>, halves: Map<Text, Spread>) -> Filler {
   Filler { name, place: places.get(name)?.place else :anywhere, second: halves.get(name)?.second }
+}
+
+fn not_utf8(contents: [u8]) -> Mistake {
+  at = notes.split_lines(contents.utf8_lossy()).find_where(line => line.contains("\u{fffd}"))
+    else panic("a byte was replaced")
+  Mistake { line: at + 1, message: "the notes have to be saved as UTF-8" }
 }
 
 table Keyword | name_count: Int | takes: Str {

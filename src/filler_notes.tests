@@ -90,7 +90,13 @@ test "two files that are spelled alike are only a mistake if a note names them" 
     == [Mistake { line: 1, message: "two fillers are named が.png" }]
 }
 
-test "notes that aren't in UTF-8 aren't passed over" {
-  expect assemble(files, chapters, [0xff, 0xfe]).mistakes
-    == [Mistake { message: "notes.txt has to be saved as UTF-8" }]
+test "notes that aren't in UTF-8 are refused at the first line that shows it" {
+  message = "the notes have to be saved as UTF-8"
+  expect assemble(files, chapters, [0xff, 0xfe]).mistakes == [Mistake { line: 1, message }]
+  expect assemble(files, chapters, ['#', '\r', '\n', 0xe3]).mistakes
+    == [Mistake { line: 2, message }]
+}
+
+test "whatever the notes hold, each mistake has a line" (contents: List<u8>) {
+  expect assemble(files, chapters, contents).mistakes.all(mistake => mistake.line is not none)
 }
