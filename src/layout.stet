@@ -192,6 +192,15 @@ pub fn lay_out(
     numbers = padding.scatter(story.pages, numbers, total - unpadded)
   }
 
+  // A spread's second half has no place for a filler before it, so it has the very next number.
+  prove every at, page in story.pages {
+    if page.half == :first {
+      at + 1 < numbers.size
+        and story.pages[at + 1].half == :second
+        and numbers[at + 1] == numbers[at] + 1
+    }
+  }
+
   filling.fill(plan(front, story, numbers, back, total), fillers)
 }
 
