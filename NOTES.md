@@ -1,9 +1,7 @@
 # Notes
 
 ## Open questions about the spec
-- **Is a symbolic link to a filler the same filler?** If so, printing the link could give a chapter
-  away, or print half of a spread. Here a book is refused if a filler that has a note would be printed
-  under another name. A copy is a filler of its own.
+None.
 
 ## Rules that must always hold
 1. Every story page is in the book exactly once, and in its order.
@@ -21,19 +19,24 @@
 11. No filler is printed before the end of the chapter that it's noted to follow.
 12. Front pages open the book and back pages close it, each exactly once.
 13. `--scatter` changes neither the book's length nor any story page's side.
+14. A book that can be made without `--ad-places` is exactly the same with it.
+15. `--ad-places` never puts padding in an ad's place, with or without `--scatter`.
 
 ## Other rules that a user would notice
 - Page 1 is alone on the left, as in any book that's bound on the right. So even pages are on the
   right, and 2 faces 3. Covers aren't part of the folder.
 - Fillers may go before each chapter and at the end of the book. A chapter's notes can open a place
-  inside it, or close the one before it. The place of a dropped ad isn't open unless they say so.
+  inside it, or close the one before it. The place of a dropped ad isn't open unless they say so, or
+  there's `--ad-places`.
 - No filler is used twice, and no blank page is ever made up.
 - A spread is always two files. Each file counts as one page, even a PDF that has several.
 - A copy or a hard link of an ad is a page of its own.
 - A run with `--out` reads and previews the book afresh, and copies without asking.
 - A filler that's needed for a spread or a surprise goes at the latest chapter break that helps, or
-  else at the latest other allowed place. Those that only fill the last section are the padding, which goes
-  between the story and the back pages unless there's `--scatter`.
+  else at the latest `filler-before` place, or else, with `--ad-places`, at the latest ad's place.
+  Those that only fill the last section are the padding, which goes between the story and the back
+  pages unless there's `--scatter`.
+- An ad whose name ties with a story page's opens no place, but another ad next to it still may.
 - The book's length and the fillers' places are settled before any filler is chosen, counting the
   front and back pages. So a book is never made longer, or a filler moved, to suit an `after` or a
   `spread` note. A book that can be filled as it is may be refused with `--scatter`, or the reverse.
@@ -41,7 +44,8 @@
   too few fillers in all, front or back spreads that would start on the left (each is named), or a
   page that no filler may go on (the first is named).
 - A surprise on either half of a spread is about the whole spread.
-- An ad may lie between a spread's halves. A `filler-before` between them is refused.
+- An ad may lie between a spread's halves, where it opens no place. A `filler-before` between them is
+  refused.
 - If a page has both `filler-before` and `no-filler-before`, no filler goes there.
 - If a spread or a surprise can't be put on the right, the refusal names each `no-filler-before` at a
   place that would help. It then advises a `filler-before` only at the latest other such place.
@@ -66,7 +70,8 @@
 - A chapter with no story pages is refused, and so is a book with no chapters. Notes are in UTF-8.
 - Any kind of line break ends a note or a comment, including a form feed and Unicode's separators.
 - Links are followed inside the book's folder. One that leads out of it is denied, unless it's
-  ignored. A book is refused if a link would print an ad, a corrected page, or any file twice.
+  ignored. A book is refused if a link would print an ad, a corrected page, or any file twice, or
+  a filler that has a note under another name. A copy of a filler is a filler of its own.
 - The section size is any whole number from 1 up, and has no default.
 - Empty pages are looked for once the layout works, since that decides which fillers are printed. A
   page that's emptied after the preview stops the copy, also with exit code 1.
