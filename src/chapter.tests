@@ -70,6 +70,7 @@ fn marks(listing: Str, notes_text: Str) -> Text {
     text.add(match page.gap {
       :closed => ""
       :forbidden => "x"
+      :ad_place => "$"
       :mid_chapter => "_"
       :chapter_break => "|"
     })

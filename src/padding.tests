@@ -17,6 +17,7 @@ test "twos go to the end and then to each break backwards, and an odd one stays 
 
 test "no padding goes before the first chapter or inside one" {
   expect scatter(sketch("|._.."), [1, 2, 3], 20) == [1, 2, 3]
+  expect scatter(sketch("|.$.$!"), [1, 2, 4], 20) == [1, 2, 4]
   expect scatter([], [], 20) == []
 }
 

@@ -35,14 +35,16 @@ spec fn move_the_same(pages: [Page], one: Int, other: Int) -> Bool {
   }
 }
 
-// Whether it's a chapter break with no later one among the places that would help as much, or else
-// none of those places is a chapter break, and none that's allowed is later.
+// Whether none of the places that would help as much is of a better kind, or later and of its own
+// kind. A chapter break is best, then a "filler-before" place, and then an ad's.
 spec fn is_best_place(pages: [Page], place: Int) -> Bool {
   0 <= place < pages.size and every other, page in pages {
     if move_the_same(pages, place, other) {
       match page.gap {
         :closed | :forbidden => true
-        :mid_chapter => pages[place].gap == :chapter_break or other <= place
+        :ad_place => pages[place].gap is :chapter_break | :mid_chapter or other <= place
+        :mid_chapter => pages[place].gap == :chapter_break
+          or (pages[place].gap == :mid_chapter and other <= place)
         :chapter_break => pages[place].gap == :chapter_break and other <= place
       }
     }
@@ -53,7 +55,8 @@ spec fn is_best_place(pages: [Page], place: Int) -> Bool {
 pub fn page_numbers(pages: [Page], front: Size) -> List<Int> {
   claim if succeeds { is_proper(pages, front, result) }
 
-  // A filler goes at the latest chapter break that helps, or else at the latest other place.
+  // A filler goes at the latest chapter break that helps, or else at the latest "filler-before"
+  // place, or else at the latest ad's place.
   claim if succeeds {
     every at in 0..pages.size {
       if follows_filler(front, result, at) { is_best_place(pages, at) }
@@ -101,7 +104,8 @@ pub fn page_numbers(pages: [Page], front: Size) -> List<Int> {
     invariant every other in 0..at {
       if (last_on_right else -1) < other and pages[other].gap.is_open {
         opening is some(from)
-          and (pages[other].gap == :mid_chapter or pages[from].gap == :chapter_break)
+          and (pages[other].gap != :chapter_break or pages[from].gap == :chapter_break)
+          and (pages[other].gap == :ad_place or pages[from].gap != :ad_place)
           and (other <= from or pages[other].gap != pages[from].gap)
       }
     }
@@ -122,10 +126,12 @@ pub fn page_numbers(pages: [Page], front: Size) -> List<Int> {
   numbers
 }
 
-// A filler disturbs the reader least between chapters. Among equal places, the latest is best.
+// A filler disturbs the reader least between chapters, and an ad's place is the last resort. Among
+// equal places, the latest is best.
 fn is_better_opening(page: Page, best: story.Gap?) -> Bool {
   match page.gap {
     :closed | :forbidden => false
+    :ad_place => best is none or best == :ad_place
     :mid_chapter => best != :chapter_break
     :chapter_break => true
   }

@@ -2,12 +2,18 @@
 import ./story { Gap, Half, Page }
 
 // Each `.` is a plain page, `!` a surprise, and `()` a spread. Fillers may go at a `|`, which is a
-// chapter break, and at a `_`. The pages are named 1, 2, 3 and so on.
+// chapter break, at a `_`, and at a `$`, which is an ad's place. The pages are named 1, 2, 3 and so
+// on.
 pub fn sketch(marks: Str) -> List<Page> {
   var pages = List<Page>(), gap = Gap.closed
   for mark in marks.bytes {
-    if mark is '|' | '_' {
-      gap = if mark == '|' { :chapter_break } else { :mid_chapter }
+    if mark is '|' | '_' | '$' {
+      gap = match mark {
+        '|' => :chapter_break
+        '_' => :mid_chapter
+        else => :ad_place
+      }
+
       continue
     }
 

@@ -4,6 +4,7 @@
 pub table Gap   | is_open: Bool {
   closed        | false
   forbidden     | false  // by a "no-filler-before" note, so that no other note can open it
+  ad_place      | true   // where an ad was dropped, if those places were asked for
   mid_chapter   | true
   chapter_break | true
 }
