@@ -1,6 +1,7 @@
 // Reads a book's folder, which holds a folder for each chapter and one for the fillers.
 import io
 import system
+import ./ad_places
 import ./chapter { Chapter, Entry }
 import ./filler { Filler }
 import ./filler_notes
@@ -24,7 +25,13 @@ pub data Book {
 // The book can't be made as it stands. Each message names something to mend.
 pub data Refusal { messages: List<Text> }
 
-pub fn Book.story(self) -> Story { Story { pages: @chapters.flat_map(found => found.pages) } }
+pub fn Book.story(self, opens_ads: Bool = false) -> Story {
+  if opens_ads {
+    return Story { pages: @chapters.flat_map(found => ad_places.opened(found)) }
+  }
+
+  Story { pages: @chapters.flat_map(found => found.pages) }
+}
 
 // Returns the folder in the book, and the file in it, that's printed in this slot.
 pub fn source_of(slot: Slot) -> (Str, Str) {
@@ -46,10 +53,12 @@ pub fn path_of(book_folder: Path, folder: Str, name: Str) -> Path {
   book_folder.inside("{folder}/{name}") else panic("both names came from listings")
 }
 
-pub fn Book.lay_out(self, section: SectionSize, is_scattered: Bool) -> List<Slot> {
-  // The layout gets every chapter's pages and every filler, and has the last word.
+pub fn Book.lay_out(self, section: SectionSize, is_scattered: Bool, opens_ads: Bool) -> List<Slot> {
+  // The layout gets every chapter's pages and every filler, and has the last word. The ads' places
+  // are open just when that's asked for.
   claim before layout.lay_out(whole, fillers, size, scatters) {
-    whole.pages == @chapters.flat_map(found => found.pages)
+    (opens_ads or whole.pages == @chapters.flat_map(found => found.pages))
+      and (not opens_ads or whole.pages == @chapters.flat_map(found => ad_places.opened(found)))
       and fillers == @fillers
       and size == section
       and scatters == is_scattered
@@ -61,7 +70,7 @@ pub fn Book.lay_out(self, section: SectionSize, is_scattered: Bool) -> List<Slot
     layout.lay_out failed _
   }
 
-  whole = @story()
+  whole = @story(opens_ads)
   layout.lay_out(whole, @fillers, section, is_scattered) catch e {
     messages: List<Text> = match e {
       sides.Stuck(stuck) => [describe_stuck(whole.pages, stuck)]

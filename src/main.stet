@@ -19,10 +19,11 @@ claim before preview.render(source, slots, section) {
     and section == options.section
     and last book.read returned found
     and identical(found, source)
-    and last book.Book.lay_out(laid_out, size, is_scattered) returned pages
+    and last book.Book.lay_out(laid_out, size, is_scattered, opens_ads) returned pages
     and identical(laid_out, source)
     and size == section
     and is_scattered == options.scatter
+    and opens_ads == options.ad_places
     and pages == slots
 }
 
@@ -51,6 +52,7 @@ data Options {
   book: cli.File,               // holds a folder for each chapter, and one named fillers
   section: layout.SectionSize,  // the number of pages in one of the printer's sections
   scatter: Bool,                // deal the padding out between the chapters, and not all at the end
+  ad_places: Bool,              // let a filler that a spread or surprise needs go where an ad was
   out: cli.File?,               // then copy the numbered pages into this new folder
 }
 
@@ -73,7 +75,7 @@ fn run(options: Options) {
 
   book_folder = options.book.path()
   source = book.read(book_folder)
-  slots = source.lay_out(options.section, options.scatter)
+  slots = source.lay_out(options.section, options.scatter, options.ad_places)
   printer_folder.refuse_empty_pages(book_folder, slots)
   links.refuse_repeats(book_folder, source, slots)
   print(preview.render(source, slots, options.section))

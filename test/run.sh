@@ -95,3 +95,4 @@ expect_exit 0 "$PROGRAM" book --section 1 --out empty
 
 expect_exit 0 "$PROGRAM" --help
 expect_text out usage
+expect_text out --ad-places
