@@ -29,6 +29,7 @@ pub data Wanted {
   starts_chapter: Bool,
   is_second_half: Bool,
   has_no_filler_note: Bool,
+  is_ad_place: Bool,  // only an ad lets a filler go before it
 }
 
 // A book's chapters as they're saved, with paths that start at the book's folder.
@@ -39,15 +40,16 @@ pub data Written {
   ads: List<Text> = [],
 }
 
-pub fn write_out(drafts: [Draft]) -> Written {
+// With `opens_ads`, the rules are those of --ad-places.
+pub fn write_out(drafts: [Draft], opens_ads: Bool = false) -> Written {
   var written = Written {}
 
   // Chapter and page numbers pass from one digit to two, where a plain sort would go wrong.
-  for at, draft in drafts { written.add_chapter("ch{at + 9}", draft) }
+  for at, draft in drafts { written.add_chapter("ch{at + 9}", draft, opens_ads) }
   written
 }
 
-fn Written.add_chapter(edit self, folder: Str, draft: Draft) {
+fn Written.add_chapter(edit self, folder: Str, draft: Draft, opens_ads: Bool) {
   var files = List<Text>(), lines = List<Text>(), ads = List<Text>()
   for at, piece in draft.pieces {
     sheets = [piece.first, piece.second].filter_map(sheet => sheet)
@@ -69,15 +71,18 @@ fn Written.add_chapter(edit self, folder: Str, draft: Draft) {
       if sheets.size == 2 { labels.push("spread") }
       if half == 0 and sheets.any(either => either.is_surprise) { labels.push("surprise") }
 
+      is_ad_place =
+        opens_ads and sheet.follows_ad and at > 0 and half == 0 and piece.filler_notes is :neither
       @story.push(Wanted {
         source: "{folder}/{if sheet.is_corrected { fix } else { page }}",
         noted_as: "{folder}/{page}",
         labels,
         starts_pair: half == 0 and (sheets.size == 2 or sheet.is_surprise),
-        may_follow_filler: half == 0 and piece.filler_notes.allow_fillers(at == 0),
+        may_follow_filler: is_ad_place or (half == 0 and piece.filler_notes.allow_fillers(at == 0)),
         starts_chapter: at == 0 and half == 0,
         is_second_half: half == 1,
         has_no_filler_note: half == 0 and piece.filler_notes is :forbidden | :both,
+        is_ad_place,
       })
     }
 
@@ -137,7 +142,9 @@ pub fn filler_places(wanted: [Wanted]) -> List<Int> {
       wanted[place].may_follow_filler and are_on_their_sides(wanted[..=at], places + [place])
     })
 
-    best = helpful.last_where(place => wanted[place].starts_chapter) else helpful.last()
+    best = helpful.last_where(place => wanted[place].starts_chapter)
+      else helpful.last_where(place => not wanted[place].is_ad_place)
+      else helpful.last()
     places.push(best else panic("the book can be made"))
   }
 
@@ -151,7 +158,9 @@ fn are_on_their_sides(wanted: [Wanted], places: [Int]) -> Bool {
 }
 
 // Whether enough fillers would put every page on its side.
-pub fn can_be_made(drafts: [Draft]) -> Bool { can_be_numbered(write_out(drafts).story) }
+pub fn can_be_made(drafts: [Draft], opens_ads: Bool) -> Bool {
+  can_be_numbered(write_out(drafts, opens_ads).story)
+}
 
 fn can_be_numbered(story: [Wanted]) -> Bool { shortest_total(story, story.size, 1) is not none }
 
@@ -168,14 +177,21 @@ pub fn helpful_places(wanted: [Wanted]) -> List<Wanted> {
 }
 
 // Most generated books can't be made. This allows a filler before each piece that gets in the way.
-pub fn mended(drafts: [Draft]) -> List<Draft> {
+// With `opens_ads`, it does that by an ad wherever one would do.
+pub fn mended(drafts: [Draft], opens_ads: Bool = false) -> List<Draft> {
   var chapters = List<Draft>()
   for at, draft in drafts {
     chapters.push(draft)
     for last in 0..draft.pieces.size {
       so_far = Draft { ..draft, pieces: copy chapters[at].pieces[..=last] }
-      if not can_be_made(chapters[..at] + [so_far]) {
-        chapters[at].pieces[last].filler_notes = :allowed
+      if can_be_made(chapters[..at] + [so_far], opens_ads) { continue }
+
+      edit piece = chapters[at].pieces[last]
+      if opens_ads and last > 0 {
+        piece.first.follows_ad = true
+        piece.filler_notes = :neither
+      } else {
+        piece.filler_notes = :allowed
       }
     }
   }

@@ -304,15 +304,19 @@ fn pages_in(text: Str, story: [drafts.Wanted]) -> List<drafts.Wanted> {
   story.filter(page => text.contains(page.noted_as))
 }
 
-fn check_advice(chapters: [Draft]) {
-  written = drafts.write_out(chapters)
+fn ad_option(opens_ads: Bool) -> Str {
+  if opens_ads { " --ad-places" } else { "" }
+}
+
+fn check_advice(chapters: [Draft], opens_ads: Bool = false) {
+  written = drafts.write_out(chapters, opens_ads)
   helpful = drafts.helpful_places(written.story)
   if helpful.is_empty() { return }
 
   with_machine(() => {
     for file in written.files { write_file("book/{file}", file) }
     for (file, text) in written.notes { write_file("book/{file}", text) }
-    message = run_command("book -s 1").stderr
+    message = run_command("book -s 1{ad_option(opens_ads)}").stderr
     (problem, advice) = message.cut_text("\"filler-before\"")
     blamed = pages_in(problem.cut_text("\"no-filler-before\"").1 else "", written.story)
     expect blamed == helpful.filter(page => page.has_no_filler_note)
@@ -332,6 +336,7 @@ test "a refusal names just the notes that are in the way, and advises only what 
   chapters: Drafts,
 ) with scenarios {
   check_advice(chapters)
+  check_advice(chapters, opens_ads: true)
 }
 
 // Generated books seldom have both a place that's ruled out and one that could be opened.
@@ -753,8 +758,8 @@ test "--scatter works with a list of chapters and every kind of filler note" wit
 }
 
 // Stages a book with and without --scatter, and compares each outcome with the rules.
-fn check_extras(chapters: [Draft], noted: [Extra], section: Int) {
-  written = drafts.write_out(chapters)
+fn check_extras(chapters: [Draft], noted: [Extra], section: Int, opens_ads: Bool = false) {
+  written = drafts.write_out(chapters, opens_ads)
   saved = extras.write_out(noted, written.story)
   filler_files = saved.flat_map(extra => extra.pages).map(page => page.source)
   with_machine(() => {
@@ -764,7 +769,7 @@ fn check_extras(chapters: [Draft], noted: [Extra], section: Int) {
 
     var books = List<List<Shown>>()
     for (out, option) in [("plain", ""), ("scattered", " --scatter")] {
-      ran = run_command("book -s {section} -o {out}{option}")
+      ran = run_command("book -s {section} -o {out}{option}{ad_option(opens_ads)}")
       match extras.outcome(written.story, saved, section, option != "") {
         :refused(words) => {
           expect ran.exit_code == 1 and ran.stdout == "" and ran.stderr.contains(words)
@@ -1018,5 +1023,70 @@ test "--scatter deals no padding to an ad's place" with scenarios {
 
         """,
     }
+  })
+}
+
+const plain_fillers = List.filled(24, Extra { note: :no_note, is_spread: false, line_key: 0 })
+
+test "with --ad-places, any book is laid out by the rules, or refused because it can't be" (
+  chapters: Drafts,
+  noted: Extras,
+  section: Small,
+  is_mended: Bool,
+) with scenarios {
+  book_chapters: List<Draft> = if is_mended {
+    drafts.mended(chapters, opens_ads: true)
+  } else {
+    chapters
+  }
+
+  check_extras(book_chapters, noted + plain_fillers, section, opens_ads: true)
+}
+
+// Generated books seldom have several kinds of place that would help.
+test "the best place is used, whatever ads and notes are between two surprises" with scenarios {
+  pieces = List.filled_by(4, at => {
+    (follows_ad, filler_notes) = if at == 0 {
+      (false, drafts.FillerNotes.neither)
+    } else {
+      each<(Bool, drafts.FillerNotes)>(
+        (false, :neither),
+        (true, :neither),
+        (true, :allowed),
+        (true, :forbidden),
+      )
+    }
+
+    first = drafts.Sheet { is_surprise: at is 0 | 3, is_corrected: false, follows_ad }
+    drafts.Piece { first, second: none, filler_notes }
+  })
+
+  chapters = pieces.chunks(each(2, 4)).map(part => {
+    Draft { pieces: copy part, ends_with_ad: false, ignored: none, are_notes_reversed: false }
+  })
+
+  check_extras(chapters, plain_fillers[..8], 12, opens_ads: true)
+}
+
+test "a book that needs no ad's place is exactly the same with --ad-places" (
+  chapters: Drafts,
+  noted: Extras,
+  section: Small,
+  is_scattered: Bool,
+) with scenarios {
+  written = drafts.write_out(drafts.mended(chapters))
+  saved = extras.write_out(noted + plain_fillers, written.story)
+  filler_files = saved.flat_map(extra => extra.pages).map(page => page.source)
+  command = "book -s {section}{if is_scattered { " --scatter" } else { "" }}"
+  with_machine(() => {
+    for file in written.files + filler_files { write_file("book/{file}", file) }
+    for (file, text) in written.notes { write_file("book/{file}", text) }
+    write_file("book/fillers/notes.txt", extras.notes_text(saved))
+
+    without = run_command(command)
+
+    // Front pages may have moved a spread or a surprise to the left again.
+    if without.stderr.contains("filler-before") { return }
+    expect run_command("{command} --ad-places") == without
   })
 }
