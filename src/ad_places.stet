@@ -1,15 +1,50 @@
 // Opens the places inside a chapter where its ads were dropped.
 import ./chapter { Chapter }
+import ./chapter_rules { comes_before }
 import ./names
 import ./story { Page }
+
+// Whether an ad's name falls between this page's and the one before it, and ties with neither.
+spec fn follows_ad(found: Chapter, at: Int) -> Bool {
+  0 < at < found.pages.size and any ad in found.ads {
+    comes_before(found.pages[at - 1].name, ad) and comes_before(ad, found.pages[at].name)
+  }
+}
 
 // Returns the chapter's pages, with a place for a filler before each one that followed an ad. What
 // the notes say about a place stands, and a spread is never split.
 pub fn opened(found: Chapter) -> List<Page> {
-  ads = found.ads.map(ad => names.page_rank(ad)).sorted()
+  claim result.size == found.pages.size
+  claim every at, page in found.pages {
+    if follows_ad(found, at) and page.gap == :closed and page.half != :second {
+      result[at] == Page { ..page, gap: :ad_place }
+    } else {
+      result[at] == page
+    }
+  }
+
+  // So nothing else changes, and no spread gets a place for a filler between its halves.
+  claim story.adds_only_ad_places(result, found.pages)
+  claim if story.has_whole_spreads(found.pages) { story.has_whole_spreads(result) }
+
+  ads = sorted_ranks(found.ads)
   ranks = found.pages.map(page => names.page_rank(page.name))
   var pages = found.pages
   for at in 1..pages.size {
+    invariant pages.size == found.pages.size
+    invariant every index, page in found.pages {
+      if index < at and follows_ad(found, index) and page.gap == :closed and page.half != :second {
+        pages[index] == Page { ..page, gap: :ad_place }
+      } else {
+        pages[index] == page
+      }
+    }
+
+    prove follows_ad(found, at)
+        == any rank in ads { ranks[at - 1] < rank and rank < ranks[at] } by {
+      unfold follows_ad(found, at)
+    }
+
     if pages[at].gap is :closed
         and pages[at].half != :second
         and has_between(ads, ranks[at - 1], ranks[at]) {
@@ -20,7 +55,35 @@ pub fn opened(found: Chapter) -> List<Page> {
   pages
 }
 
+fn sorted_ranks(files: [Text]) -> List<names.Rank> {
+  claim every file in files {
+    names.page_rank(file) returns _ and result.has(names.page_rank(file))
+  }
+
+  claim every rank in result {
+    any file in files { names.page_rank(file) == rank }
+  }
+
+  claim is_ascending(result)
+
+  ranks = files.map(file => names.page_rank(file))
+  prove is_strict_weak_order(ranks, (a, b) => a < b)
+  ranks.sorted()
+}
+
+spec fn is_ascending(ranks: [names.Rank]) -> Bool {
+  every at, rank in ranks {
+    every earlier in 0..at { not (rank < ranks[earlier]) }
+  }
+}
+
 // Whether one of these ranks comes after `low` and before `high`, and ties with neither.
 fn has_between(sorted: [names.Rank], low: names.Rank, high: names.Rank) -> Bool {
-  sorted.get(sorted.partition_point(rank => rank <= low)) is some(next) and next < high
+  proved require is_ascending(sorted)
+  claim result == any rank in sorted { low < rank and rank < high }
+
+  first = sorted.partition_point(rank => not (low < rank))
+  prove every at in 0..first { not (low < sorted[at]) }
+  prove every at in first..sorted.size { low < sorted[at] and not (sorted[at] < sorted[first]) }
+  first < sorted.size and sorted[first] < high
 }

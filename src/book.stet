@@ -26,11 +26,21 @@ pub data Book {
 pub data Refusal { messages: List<Text> }
 
 pub fn Book.story(self, opens_ads: Bool = false) -> Story {
-  if opens_ads {
-    return Story { pages: @chapters.flat_map(found => ad_places.opened(found)) }
+  // Opening the ads' places changes nothing else.
+  claim story.adds_only_ad_places(result.pages, @chapters.flat_map(found => found.pages))
+
+  var pages = List<Page>()
+  for done, next in @chapters {
+    invariant story.adds_only_ad_places(pages, @chapters[..done].flat_map(found => found.pages))
+    invariant opens_ads or pages == @chapters[..done].flat_map(found => found.pages)
+    invariant if opens_ads {
+      pages == @chapters[..done].flat_map(found => ad_places.opened(found))
+    }
+
+    pages.append(if opens_ads { ad_places.opened(next) } else { next.pages })
   }
 
-  Story { pages: @chapters.flat_map(found => found.pages) }
+  Story { pages }
 }
 
 // Returns the folder in the book, and the file in it, that's printed in this slot.

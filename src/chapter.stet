@@ -45,6 +45,11 @@ pub fn assemble(name: Str, entries: [Entry], notes_text: Str) -> Chapter {
     result.name == name and every page in result.pages { page.chapter == name }
   }
 
+  // The ads are just the files that the notes call ads.
+  claim if succeeds {
+    every file: Text { result.ads.has(file) == is_named(result.notes, :ad, 0, file) }
+  }
+
   // Each correction, spread, surprise and filler note reaches its page, and marks no other.
   claim if succeeds { is_marked(result.pages, result.notes) }
 

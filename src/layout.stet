@@ -121,6 +121,15 @@ pub fn lay_out(
     }
   }
 
+  // Scattered or not, an ad's place never gets more than the one filler that moves a page.
+  claim if succeeds {
+    every at in opening.size + 2..result.size {
+      if result[at] is :story(page) and page.gap == :ad_place {
+        result[at - 1] is :story(_) or result[at - 2] is :story(_)
+      }
+    }
+  }
+
   // None of them is used twice, and `fill` has the last word on which goes where.
   claim if succeeds {
     every found: Filler {

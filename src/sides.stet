@@ -51,6 +51,15 @@ spec fn is_best_place(pages: [Page], place: Int) -> Bool {
   }
 }
 
+spec fn has_no_padding(pages: [Page], front: Int, numbers: [Int]) -> Bool {
+  numbers.size == pages.size and every at in 0..pages.size {
+    if follows_filler(front, numbers, at) {
+      numbers[at] == number_before(front, numbers, at) + 2
+        and any later in at..pages.size { pages[later].is_surprise or pages[later].half == :first }
+    }
+  }
+}
+
 // Returns the number of each page in a book that opens with `front` front pages.
 pub fn page_numbers(pages: [Page], front: Size) -> List<Int> {
   claim if succeeds { is_proper(pages, front, result) }
@@ -62,6 +71,9 @@ pub fn page_numbers(pages: [Page], front: Size) -> List<Int> {
       if follows_filler(front, result, at) { is_best_place(pages, at) }
     }
   }
+
+  // None is padding: each is alone in its place, and moves a spread or a surprise.
+  claim if succeeds { has_no_padding(pages, front, result) }
 
   // It only fails if there's no way to do it, and no other way has fewer fillers.
   claim every other: List<Int> {
@@ -92,6 +104,13 @@ pub fn page_numbers(pages: [Page], front: Size) -> List<Int> {
         number_before(front, numbers, at) <= number_before(front, other, at)
           and (opening is not none
             or number_before(front, numbers, at) % 2 == number_before(front, other, at) % 2)
+      }
+    }
+
+    invariant every place in 0..at {
+      if follows_filler(front, numbers, place) {
+        numbers[place] == number_before(front, numbers, place) + 2
+          and place <= (last_on_right else -1)
       }
     }
 
@@ -135,4 +154,48 @@ fn is_better_opening(page: Page, best: story.Gap?) -> Bool {
     :mid_chapter => best != :chapter_break
     :chapter_break => true
   }
+}
+
+// If the story can be numbered without the ads' places, opening them changes no page's number.
+pub proof fn ad_places_are_a_last_resort(opened: [Page], plain: [Page], front: Size) {
+  require story.adds_only_ad_places(opened, plain), every page in plain { page.gap != :ad_place }
+  claim if page_numbers(plain, front) returns numbers {
+    page_numbers(opened, front) returns same and same == numbers
+  } by {
+    if page_numbers(plain, front) returns numbers {
+      stays_best(opened, plain, front, numbers)
+      if page_numbers(opened, front) returns same {
+        agree_up_to(opened, front, numbers, same, opened.size)
+      }
+    }
+  }
+}
+
+// Whether the numbers keep all of the rules that `page_numbers` claims for each filler.
+spec fn is_best_numbering(pages: [Page], front: Int, numbers: [Int]) -> Bool {
+  is_proper(pages, front, numbers)
+    and has_no_padding(pages, front, numbers)
+    and every at in 0..pages.size {
+      if follows_filler(front, numbers, at) { is_best_place(pages, at) }
+    }
+}
+
+proof fn stays_best(opened: [Page], plain: [Page], front: Int, numbers: [Int]) {
+  require story.adds_only_ad_places(opened, plain), every page in plain { page.gap != :ad_place }
+  require is_best_numbering(plain, front, numbers)
+  claim is_best_numbering(opened, front, numbers)
+}
+
+// There's only one such numbering. If just one of two had a filler at `place`, they'd be a page
+// apart at the next spread or surprise, so one of them would have it on the left.
+proof fn agree_up_to(pages: [Page], front: Int, one: [Int], other: [Int], end: Int) {
+  require is_best_numbering(pages, front, one), is_best_numbering(pages, front, other)
+  require 0 <= end <= pages.size
+  claim (every at in 0..end { one[at] == other[at] }) or any place in 0..end {
+    follows_filler(front, one, place) != follows_filler(front, other, place)
+      and (one[end - 1] - other[end - 1]) % 2 != 0
+      and every at in place..end { not (pages[at].is_surprise or pages[at].half == :first) }
+  }
+
+  if end > 0 { agree_up_to(pages, front, one, other, end - 1) }
 }

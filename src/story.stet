@@ -37,3 +37,10 @@ pub fn has_whole_spreads(pages: [Page]) -> Bool {
     }
   }
 }
+
+// Whether they're the same pages, but for ads' places where `plain` has no place at all.
+pub spec fn adds_only_ad_places(opened: [Page], plain: [Page]) -> Bool {
+  opened.size == plain.size and every at, page in plain {
+    opened[at] == page or (page.gap == :closed and opened[at] == Page { ..page, gap: :ad_place })
+  }
+}
