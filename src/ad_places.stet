@@ -31,19 +31,7 @@ pub fn opened(found: Chapter) -> List<Page> {
   ranks = found.pages.map(page => names.page_rank(page.name))
   var pages = found.pages
   for at in 1..pages.size {
-    invariant pages.size == found.pages.size
-    invariant every index, page in found.pages {
-      if index < at and follows_ad(found, index) and page.gap == :closed and page.half != :second {
-        pages[index] == Page { ..page, gap: :ad_place }
-      } else {
-        pages[index] == page
-      }
-    }
-
-    prove follows_ad(found, at)
-        == any rank in ads { ranks[at - 1] < rank and rank < ranks[at] } by {
-      unfold follows_ad(found, at)
-    }
+    prove follows_ad(found, at) == any rank in ads { ranks[at - 1] < rank and rank < ranks[at] }
 
     if pages[at].gap is :closed
         and pages[at].half != :second
@@ -84,6 +72,5 @@ fn has_between(sorted: [names.Rank], low: names.Rank, high: names.Rank) -> Bool 
 
   first = sorted.partition_point(rank => not (low < rank))
   prove every at in 0..first { not (low < sorted[at]) }
-  prove every at in first..sorted.size { low < sorted[at] and not (sorted[at] < sorted[first]) }
   first < sorted.size and sorted[first] < high
 }

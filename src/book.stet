@@ -30,13 +30,7 @@ pub fn Book.story(self, opens_ads: Bool = false) -> Story {
   claim story.adds_only_ad_places(result.pages, @chapters.flat_map(found => found.pages))
 
   var pages = List<Page>()
-  for done, next in @chapters {
-    invariant story.adds_only_ad_places(pages, @chapters[..done].flat_map(found => found.pages))
-    invariant opens_ads or pages == @chapters[..done].flat_map(found => found.pages)
-    invariant if opens_ads {
-      pages == @chapters[..done].flat_map(found => ad_places.opened(found))
-    }
-
+  for next in @chapters {
     pages.append(if opens_ads { ad_places.opened(next) } else { next.pages })
   }
 

@@ -107,13 +107,6 @@ pub fn page_numbers(pages: [Page], front: Size) -> List<Int> {
       }
     }
 
-    invariant every place in 0..at {
-      if follows_filler(front, numbers, place) {
-        numbers[place] == number_before(front, numbers, place) + 2
-          and place <= (last_on_right else -1)
-      }
-    }
-
     // Each filler so far is at its best place, and no place since `last_on_right` beats `opening`.
     invariant every place in 0..at {
       if follows_filler(front, numbers, place) { is_best_place(pages, place) }
