@@ -42,10 +42,25 @@ empty:
 | `no-filler-before p1.png` | They may not, as when a chapter runs straight on from the last. |
 | `ignore script.doc` | This file or folder isn't part of the book. |
 
-Without a note, fillers may go only before a chapter and at the end of the book. Put double quotes
-around a name that has spaces. A word that starts with `#` begins a comment.
+Without a note or `--ad-places`, fillers may go only before a chapter and at the end of the book. Put
+double quotes around a name that has spaces. A word that starts with `#` begins a comment.
 
 A book is refused if a file that would be printed is empty. No other damage is looked for.
+
+## Where an ad was
+Dropping an ad moves the rest of its chapter to the other side. With `--ad-places`, a filler that a
+spread or a surprise then needs may go where an ad was, with no `filler-before` note.
+
+That's the last resort. A chapter break that helps comes first, then a `filler-before` place, even an
+earlier one, and only then the latest ad's place that helps. So a book that can be made without the
+option is exactly the same with it. Padding never goes in an ad's place, even with `--scatter`.
+
+An ad's place is where its name falls among its chapter's story pages, and a corrected page goes by
+its own name. Several ads in a row make one place. An ad opens nothing if:
+- It's before its chapter's first story page or after the last, as ad1.png is before p1.png.
+- Its name ties with a story page's, as p3.tif does with p3.png.
+- It's between the halves of a spread.
+- The story page after it has a `no-filler-before` note.
 
 ## The fillers
 `fillers/` may have a `notes.txt` too. It's written like a chapter's, but takes only these:
@@ -103,6 +118,8 @@ p10.25.png is after p10.5.png. So number them plainly.
   once, in the order of their names.
 - Each correction, spread, surprise and filler note reaches its page, and marks no other.
 - No ad, corrected page or ignored file is printed. Every other page file is, and only once.
+- `--ad-places` opens a place just where an ad's name falls between two story pages' and ties with
+  neither, unless they're a spread or a note is about that place. It changes nothing else in the story.
 
 These claims tell files apart by their names, so a copy of an ad, or a hard link to it, needs a note
 of its own.
@@ -120,8 +137,12 @@ of its own.
 - No filler is printed before the end of the chapter that it's noted to follow.
 - Other fillers go only where they're allowed, and no entry of the list is used twice. Each blank takes
   the first unused one in the list that may go there, and two that face each other prefer a spread.
-- A filler goes at the latest chapter break that helps, or else at the latest other allowed place.
-  Without `--scatter`, those that only fill the last section go at the end of the story.
+- A filler goes at the latest chapter break that helps, or else at the latest `filler-before` place, or
+  else at the latest ad's place. Without `--scatter`, those that only fill the last section go at the
+  end of the story.
+- With or without `--scatter`, an ad's place gets at most one filler, which a spread or a surprise needs.
+- If the story's pages can be put on their sides without the ads' places, then opening those gives each
+  page the same number, before any padding is scattered.
 - `--scatter` changes neither the book's length nor any story page's side. It takes away no filler that
   a page needs, and moves padding only to the open breaks between chapters.
 - The total is a multiple of the section size, and no book that keeps these rules is shorter.
@@ -135,8 +156,8 @@ of its own.
 - If there's a chapters.txt, the chapters are just those that were read from its lines, in that order.
   If not, they're in the order of their names, and no two neighbors first differ at two words.
 - The layout gets the fillers as their notes left them, and only if those had no mistakes.
-- The preview is made from that layout, for the section size and the `--scatter` that were asked for,
-  and only if none of its files was found to be empty.
+- The preview is made from that layout, for the section size, the `--scatter` and the `--ad-places`
+  that were asked for, and only if none of its files was found to be empty.
 - Copying starts only after the preview has been printed, and is given the same layout. It takes each
   page in turn with its number, opens its correction if it has one, and succeeds only if all of
   them did. A run with `--out` succeeds only if the copy did.
@@ -158,6 +179,7 @@ comparison is proved, but gathering those files and following their links is onl
 - The rules about decimals and half chapters, and that words don't order two chapters that aren't
   neighbors.
 - How much of the padding `--scatter` deals to each place.
+- That a book which doesn't need `--ad-places` also gets the same fillers and the same preview with it.
 - That a book with filler spreads or `after` notes is refused only when the rules above say so.
 - Looking up a page's size, and stopping the copy if a page has been emptied since the preview.
 - That notes, names and lists that make sense are accepted, what a refusal says and advises, and the
@@ -169,5 +191,5 @@ comparison is proved, but gathering those files and following their links is onl
 
 Generated books are run through the whole command, and each one's preview and folder are compared
 with each other and with a separate model of the rules. A script also compares the preview and the
-folder of a book with 2,016 pages. Others copy 2,000 chapters with and without a list, and scatter
-1,000 spreads that each have to wait for a chapter.
+folder of a book with 2,016 pages. Others copy 2,000 chapters with and without a list, scatter
+1,000 spreads that each have to wait for a chapter, and fill the places of 999 ads.
