@@ -116,53 +116,55 @@ p10.25.png is after p10.5.png. So number them plainly.
 **Proved of each chapter that's accepted,** from the list of its files and the notes that were read:
 - Its story is all of its page files but the ads, the corrections and what's ignored. Each is there
   once, in the order of their names.
-- Each correction, spread, surprise and filler note reaches its page, and marks no other.
+- Each note about a correction, a spread, a surprise or a filler's place applies to the page that it
+  names, and to no other.
 - No ad, corrected page or ignored file is printed. Every other page file is, and only once.
-- `--ad-places` opens a place just where an ad's name falls between two story pages' and ties with
-  neither, unless they're a spread or a note is about that place. It changes nothing else in the story.
+- `--ad-places` opens just the places that "Where an ad was" describes, and changes nothing else in the
+  story.
 
-These claims tell files apart by their names, so a copy of an ad, or a hard link to it, needs a note
-of its own.
+These proofs tell files apart by their names. So a copy of an ad, a hard link to one, or any link to an
+ignored file can still be printed.
 
 **Proved of the fillers' notes,** from the lines that were read, if they have no mistakes:
-- Each filler has the place and the second half that its notes give it, and no others. A second half
-  is never a filler of its own.
-- Each front and back note gives one filler, in the order of their lines.
+- Each filler follows the notes that name it, and no others. A spread's second half is never a filler
+  of its own.
+- There's one front or back filler for each such note, in the order of their lines.
 
-**Proved of the layout,** for any list of story pages with those marks, and any list of fillers:
+**Proved of the layout,** which gives each page its number, for any story pages and any fillers:
 - The story pages keep their order, and each appears exactly once.
 - A spread's halves face each other, with the first on the right, and a surprise follows a page turn.
   A filler spread is printed whole or not at all.
 - Front pages open the book and back pages close it, in their order, and each exactly once.
 - No filler is printed before the end of the chapter that it's noted to follow.
-- Other fillers go only where they're allowed, and no entry of the list is used twice. Each blank takes
-  the first unused one in the list that may go there, and two that face each other prefer a spread.
-- A filler goes at the latest chapter break that helps, or else at the latest `filler-before` place, or
-  else at the latest ad's place. Without `--scatter`, those that only fill the last section go at the
-  end of the story.
+- Other fillers go only where they're allowed, and none is used twice. Each blank page takes the first
+  unused filler that may go there, and two that face each other take a spread if they can.
+- A filler that a spread or a surprise needs goes at the latest chapter break that helps, or else at the
+  latest `filler-before` place, or else at the latest ad's place.
+- Without `--scatter`, the padding goes at the end of the story.
 - With or without `--scatter`, an ad's place gets at most one filler, which a spread or a surprise needs.
-- If the story's pages can be put on their sides without the ads' places, then opening those gives each
-  page the same number, before any padding is scattered.
+- If a story doesn't need `--ad-places`, the option changes none of its page numbers. That's proved of
+  the numbers before `--scatter` moves any padding.
 - `--scatter` changes neither the book's length nor any story page's side. It takes away no filler that
   a page needs, and moves padding only to the open breaks between chapters.
 - The total is a multiple of the section size, and no book that keeps these rules is shorter.
 - Unless there's a filler spread or an `after` note, the layout is refused only if no book keeps these
-  rules with the fillers at hand.
+  rules with as many fillers as were counted. Counting them is only tested.
 
-**Proved of the steps between them:**
-- A chapter is assembled from all of its own listing, and all of its own notes.txt.
-- Everything in the book's listing that's found to be a folder, apart from clutter, hidden names and
-  `fillers`, reaches the layout as a chapter, once and unchanged.
+**Proved of the steps from reading the book to copying it:**
+- A chapter is assembled from all of the files that were listed in it, and all of its notes.txt.
+- Every folder that's found in the book reaches the layout as a chapter, once and whole, apart from
+  `fillers` and the names that are always skipped, such as hidden ones.
 - If there's a chapters.txt, the chapters are just those that were read from its lines, in that order.
-  If not, they're in the order of their names, and no two neighbors first differ at two words.
-- The layout gets the fillers as their notes left them, and only if those had no mistakes.
+  If not, they're in the order of their names, and no two neighbors were ordered by comparing words.
+- The layout gets the fillers with the notes that were read for them, and only if those had no mistakes.
 - The preview is made from that layout, for the section size, the `--scatter` and the `--ad-places`
   that were asked for, and only if none of its files was found to be empty.
 - Copying starts only after the preview has been printed, and is given the same layout. It takes each
-  page in turn with its number, opens its correction if it has one, and succeeds only if all of
-  them did. A run with `--out` succeeds only if the copy did.
-- Only copying writes files. It writes one folder, which it never asks to replace, and only after
-  finding that it's outside the book.
+  page in turn with its number, and chooses its correction if it has one. A run with `--out` succeeds
+  only if every page's copy did.
+- Only copying writes files. It writes one folder, and only after finding that it's outside the book.
+  It never asks to replace a folder that has anything in it. An empty one is replaced, and may not keep
+  its group or its permissions.
 
 **Checked on every run:** before the layout, that each half of a spread is still next to its other
 half once the chapters have been joined. And before the preview, that no symbolic link gets an ad or
@@ -170,10 +172,13 @@ a corrected page printed, any file printed twice, or a noted filler printed unde
 comparison is proved, but gathering those files and following their links is only tested.
 
 **Only tested,** since the proofs stop here:
-- Telling pages, folders and clutter from everything else, listing a chapter's files and the fillers,
-  and passing each filler on once.
+- Telling which names are pages, which are folders and which to skip. Listing a chapter's files, and
+  passing each filler to the layout exactly once.
+- That the book that's read and the folder that's written are the ones that you named, and that a
+  file's name leads to the right file.
 - Reading the text of the notes and of chapters.txt, and matching names whose accents are spelled
-  differently. Finding fillers/notes.txt, and the files and chapters that it names.
+  differently. Finding fillers/notes.txt, using all of it, and finding the files and chapters that it
+  names.
 - Splitting a name into words and numbers, and so which of two names comes first. Putting the fillers
   in that order.
 - The rules about decimals and half chapters, and that words don't order two chapters that aren't
@@ -187,7 +192,7 @@ comparison is proved, but gathering those files and following their links is onl
 - The preview's text, and the name and bytes of each copy. So it's only tested that the folder is
   exactly what the preview shows.
 - That the folder appears whole or not at all after a kill, a power cut, a failing disk or a second
-  run at the same time, and that a page which is saved during the copy isn't torn.
+  run at the same time. That a page which is saved during the copy is never half old and half new.
 
 Generated books are run through the whole command, and each one's preview and folder are compared
 with each other and with a separate model of the rules. A script also compares the preview and the
