@@ -1,4 +1,6 @@
 // These tests run the real main on a simulated machine.
+import file_details
+import sim
 import server/scenarios {
   CommandResult, check_all_or_nothing, check_concurrent, main_host, run_command, write_file,
 }
@@ -486,15 +488,16 @@ table Kind      | path: Str       | is_printed: Bool {
   left_out      | "cover.png"     | false
 }
 
+fn put_every_kind(contents: fn(Kind) -> Text) {
+  put("ch1", "", "spread 1.png 2.png\ncorrection 3.png fix.png\nad 4.png\nignore 5.png")
+  put("ch2", "", "")
+  for kind in Kind.all { write_file("book/{kind.path}", contents(kind)) }
+}
+
 test "a book is refused for just those of its empty files that would be printed" (empty: List<Kind>)
     with scenarios {
   with_machine(() => {
-    put("ch1", "", "spread 1.png 2.png\ncorrection 3.png fix.png\nad 4.png\nignore 5.png")
-    put("ch2", "", "")
-    for kind in Kind.all {
-      write_file("book/{kind.path}", if empty.has(kind) { "" } else { "x" })
-    }
-
+    put_every_kind(kind => if empty.has(kind) { "" } else { "x" })
     before = files_under("")
     previewed = run_command("book -s 6")
     copied = run_command("book -s 6 -o print")
@@ -1088,5 +1091,120 @@ test "a book that needs no ad's place is exactly the same with --ad-places" (
     // Front pages may have moved a spread or a surprise to the left again.
     if without.stderr.contains("filler-before") { return }
     expect run_command("{command} --ad-places") == without
+  })
+}
+
+fn operations_of(command: Str) -> Int {
+  before = sim.file_operations()
+  expect run_command(command).exit_code == 0
+  sim.file_operations() - before
+}
+
+// Stages the book in print/, and calls `meddle` once. A test that calls this is run again for each
+// file operation that follows the preview, with `meddle` just before it.
+fn copy_while<T: Owned>(section: Int, meddle: concurrent fn() -> T) -> (CommandResult, T) {
+  command = "book -s {section}"
+  operation = each(operations_of(command) + 1..=operations_of("{command} -o trial"))
+  main_host().run_function(() => io.remove_tree("trial"))
+  (ran, result) = sim.pause_at_file_operation(
+    operation,
+    1m,
+    () => run_command("{command} -o print"),
+    _ => main_host().run_function(() => meddle()),
+  )
+
+  (ran, result else panic("the trial had this operation"))
+}
+
+// What may be done to a file, and the exit code if that's one which has yet to be copied.
+table Change      | exit_code: Int {
+  saved           | 3  // in place, at the same size
+  grown           | 3  // in place, keeping its date
+  renamed_over    | 3  // by another of the same size and date
+  made_again      | 3  // likewise, but after it's removed, so that it may get the same inode
+  linked_to_ad    | 3
+  removed         | 3
+  emptied         | 1
+  made_read_only  | 0
+  given_hard_link | 0
+}
+
+fn Change.apply(self, file: Str) {
+  book_folder: Path = "book"
+  path = book_folder.inside(file) else panic("it's in the book")
+  was = io.stat(path) else panic("the book has every kind of file")
+  other = List.filled(was.size, u8('?'))
+  match self {
+    :saved => io.open_to_write(path).write_at(0, other)
+    :grown => io.open_to_write(path).add("?")
+    :renamed_over => io.save(path, other)
+    :made_again => {
+      io.remove(path)
+      io.open_to_write(path).add(other)
+    }
+    :linked_to_ad => {
+      io.remove(path)
+      file_details.make_symlink("/here/book/ch1/4.png", path)
+    }
+    :removed => io.remove(path)
+    :emptied => io.open_to_write(path).resize(0)
+    :made_read_only => file_details.chmod(path, 0o444)
+    :given_hard_link => file_details.make_hard_link(path, "{path}.bak")
+  }
+
+  if self is :grown | :renamed_over | :made_again {
+    file_details.set_times(path, was.modified, was.modified)
+  }
+}
+
+// What each of the copies holds so far, whether or not their folder has its name yet.
+fn copies_so_far() -> List<Text> {
+  (files_under(".partial-tree-of-print/") + files_under("print/"))
+    .filter(file => file.contains(".png="))
+    .map(file => file.cut('=').1 else panic("it has one"))
+}
+
+const printed_kinds = Kind.all.filter(kind => kind.is_printed)
+
+fn expect_as_previewed(ran: CommandResult) {
+  expect ran.exit_code == 0 and ran.stderr == ""
+  expect files_under("print/")
+    == List.filled_by(6, at => "print/00{at + 1}.png={printed_kinds[at].path}")
+}
+
+test "whenever a page changes, the folder has the files that were previewed, or isn't there"
+    with scenarios {
+  change = each(Change.all)
+  at = each(0..printed_kinds.size)
+  file = printed_kinds[at].path
+  with_machine(() => {
+    put_every_kind(kind => kind.path)
+    (ran, copies) = copy_while(6, () => {
+      change.apply(file)
+      copies_so_far()
+    })
+
+    // A copy ends some time after its last byte is written, and before the next one begins.
+    may_have_ended = copies.get(at) == file
+    has_ended = copies.size > at + 1
+    if change.exit_code == 0 or has_ended or (may_have_ended and ran.exit_code == 0) {
+      expect_as_previewed(ran)
+    } else {
+      expect ran.exit_code == change.exit_code and ran.stderr.contains(file)
+      expect main_host().run_function(() => io.list_names(".")) == ["book"]
+    }
+  })
+}
+
+test "no change to a file that isn't printed stops the copy" with scenarios {
+  change = each(Change.all)
+  unprinted = Kind.all.filter(kind => not kind.is_printed).map(kind => kind.path)
+  with_machine(() => {
+    put_every_kind(kind => kind.path)
+    (ran, _) = copy_while(6, () => {
+      for file in unprinted + ["ch1/notes.txt"] { change.apply(file) }
+    })
+
+    expect_as_previewed(ran)
   })
 }
