@@ -10,8 +10,8 @@ None.
 4. A surprise is the first thing that the reader sees after turning a page.
 5. Fillers go only where they're allowed, and none is printed twice. Front pages are always allowed.
 6. The number of pages is a multiple of the printer's section size.
-7. The printer's folder is exactly what the preview shows, or isn't there at all, and none of my
-   files is changed or lost in making it.
+7. The printer's folder holds the very files that were previewed, or isn't there at all, and none of
+   my files is changed or lost in making it.
 8. Every chapter is printed exactly once, in the order of my list if there is one, or else the book
    is refused.
 9. Without a list, no chapter's place is decided by comparing two words.
@@ -75,8 +75,9 @@ None.
 - The section size is any whole number from 1 up, and has no default.
 - Empty pages are looked for once the layout works, since that decides which fillers are printed. A
   page that's emptied after the preview stops the copy, also with exit code 1.
-- A page that's saved again while it's being read stops the copy. The copies have the permissions of
-  any new file.
+- A page that's removed or renamed before its copy has ended stops the copy too. Giving it another
+  mode, owner or hard link doesn't, but any other change to its details may, such as a new tag.
+- The copies have the permissions of any new file.
 - fillers/notes.txt is read only if it's a file, or a link to one, with exactly that name. It can name
   only page files that aren't hidden. Where two of those differ only in how their accents are spelled,
   it can name neither. The preview spells an `after` note's chapter as its folder does.

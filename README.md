@@ -24,8 +24,16 @@ folder has to be new or empty, and outside the book.
 
     $ out/stager example --section 8 --out out/printer
 
+If a file that's to be printed is saved again, or another takes its name, at any time from the preview
+to the end of its own copy, the run stops, names it and leaves no folder. Changes to files that aren't
+printed, or that have already been copied, stop nothing. Files are compared by their details and not
+by their bytes. So a change in place that keeps both a file's size and its date may not be noticed,
+and that page may then be printed new, or half old and half new. The same goes for a file that's
+removed and made again with the same size and date, if its mode, owner or number of links differs.
+
 The exit code is 1 if the book can't be made as it stands, 2 for a wrong option or a book that can't
-be read, and 3 if the preview or the copy couldn't be written.
+be read, and 3 if the preview or the copy couldn't be written. A page that changes after the preview
+gives 3, or 1 if it's been emptied.
 
 ## The book's folder
 It holds a folder for each chapter, and `fillers/`, whose pages are each used at most once.
@@ -162,6 +170,8 @@ ignored file can still be printed.
 - Copying starts only after the preview has been printed, and is given the same layout. It takes each
   page in turn with its number, and chooses its correction if it has one. A run with `--out` succeeds
   only if every page's copy did.
+- Each page's file is looked up before the preview. Its copy succeeds only if the file that was opened,
+  and the one that has its name afterwards, were both found to have that same inode, size and date.
 - Only copying writes files. It writes one folder, and only after finding that it's outside the book.
   It never asks to replace a folder that has anything in it. An empty one is replaced, and may not keep
   its group or its permissions.
@@ -186,15 +196,17 @@ comparison is proved, but gathering those files and following their links is onl
 - How much of the padding `--scatter` deals to each place.
 - That a book which doesn't need `--ad-places` also gets the same fillers and the same preview with it.
 - That a book with filler spreads or `after` notes is refused only when the rules above say so.
-- Looking up a page's size, and stopping the copy if a page has been emptied since the preview.
+- Looking up a page's details, and stopping the copy if a page has been emptied since the preview, or
+  made again with the same inode, size and date. That no other file's change stops it.
 - That notes, names and lists that make sense are accepted, what a refusal says and advises, and the
   exit codes.
 - The preview's text, and the name and bytes of each copy. So it's only tested that the folder is
   exactly what the preview shows.
 - That the folder appears whole or not at all after a kill, a power cut, a failing disk or a second
-  run at the same time. That a page which is saved during the copy is never half old and half new.
+  run at the same time.
 
-Generated books are run through the whole command, and each one's preview and folder are compared
-with each other and with a separate model of the rules. A script also compares the preview and the
-folder of a book with 2,016 pages. Others copy 2,000 chapters with and without a list, scatter
-1,000 spreads that each have to wait for a chapter, and fill the places of 999 ads.
+Generated books are run through the whole command, and each one's preview and folder are compared with
+each other and with a separate model of the rules. Each file of a small book is changed in nine ways,
+at each step of the copy. A script also compares the preview and the folder of a book with 2,016
+pages. Others copy 2,000 chapters with and without a list, scatter 1,000 spreads that each have to
+wait for a chapter, and fill the places of 999 ads.

@@ -2,6 +2,7 @@ import cli
 import error
 import io
 import printf
+import unix { Metadata }
 import ./book
 import ./layout
 import ./links
@@ -9,7 +10,7 @@ import ./preview
 import ./printer_folder
 
 // Nothing is written until the preview has been printed, and then only the pages that it showed.
-claim before printer_folder.save(_, saved, _) {
+claim before printer_folder.save(_, saved, _, _) {
   last preview.render(_, saved, _) returned text and print(text) returned _
 }
 
@@ -36,12 +37,19 @@ claim before preview.render(source, slots, _) {
 
 // None of them was found to be empty.
 claim before preview.render(_, slots, _) {
-  last printer_folder.refuse_empty_pages(book_folder, slots) returned _
+  last printer_folder.look_up_pages(book_folder, slots) returned _
     and last book.read(book_folder) returned _
 }
 
+// The copy is held to their files as they were before the preview.
+claim before printer_folder.look_up_pages(_, _) { preview.render never called }
+
+claim before printer_folder.save(book_folder, slots, previewed, _) {
+  last printer_folder.look_up_pages(book_folder, slots) returned files and files == previewed
+}
+
 // They're copied from that book, and never into it.
-claim before printer_folder.save(book_folder, _, out) {
+claim before printer_folder.save(book_folder, _, _, out) {
   last book.read(book_folder) returned _ and io.is_within(out, book_folder) returned false
 }
 
@@ -76,21 +84,22 @@ fn run(options: Options) {
   book_folder = options.book.path()
   source = book.read(book_folder)
   slots = source.lay_out(options.section, options.scatter, options.ad_places)
-  printer_folder.refuse_empty_pages(book_folder, slots)
+  previewed = printer_folder.look_up_pages(book_folder, slots)
   links.refuse_repeats(book_folder, source, slots)
   print(preview.render(source, slots, options.section))
-  if options.out is some(out) { copy_out(book_folder, slots, out.path()) }
+  if options.out is some(out) { copy_out(book_folder, slots, previewed, out.path()) }
 }
 
-fn copy_out(book_folder: Path, slots: [layout.Slot], out: Path) {
+fn copy_out(book_folder: Path, slots: [layout.Slot], previewed: [Metadata], out: Path) {
   {
     // It would change a chapter, or be taken for one by the next run.
     if io.is_within(out, book_folder) { fail not_copied("{out} is inside the book's folder") }
-    printer_folder.save(book_folder, slots, out)
+    printer_folder.save(book_folder, slots, previewed, out)
   } catch e {
     fail match e {
       Failure(failure) => failure
       book.Refusal(refusal) => Failure { exit: :refused, messages: refusal.messages }
+      printer_folder.Changed(changed) => not_copied("{changed.file} has changed since the preview")
       io.Error(problem) => not_copied(problem.unquoted())
       error.Error(problem) => not_copied(problem.operator_message())
     }

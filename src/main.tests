@@ -1164,6 +1164,8 @@ fn copies_so_far() -> List<Text> {
     .map(file => file.cut('=').1 else panic("it has one"))
 }
 
+fn names_in(folder: Path) -> List<Text> { main_host().run_function(() => io.list_names(folder)) }
+
 const printed_kinds = Kind.all.filter(kind => kind.is_printed)
 
 fn expect_as_previewed(ran: CommandResult) {
@@ -1179,6 +1181,7 @@ test "whenever a page changes, the folder has the files that were previewed, or 
   file = printed_kinds[at].path
   with_machine(() => {
     put_every_kind(kind => kind.path)
+    before = names_in(".")
     (ran, copies) = copy_while(6, () => {
       change.apply(file)
       copies_so_far()
@@ -1191,7 +1194,7 @@ test "whenever a page changes, the folder has the files that were previewed, or 
       expect_as_previewed(ran)
     } else {
       expect ran.exit_code == change.exit_code and ran.stderr.contains(file)
-      expect main_host().run_function(() => io.list_names(".")) == ["book"]
+      expect names_in(".") == before
     }
   })
 }

@@ -1,38 +1,48 @@
 // Copies a book's pages into a numbered folder for the printer.
+import file_details
 import file_trees
 import io
 import system
+import unix { Metadata }
 import ./book { Refusal }
 import ./layout { Slot }
 import ./names
+import ./version
 
 // The numbers all have the same width, so that the files are in order in any listing.
 fn file_name(number: Int, total: Int, source: Str) -> Text {
   "{number.zero_pad(max("{total}".size, 3))}.{names.extension(source)}"
 }
 
-// Refuses a book in which any file that would be printed has no bytes, as after a failed download.
-pub fn refuse_empty_pages(book_folder: Path, slots: [Slot]) {
+// A file that was to be printed has been saved again since the preview, or another has its name.
+pub data Changed { file: Text }
+
+// Returns the file that each slot prints, as it is now. Refuses a book in which any of them has no
+// bytes, as after a failed download.
+pub fn look_up_pages(book_folder: Path, slots: [Slot]) -> List<Metadata> {
   claim if succeeds {
-    every slot in slots {
-      any size_of(folder, sized) returned size {
-        folder == book_folder and sized == slot and size != 0
+    result.size == slots.size and every at, slot in slots {
+      any look_up(folder, sought) returned file {
+        folder == book_folder and sought == slot and file == result[at] and file.size != 0
       }
     }
   }
 
-  var messages = List<Text>()
+  var files = List<Metadata>(), messages = List<Text>()
   for slot in slots {
-    if size_of(book_folder, slot) == 0 { messages.push(describe_empty(slot)) }
+    file = look_up(book_folder, slot)
+    if file.size == 0 { messages.push(describe_empty(slot)) }
+    files.push(file)
   }
 
   if not messages.is_empty() { fail Refusal { messages } }
+  files
 }
 
-fn size_of(book_folder: Path, slot: Slot) -> Int {
+fn look_up(book_folder: Path, slot: Slot) -> Metadata {
   (folder, name) = book.source_of(slot)
   path = book.path_of(book_folder, folder, name)
-  io.stat(path)?.size else fail io.error(path, :missing)
+  file_details.metadata(path, follow: true) else fail io.error(path, :missing)
 }
 
 fn describe_empty(slot: Slot) -> Text {
@@ -41,7 +51,9 @@ fn describe_empty(slot: Slot) -> Text {
 }
 
 // The folder appears whole or not at all. It never replaces one that has anything in it.
-pub fn save(book_folder: Path, slots: [Slot], out: Path) {
+pub fn save(book_folder: Path, slots: [Slot], previewed: [Metadata], out: Path) {
+  require previewed.size == slots.size
+
   // All that it writes is one new folder, which replaces nothing.
   claim never uses files except [
     files.read,
@@ -51,11 +63,12 @@ pub fn save(book_folder: Path, slots: [Slot], out: Path) {
   claim before file_trees.save_tree_with(to, chosen, _) { to == out and not chosen.replace_target }
 
   // The slots are copied in order, each under its own number, and none is passed over.
-  claim before copy_page(_, from, slot, number, total) {
+  claim before copy_page(_, from, slot, file, number, total) {
     from == book_folder
       and total == slots.size
       and number == copy_page.calls.size + 1
       and slots.get(number - 1) == slot
+      and previewed.get(number - 1) == file
   }
 
   claim if succeeds {
@@ -70,7 +83,9 @@ pub fn save(book_folder: Path, slots: [Slot], out: Path) {
   }
 
   file_trees.save_tree_with(out, options, tree => {
-    for at, slot in slots { copy_page(edit tree, book_folder, slot, at + 1, slots.size) }
+    for at, slot in slots {
+      copy_page(edit tree, book_folder, slot, previewed[at], at + 1, slots.size)
+    }
   })
 }
 
@@ -78,6 +93,7 @@ fn copy_page(
   edit tree: file_trees.TreeWriter,
   book_folder: Path,
   slot: Slot,
+  previewed: Metadata,
   number: Int,
   total: Int,
 ) {
@@ -92,19 +108,42 @@ fn copy_page(
     last file_name(number, total, _) returned numbered and numbered == added
   }
 
-  // A page that's saved again while it's being read isn't passed off as whole.
-  claim if succeeds { io.File.fail_if_changed returned _ }
+  // The file that it reads is the one that was previewed.
+  claim before io.File.read_with(_, _, _, _) {
+    last file_details.metadata_of returned file and version.is_same(previewed, file)
+  }
+
+  // Once it's been copied, that file still has its name, and hasn't been saved again.
+  claim after file_trees.TreeWriter.add_file returned _ { look_up(book_folder, slot) called }
+  claim if succeeds {
+    file_trees.TreeWriter.add_file returned _
+      and last look_up(book_folder, slot) returned file
+      and version.is_same(previewed, file)
+  }
 
   (folder, name) = book.source_of(slot)
   source = io.open(book.path_of(book_folder, folder, name))
+  refuse_change(slot, previewed, file_details.metadata_of(source))
   var has_bytes = false
   tree.add_file(file_name(number, total, name), add => {
-    source.fail_if_changed(() => source.read_with(chunk => {
+    source.read_with(chunk => {
       add(chunk)
       if not chunk.is_empty() { has_bytes = true }
-    }))
-  })
+    })
+  }) catch io.Error(problem) {
+    // A read also fails if the file has become shorter.
+    refuse_change(slot, previewed, look_up(book_folder, slot))
+    fail problem
+  }
 
-  // It may have been emptied since the preview.
+  refuse_change(slot, previewed, look_up(book_folder, slot))
+
+  // It may have been empty just while it was read.
   if not has_bytes { fail Refusal { messages: [describe_empty(slot)] } }
+}
+
+fn refuse_change(slot: Slot, previewed: Metadata, now: Metadata) {
+  if now.kind is :file and now.size == 0 { fail Refusal { messages: [describe_empty(slot)] } }
+  (folder, name) = book.source_of(slot)
+  if not version.is_same(previewed, now) { fail Changed { file: "{folder}/{name}" } }
 }

@@ -13,14 +13,20 @@ with Fs, Disk, FileInfo, FileControl = FakeDisk.new(), Process = unix.FakeProces
 
 test "a page that has gone since the preview leaves no folder" {
   Fs.files["book/fillers/a.png"] = [1]
+  Fs.files["book/fillers/b.png"] = [2]
   slots: List<Slot> = [:filler(Filler { name: "a.png" }), :filler(Filler { name: "b.png" })]
-  expect save("book", slots, "print") fails io.Error { path: "book/fillers/b.png", .. }
+  previewed = look_up_pages("book", slots)
+  io.remove("book/fillers/b.png")
+  expect save("book", slots, previewed, "print") fails io.Error { path: "book/fillers/b.png", .. }
   expect io.list_names(".") == ["book"]
 }
 
 test "a page that has been emptied since the preview is named, and leaves no folder" {
+  Fs.files["book/fillers/a.png"] = [1]
+  slots: List<Slot> = [:filler(Filler { name: "a.png" })]
+  previewed = look_up_pages("book", slots)
   Fs.files["book/fillers/a.png"] = []
-  expect save("book", [:filler(Filler { name: "a.png" })], "print") fails Refusal {
+  expect save("book", slots, previewed, "print") fails Refusal {
     messages: ["fillers/a.png is an empty file"],
   }
 
@@ -33,9 +39,10 @@ test "a page that's saved again during the copy is never printed half old and ha
   after = List.filled(300_001, u8(2))
   Fs.files["book/fillers/a.png"] = before
   slots: List<Slot> = [:filler(Filler { name: "a.png" })]
+  previewed = look_up_pages("book", slots)
   simulate(only: [], () => {
     _ = tasks.all(
-      () => save("book", slots, "print") catch _ {},
+      () => save("book", slots, previewed, "print") catch _ {},
       () => {
         for _ in 0..Sim.below(16) { _ = tasks.yield_now() }
         io.open_to_write("book/fillers/a.png", durable: false).write_at(0, after)
@@ -44,7 +51,7 @@ test "a page that's saved again during the copy is never printed half old and ha
   })
 
   if Fs.files.get("print/001.png") is some(printed) {
-    expect printed == before or printed == after
+    expect printed == before
   } else {
     expect io.list_names(".") == ["book"]
   }
@@ -54,9 +61,10 @@ test "whenever a page is emptied after the preview, the folder has no empty page
   Fs.files["book/fillers/a.png"] = [1]
   Fs.files["book/fillers/b.png"] = [2]
   slots: List<Slot> = [:filler(Filler { name: "a.png" }), :filler(Filler { name: "b.png" })]
+  previewed = look_up_pages("book", slots)
   simulate(only: [], () => {
     _ = tasks.all(
-      () => save("book", slots, "print") catch _ {},
+      () => save("book", slots, previewed, "print") catch _ {},
       () => {
         for _ in 0..Sim.below(32) { _ = tasks.yield_now() }
         io.open_to_write("book/fillers/b.png", durable: false).resize(0)

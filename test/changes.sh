@@ -36,3 +36,13 @@ expect_after() {
 # Renumbering gives the ad the name of a story page.
 expect_after 'mv p3.tif p4.tif; mv p2.tif p3.tif; mv p1.tif p2.tif; echo new > p1.tif
   echo "ad p3.tif" > notes.txt' 3 ch2/p1.tif
+
+# Scans often have one size and date, and a new file may get the inode of one that was just removed.
+expect_after 'cp -p p2.tif new; mv new p3.tif' 3 ch2/p3.tif
+expect_after 'rm p3.tif; cp -p p2.tif p3.tif' 3 ch2/p3.tif
+
+# Reading a named pipe would hang.
+expect_after 'rm p3.tif; mkfifo p3.tif' 3 ch2/p3.tif
+
+expect_after ': > p3.tif' 1 'ch2/p3.tif is an empty file'
+expect_after 'echo new > p2.tif; rm notes.txt; chmod 444 p1.tif; ln p3.tif backup' 0
