@@ -36,6 +36,18 @@ expect_exit 0 "$PROGRAM" book --section 4 --out print
 expect_exit 3 "$PROGRAM" book --section 4 --out print
 expect_text err 'already exists'
 
+# A folder that's been made ready for the printer keeps its mode, and a new one can go inside it.
+mkdir drop
+chmod 2770 drop
+before=$(ls -ldi drop)
+expect_exit 3 "$PROGRAM" book --section 4 --out drop
+expect_text out '4 pages in 1 section'
+expect_text err 'drop already exists, and a new folder is needed'
+[ "$(ls -ldi drop)" = "$before" ]
+[ -z "$(ls -A drop)" ]
+expect_exit 0 "$PROGRAM" book --section 4 --out drop/print
+diff -r print drop/print
+
 ln -s book/ch1 shortcut
 expect_exit 3 "$PROGRAM" book --section 4 --out shortcut/print
 expect_text err "inside the book's folder"
