@@ -1,6 +1,7 @@
 // These tests run the real main on a simulated machine.
 import file_details
 import sim
+import unix
 import server/scenarios {
   CommandResult, check_all_or_nothing, check_concurrent, main_host, run_command, write_file,
 }
@@ -1209,5 +1210,73 @@ test "no change to a file that isn't printed stops the copy" with scenarios {
     })
 
     expect_as_previewed(ran)
+  })
+}
+
+fn already_exists(out: Str) -> Text {
+  "stager: couldn't copy the pages: {out} already exists, and a new folder is needed\n"
+}
+
+// Everything on the disk that's in the working folder, with all that's recorded of it.
+fn all_details() -> List<(Text, unix.Metadata?)> {
+  here: Path = "."
+  io.walk(here, _ => true).map(entry => {
+    path = here.inside(entry.name) else panic("it was listed")
+    details = file_details.metadata(path, follow: false)
+    (entry.name, details.map(found => unix.Metadata { ..found, accessed: found.modified }))
+  })
+}
+
+test "whatever is already at --out is refused and left untouched" with scenarios {
+  out = each(
+    "drop",
+    "drop/",
+    "drop/.",
+    "./drop",
+    "theirs",
+    "full",
+    "full/file",
+    "link",
+    "link/",
+    "broken",
+    ".",
+    "book",
+    "book/ch9",
+  )
+
+  with_book(() => {
+    write_file("full/file", "mine")
+    before = main_host().run_function(() => {
+      file_details.make_folder("drop", 0o2770)
+      file_details.chown("drop", none, 50)
+      file_details.make_folder("theirs", 0o777)
+      file_details.chown("theirs", 50, 50)
+      file_details.make_symlink("drop", "link")
+      file_details.make_symlink("gone", "broken")
+      all_details()
+    })
+
+    expect run_command("book -s 4 -o {out}")
+      == CommandResult { exit_code: 3, stdout: expected_preview, stderr: already_exists(out) }
+    expect main_host().run_function(() => all_details()) == before
+  })
+}
+
+test "whenever a folder is made at --out during the copy, it isn't replaced" with scenarios {
+  with_machine(() => {
+    put_every_kind(kind => kind.path)
+    (ran, mine) = copy_while(6, () => {
+      if io.exists("print") { return none }
+      file_details.make_folder("print", 0o2770)
+      file_details.metadata("print", follow: false)
+    })
+
+    if mine is none {
+      expect_as_previewed(ran)
+    } else {
+      expect ran.exit_code == 3 and ran.stderr == already_exists("print")
+      expect main_host().run_function(() => file_details.metadata("print", follow: false)) == mine
+      expect files_under("print") + files_under(".partial") == []
+    }
   })
 }

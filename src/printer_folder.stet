@@ -60,7 +60,9 @@ pub fn save(book_folder: Path, slots: [Slot], previewed: [Metadata], out: Path) 
     file_trees.save_tree_with,
     file_trees.TreeWriter.add_file,
   ]
-  claim before file_trees.save_tree_with(to, chosen, _) { to == out and not chosen.replace_target }
+  claim before file_trees.save_tree_with(to, chosen, _) {
+    to == out and not chosen.replace_target and not chosen.allow_empty_target
+  }
 
   // The slots are copied in order, each under its own number, and none is passed over.
   claim before copy_page(_, from, slot, file, number, total) {
