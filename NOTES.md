@@ -21,6 +21,7 @@ None.
 13. `--scatter` changes neither the book's length nor any story page's side.
 14. A book that can be made without `--ad-places` is exactly the same with it.
 15. `--ad-places` never puts padding in an ad's place, with or without `--scatter`.
+16. A run never replaces a folder of mine, or changes its group or permissions.
 
 ## Other rules that a user would notice
 - Page 1 is alone on the left, as in any book that's bound on the right. So even pages are on the
@@ -81,7 +82,7 @@ None.
 - fillers/notes.txt is read only if it's a file, or a link to one, with exactly that name. It can name
   only page files that aren't hidden. Where two of those differ only in how their accents are spelled,
   it can name neither. The preview spells an `after` note's chapter as its folder does.
-- `--out` can't be `.` or a link, even to an empty folder.
+- A link at `--out` counts as already there, even a broken one.
 - If only the closing "Copied" line can't be printed, as after `| head`, the exit code is 3 though the
   folder is whole.
 - The folder that holds `--out` has to exist. A run that's killed leaves a hidden

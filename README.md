@@ -20,7 +20,8 @@ Build it with `stet release -o out/stager`, and try it on the book in example/:
 
 Read the preview: the pages' order comes from their names alone, and an ad or a correction that no
 note mentions is taken for a story page. When it's right, add `--out` to get 001.svg to 008.svg. The
-folder has to be new or empty, and outside the book.
+folder has to be new, and outside the book. One that already exists is refused and left untouched, even
+if it's empty. To use a folder that's been made ready for the printer, name a new one inside it.
 
     $ out/stager example --section 8 --out out/printer
 
@@ -173,8 +174,7 @@ ignored file can still be printed.
 - Each page's file is looked up before the preview. Its copy succeeds only if the file that was opened,
   and the one that has its name afterwards, were both found to have that same inode, size and date.
 - Only copying writes files. It writes one folder, and only after finding that it's outside the book.
-  It never asks to replace a folder that has anything in it. An empty one is replaced, and may not keep
-  its group or its permissions.
+  It never asks to replace a folder, even an empty one.
 
 **Checked on every run:** before the layout, that each half of a spread is still next to its other
 half once the chapters have been joined. And before the preview, that no symbolic link gets an ad or
@@ -203,7 +203,8 @@ comparison is proved, but gathering those files and following their links is onl
 - The preview's text, and the name and bytes of each copy. So it's only tested that the folder is
   exactly what the preview shows.
 - That the folder appears whole or not at all after a kill, a power cut, a failing disk or a second
-  run at the same time.
+  run at the same time. That whatever is already at `--out`, or is made there meanwhile, is left as it
+  was.
 
 Generated books are run through the whole command, and each one's preview and folder are compared with
 each other and with a separate model of the rules. Each file of a small book is changed in nine ways,

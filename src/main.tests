@@ -145,7 +145,7 @@ test "writes nothing over earlier files, inside the book or for a refused book" 
     write_file("old/009.png", "from an earlier run")
     before = files_under("")
     for (out, reason) in [
-      ("old", "old: it already exists"),
+      ("old", "old already exists, and a new folder is needed"),
       ("book/print", "book/print is inside the book's folder"),
     ] {
       expect run_command("book -s 4 -o {out}") == CommandResult {
@@ -1213,7 +1213,7 @@ test "no change to a file that isn't printed stops the copy" with scenarios {
   })
 }
 
-fn already_exists(out: Str) -> Text {
+fn exists_message(out: Str) -> Text {
   "stager: couldn't copy the pages: {out} already exists, and a new folder is needed\n"
 }
 
@@ -1257,7 +1257,7 @@ test "whatever is already at --out is refused and left untouched" with scenarios
     })
 
     expect run_command("book -s 4 -o {out}")
-      == CommandResult { exit_code: 3, stdout: expected_preview, stderr: already_exists(out) }
+      == CommandResult { exit_code: 3, stdout: expected_preview, stderr: exists_message(out) }
     expect main_host().run_function(() => all_details()) == before
   })
 }
@@ -1274,9 +1274,26 @@ test "whenever a folder is made at --out during the copy, it isn't replaced" wit
     if mine is none {
       expect_as_previewed(ran)
     } else {
-      expect ran.exit_code == 3 and ran.stderr == already_exists("print")
+      expect ran.exit_code == 3 and ran.stderr == exists_message("print")
       expect main_host().run_function(() => file_details.metadata("print", follow: false)) == mine
       expect files_under("print") + files_under(".partial") == []
     }
+  })
+}
+
+test "a run that's refused for its --out still clears up after one that was killed" with scenarios {
+  with_small_book(() => {
+    halfway = (operations_of("book -s 3") + operations_of("book -s 3 -o trial")) / 2
+    _ = sim.pause_at_file_operation(
+      halfway,
+      1m,
+      () => run_command("book -s 3 -o print"),
+      caller => sim.kill(caller),
+    )
+
+    expect names_in(".").has(".partial-tree-of-print")
+    main_host().run_function(() => io.make_folders("print"))
+    expect run_command("book -s 3 -o print").stderr == exists_message("print")
+    expect not names_in(".").has(".partial-tree-of-print")
   })
 }

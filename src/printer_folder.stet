@@ -50,7 +50,7 @@ fn describe_empty(slot: Slot) -> Text {
   "{folder}/{name} is an empty file"
 }
 
-// The folder appears whole or not at all. It never replaces one that has anything in it.
+// The folder appears whole or not at all. It never replaces one, even an empty one.
 pub fn save(book_folder: Path, slots: [Slot], previewed: [Metadata], out: Path) {
   require previewed.size == slots.size
 
@@ -81,7 +81,6 @@ pub fn save(book_folder: Path, slots: [Slot], previewed: [Metadata], out: Path) 
     max_total_bytes: Size.largest(),
     max_entries: Size.largest(),
     mode: 0o666,
-    allow_empty_target: true,
   }
 
   file_trees.save_tree_with(out, options, tree => {

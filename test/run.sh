@@ -98,12 +98,11 @@ echo linked > book/spare.png
 mv book/ch1/notes.txt book/ch1-notes.txt
 ln -s ../ch1-notes.txt book/ch1/notes.txt
 
-# An unpacked archive may have names in Shift JIS. An empty folder will do for the copy.
+# An unpacked archive may have names in Shift JIS.
 echo legacy > "book/ch1/6$(printf '\202\240').png"
-mkdir empty
-expect_exit 0 "$PROGRAM" book --section 1 --out empty
-[ "$(cat empty/* | paste -sd ' ')" = 'fillers/a.jpg ch1/1.png ch1/3.png ch1/4.png linked legacy' ]
-[ ! -L empty/005.png ]
+expect_exit 0 "$PROGRAM" book --section 1 --out legacy
+[ "$(cat legacy/* | paste -sd ' ')" = 'fillers/a.jpg ch1/1.png ch1/3.png ch1/4.png linked legacy' ]
+[ ! -L legacy/005.png ]
 
 expect_exit 0 "$PROGRAM" --help
 expect_text out usage
