@@ -1297,3 +1297,70 @@ test "a run that's refused for its --out still clears up after one that was kill
     expect not names_in(".").has(".partial-tree-of-print")
   })
 }
+
+fn put_chapters(folders: [Str]) {
+  for folder in folders { put(folder, "1.png", "") }
+}
+
+test "第百廿話 is printed after 第百十九話" with scenarios {
+  with_machine(() => {
+    put_chapters(["第百十八話", "第百十九話", "第百廿話", "第百廿一話"])
+    write_file("drop/order.txt", "500 copies\n")
+    expect run_command("book -s 4 -o drop/print") == CommandResult {
+      stdout: """
+                  left page | right page (read first)
+        第百十八話/1.png  1 | (front cover)
+          第百廿話/1.png  3 | 2  第百十九話/1.png
+               (back cover) | 4  第百廿一話/1.png
+
+        4 pages in 1 section of 4: 4 of story, and 0 of 0 fillers
+        Copied 4 pages to drop/print
+
+        """,
+    }
+
+    expect files_under("drop") == [
+      "drop/order.txt=500 copies\n",
+      "drop/print/001.png=第百十八話/1.png",
+      "drop/print/002.png=第百十九話/1.png",
+      "drop/print/003.png=第百廿話/1.png",
+      "drop/print/004.png=第百廿一話/1.png",
+    ]
+  })
+}
+
+test "chapters in the old forms of formal numerals are printed in order" with scenarios {
+  with_machine(() => {
+    put_chapters(["第拾壹話", "第拾貳話", "第拾参話", "第廿貮話", "第廿參話", "第廿四話"])
+    expect run_command("book -s 2") == CommandResult {
+      stdout: """
+                left page | right page (read first)
+        第拾壹話/1.png  1 | (front cover)
+        第拾参話/1.png  3 | 2  第拾貳話/1.png
+        第廿參話/1.png  5 | 4  第廿貮話/1.png
+             (back cover) | 6  第廿四話/1.png
+
+        6 pages in 3 sections of 2: 6 of story, and 0 of 0 fillers
+
+        """,
+    }
+  })
+}
+
+test "pages numbered with 廿, 卅 and 卌 are printed in order" with scenarios {
+  with_machine(() => {
+    put("ch1", "第十九頁.png 第廿頁.png 第廿一頁.png 第三十頁.png 第卅一頁.png 第卌頁.png", "")
+    expect run_command("book -s 2") == CommandResult {
+      stdout: """
+                  left page | right page (read first)
+        ch1/第十九頁.png  1 | (front cover)
+        ch1/第廿一頁.png  3 | 2  ch1/第廿頁.png
+        ch1/第卅一頁.png  5 | 4  ch1/第三十頁.png
+               (back cover) | 6  ch1/第卌頁.png
+
+        6 pages in 3 sections of 2: 6 of story, and 0 of 0 fillers
+
+        """,
+    }
+  })
+}
