@@ -150,6 +150,60 @@ test "a number has the same place in kanji as in digits" {
   }
 }
 
+// Each other way to write a numeral, after its plain form.
+const other_numerals: List<(Text, Text)> = [
+  ("二十", "廿"),
+  ("三十", "卅"),
+  ("四十", "卌"),
+  ("〇", "零"),
+  ("一", "壱壹"),
+  ("二", "弐貳貮"),
+  ("三", "参參"),
+  ("四", "肆"),
+  ("五", "伍"),
+  ("六", "陸"),
+  ("七", "漆"),
+  ("八", "捌"),
+  ("九", "玖"),
+  ("十", "拾"),
+  ("百", "佰"),
+  ("千", "仟"),
+]
+
+test "a number has the same place whichever of its numerals are written another way" {
+  number = each(1..=2100)
+  [with_units, by_digit] = in_kanji(number)
+
+  // A zero may stand for a place that's skipped, as in 百〇五.
+  with_zero = if number / 100 % 10 == 0 {
+    with_units.replace("千", "千〇")
+  } else if number / 10 % 10 == 0 {
+    with_units.replace("百", "百〇")
+  } else {
+    with_units
+  }
+
+  var spellings = Set.of([with_units, by_digit, with_zero])
+  for (plain, others) in other_numerals {
+    for spelling in spellings.keys() {
+      for other in others.chars { _ = spellings.add(spelling.replace(plain, "{other}")) }
+    }
+  }
+
+  for spelling in spellings {
+    expect chapter_rank("第{spelling}話") == chapter_rank("第{number}話")
+  }
+}
+
+test "no other kanji is read as a number" {
+  numerals = other_numerals.map(((plain, others)) => plain + others).join("")
+  for code in 0x3400..0xa000 {
+    kanji_text = "{Char.of(u32(code)) else panic("it's below the surrogates")}"
+    is_one_word = chapter_rank("第{kanji_text}話").size == 1
+    expect is_one_word != numerals.contains(kanji_text)
+  }
+}
+
 test "a word that begins with a numeral isn't put among the numbered chapters" {
   expect is_rising(["01", "10_七人の侍", "10.5", "四コマ"], chapter_rank)
 }
