@@ -22,6 +22,7 @@ None.
 14. A book that can be made without `--ad-places` is exactly the same with it.
 15. `--ad-places` never puts padding in an ad's place, with or without `--scatter`.
 16. A run never replaces a folder of mine, or changes its group or permissions.
+17. A number that's read has the same place in the order, however it's written.
 
 ## Other rules that a user would notice
 - Page 1 is alone on the left, as in any book that's bound on the right. So even pages are on the

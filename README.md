@@ -114,6 +114,12 @@ each two neighbors are settled, at the first word or number where they differ, i
   ch10.5 and ch10.25 need a list, and so do ch1.9 and ch1.10.
 - After a number, one has a word and the other a further number, as with "ch10 The Gate" and ch10.5.
 
+These kanji are read as numerals, so 廿一 is 21. Any other kanji is a word.
+
+| 0 | 1 | 2 | 3 | 4 | 5 | 6 | 7 | 8 | 9 | 10 | 20 | 30 | 40 | 100 | 1,000 |
+|-|-|-|-|-|-|-|-|-|-|-|-|-|-|-|-|
+| 〇零 | 一壱壹 | 二弐貳貮 | 三参參 | 四肆 | 五伍 | 六陸 | 七漆 | 八捌 | 九玖 | 十拾 | 廿 | 卅 | 卌 | 百佰 | 千仟 |
+
 Chapters with fractions in their names need `chapters.txt`. A sign such as ½ is read as two numbers,
 so without a list ch10½ comes before ch10¼, with no warning.
 

@@ -4,22 +4,25 @@ import unicode
 // The kanji that say what a number counts, such as 話 for chapters.
 const counters: List<Char> = ['話', '回', '章', '巻', '頁']
 
-// The second kanji of a pair is the formal one.
+// Those after the first in a row are formal.
 table value_of(char: Char) -> Int? {
-  '〇' or '零' => 0
-  '一' or '壱' => 1
-  '二' or '弐' => 2
-  '三' or '参' => 3
-  '四' or '肆' => 4
-  '五' or '伍' => 5
-  '六' or '陸' => 6
-  '七' or '漆' => 7
-  '八' or '捌' => 8
-  '九' or '玖' => 9
-  '十' or '拾' => 10
-  '百' or '佰' => 100
-  '千' or '仟' => 1000
-  else         => none
+  '〇' or '零'                 => 0
+  '一' or '壱' or '壹'         => 1
+  '二' or '弐' or '貳' or '貮' => 2
+  '三' or '参' or '參'         => 3
+  '四' or '肆'                 => 4
+  '五' or '伍'                 => 5
+  '六' or '陸'                 => 6
+  '七' or '漆'                 => 7
+  '八' or '捌'                 => 8
+  '九' or '玖'                 => 9
+  '十' or '拾'                 => 10
+  '廿'                         => 20
+  '卅'                         => 30
+  '卌'                         => 40
+  '百' or '佰'                 => 100
+  '千' or '仟'                 => 1000
+  else                         => none
 }
 
 // Turns "第十二話" into "第_12_話". The underscores keep the number apart from any digits beside
@@ -55,6 +58,7 @@ fn digits_of(values: [Int]) -> Text {
   var total = 0
   var digit: Int? = none
   for value in values {
+    if value == 0 { continue }  // It only marks a place that's skipped, as in 千〇廿.
     if value < 10 { digit = value } else { total += (digit.take() else 1) * value }
   }
 
