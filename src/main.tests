@@ -1364,3 +1364,28 @@ test "pages numbered with 廿, 卅 and 卌 are printed in order" with scenarios 
     }
   })
 }
+
+test "without a list, 其の十.五 isn't printed before a whole chapter with a number in its title"
+    with scenarios {
+  with_machine(() => {
+    put_chapters(["其の九", "其の十 7人の侍", "其の十.五", "其の十一"])
+    expect run_command("book -s 4") == refusal(in_doubt("其の十.五", "其の十 7人の侍"))
+  })
+}
+
+test "a half chapter in kanji follows its whole one" with scenarios {
+  with_machine(() => {
+    put_chapters(["其の九", "其の十", "其の十.五", "其の十一"])
+    expect run_command("book -s 4") == CommandResult {
+      stdout: """
+                 left page | right page (read first)
+           其の九/1.png  1 | (front cover)
+        其の十.五/1.png  3 | 2  其の十/1.png
+              (back cover) | 4  其の十一/1.png
+
+        4 pages in 1 section of 4: 4 of story, and 0 of 0 fillers
+
+        """,
+    }
+  })
+}
