@@ -144,3 +144,54 @@ test "no chapter of an accepted book is put before another by a word or against 
     }
   }
 }
+
+// Where each of the chapters goes, or none if they're refused.
+fn places_of(chapter_names: [Text]) -> List<Size?>? {
+  found = by_names(chapter_names)
+  if not found.messages.is_empty() { return none }
+  chapter_names.map(name => found.chapter_names.find(name))
+}
+
+// What may follow a chapter's number, in digits and in kanji.
+const fractions: List<[Text; 2]> = [
+  [".0", ".〇"],
+  [".05", ".〇五"],
+  [".25", ".二十五"],
+  [".5", ".五"],
+  ["．5", "．五"],
+  [".50", ".五〇"],
+]
+
+const other_endings: List<[Text; 2]> = [
+  ["", ""],
+  [" 7", " 七"],
+  ["-2", "-二"],
+  ["_5", "_五"],
+  ["_.5", "_.五"],
+  ["._25", "._二五"],
+]
+
+fn expect_same_as_digits(start: Str, endings: [[Text; 2]], end: Str) {
+  (one, other) = (each(endings), each(endings))
+  in_digits = places_of(["{start}10{one[0]}{end}", "{start}10{other[0]}{end}"])
+  for a in one.flat_map(ending => ["{start}10{ending}{end}", "{start}十{ending}{end}"]) {
+    for b in other.flat_map(ending => ["{start}10{ending}{end}", "{start}十{ending}{end}"]) {
+      expect places_of([a, b]) == in_digits
+    }
+  }
+}
+
+test "two chapters get the same answer, whichever of their numbers are in kanji" {
+  (start, end) = each(("其の", ""), ("", ""), ("ch", " Rain"), ("第", "話"))
+  expect_same_as_digits(start, fractions + other_endings, end)
+}
+
+test "after 第, a half chapter in kanji is read whatever counts it" {
+  expect_same_as_digits("第", fractions + [["", ""], [" 7", " 7"]], each("夜", "幕"))
+}
+
+test "a half chapter that runs into its title isn't put before its whole one" {
+  half = "其の{each("10", "十")}.{each("5", "五")}{each("の巻", "番外編")}"
+  whole = "其の十{each("", " 侍", " 3人の侍", " 7人の侍")}"
+  expect places_of([whole, half]) is none | some([some(0), some(1)])
+}
