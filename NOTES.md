@@ -1,7 +1,9 @@
 # Notes
 
 ## Open questions about the spec
-None.
+- After a point, is a kanji numeral that runs into a word a fraction or a title? 其の十.五の巻 looks like
+  the first and ch10.七人の侍 like the second. Unless the number follows 第, it's taken for a title. So
+  without a list, 其の十.五の巻 is printed before 其の十.二, though 其の10.5の巻 is printed after it.
 
 ## Rules that must always hold
 1. Every story page is in the book exactly once, and in its order.
@@ -60,12 +62,13 @@ None.
 - Order ignores case, ASCII punctuation, leading zeros and a page's extension. Two story pages that
   then tie, such as p1.png and p01.tif, are refused, and so are two chapters unless there's a list.
 - Kanji numerals count as numbers, as in 第十二話 or 十二話, but not where they only begin a word, as in
-  四コマ. A circled number is a number of its own, so ch1① is like ch1-1. Kanji and full-width digits
-  aren't read in a name that isn't UTF-8.
+  四コマ. After 第, a number and a point they always count, as in 第十.五夜. A circled number is a number
+  of its own, so ch1① is like ch1-1. Kanji and full-width digits aren't read in a name that isn't UTF-8.
 - ch1.5 beside ch1.05a is refused without a list. A fraction sign is two numbers, so ½ is 1 and 2.
 - In that order, a number comes before a word, unless it follows another number: p10, p10a, p10.5, p11.
   If a title's number may have put a chapter after its half chapter, as with "ch10 7 Samurai" and
-  ch10.5, the book is refused. A list settles it, and so does naming it "ch10.0 7 Samurai".
+  ch10.5, the book is refused. A list settles it, and so does naming it "ch10.0 7 Samurai". The same
+  goes for kanji, even where the half only begins a word, as in 其の十.五の巻.
 - chapters.txt is read only if it's a file, or a link to one, with exactly that name. Its lines match
   folders in the same case. It can't bring in a hidden folder, and an empty one lists no chapter.
   A folder has to be renamed to be listed if its name isn't UTF-8, or needs quotes and has a `"`.

@@ -25,23 +25,29 @@ table value_of(char: Char) -> Int? {
   else                         => none
 }
 
-// Turns "第十二話" into "第_12_話". The underscores keep the number apart from any digits beside
-// it.
-pub fn with_plain_numbers(name: Str) -> Text {
-  chars = name.char_list()
-  var plain = "", at = 0
-  for run in chars.chunks_by(char => value_of(char) is none) {
+pub fn is_numeral(char: Char) -> Bool { value_of(char) is not none }
+
+// Splits 第十二話 into 第, 12 and 話. If these characters carry on a number, a numeral at their
+// start is read whatever follows it.
+pub fn split_at_numbers(chars: [Char], continues_number: Bool) -> List<List<Char>> {
+  var parts = List<List<Char>>(), word = List<Char>(), at = 0
+  for run in chars.chunks_by(char => is_numeral(char)) {
     values = run.filter_map(char => value_of(char))
-    if values.is_empty() or begins_word(chars.get(at - 1), chars.get(at + run.size)) {
-      for char in run { plain.push_char(char) }
+    is_word = values.is_empty()
+      or (begins_word(chars.get(at - 1), chars.get(at + run.size))
+        and not (continues_number and at == 0))
+    if is_word {
+      word.extend(run)
     } else {
-      plain.add("_{digits_of(values)}_")
+      if not word.is_empty() { parts.push(replace(edit word, [])) }
+      parts.push(digits_of(values).char_list())
     }
 
     at += run.size
   }
 
-  plain
+  if not word.is_empty() { parts.push(word) }
+  parts
 }
 
 // Whether a numeral between these characters is just the start of a word, as in 四コマ, which

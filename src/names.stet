@@ -42,7 +42,9 @@ fn rank_of(name: Str, after_point: Part) -> Rank {
     match kind_of(run[0]) {
       :separator => if text == "." and next_number is :further_number { next_number = after_point }
       :letter => {
-        rank.push((Int(Part.word), 0, text))
+        // The 五 of 十.五の巻 begins a word, but may make a half chapter all the same.
+        may_be_fraction = next_number is :fraction and kanji.is_numeral(run[0])
+        rank.push((Int(if may_be_fraction { Part.fraction } else { Part.word }), 0, text))
         next_number = :number
       }
       :digit => {
@@ -62,10 +64,24 @@ pub fn page_rank(name: Str) -> Rank { chapter_rank(name.cut_last('.').0) }
 // Splits a name into runs of one kind of character, in lower case and with its numbers in plain
 // digits. Its own digits are split off first, or "1①" would become 11.
 fn plain_runs(name: Str) -> List<List<Char>> {
-  name.char_list().chunks_by(char => unicode.is_digit(char)).flat_map(piece => {
-    plain = kanji.with_plain_numbers(unicode.lower(unicode.nfkc(text_of(piece)))).char_list()
-    plain.chunks_by(char => kind_of(char)).map(run => copy run)
-  })
+  var runs = List<List<Char>>()
+  for piece in name.char_list().chunks_by(char => unicode.is_digit(char)) {
+    plain = unicode.lower(unicode.nfkc(text_of(piece))).char_list()
+    for run in plain.chunks_by(char => kind_of(char)) {
+      runs.append(kanji.split_at_numbers(run, continues_number: awaits_fraction(runs)))
+    }
+  }
+
+  runs
+}
+
+// Whether they end like "第10.". A counter has yet to come, as in 第十.五夜, so what's next isn't a
+// title, as it is in 10.七人の侍.
+fn awaits_fraction(runs: [List<Char>]) -> Bool {
+  runs.last_items(3) is [word, number, point]
+    and word.last() == '第'
+    and kind_of(number[0]) is :digit
+    and point == ['.']
 }
 
 fn text_of(chars: [Char]) -> Text { chars.map(char => "{char}").join("") }
@@ -173,7 +189,7 @@ fn decimals_of(name: Str) -> List<Text?> {
   for at, run in runs {
     if kind_of(run[0]) is :separator { continue }
 
-    // A number that was written in kanji has underscores around it.
+    // Underscores around the point are passed over, so that 10_.5 beside 10_.25 needs a list too.
     is_decimal = at >= 2
       and kind_of(runs[at - 2][0]) is :digit
       and text_of(runs[at - 1]).trim_chars("_") == "."
