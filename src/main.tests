@@ -1389,3 +1389,48 @@ test "a half chapter in kanji follows its whole one" with scenarios {
     }
   })
 }
+
+test "ch1②③ is printed between ch1① and ch1④" with scenarios {
+  with_machine(() => {
+    put_chapters(["ch1①", "ch1②③", "ch1④", "ch2"])
+    expect run_command("book -s 4") == CommandResult {
+      stdout: """
+            left page | right page (read first)
+        ch1①/1.png  1 | (front cover)
+        ch1④/1.png  3 | 2  ch1②③/1.png
+         (back cover) | 4  ch2/1.png
+
+        4 pages in 1 section of 4: 4 of story, and 0 of 0 fillers
+
+        """,
+    }
+  })
+}
+
+test "circled numbers of several styles are printed in order" with scenarios {
+  with_machine(() => {
+    put("①", "p❾.png p❿.png p⓫.png p⓬.png", "")
+    put_chapters(["①½", "②", "➂", "➍"])
+    expect run_command("book -s 8") == CommandResult {
+      stdout: """
+           left page | right page (read first)
+         ①/p❾.png  1 | (front cover)
+         ①/p⓫.png  3 | 2  ①/p❿.png
+         ①½/1.png  5 | 4  ①/p⓬.png
+          ➂/1.png  7 | 6  ②/1.png
+        (back cover) | 8  ➍/1.png
+
+        8 pages in 1 section of 8: 8 of story, and 0 of 0 fillers
+
+        """,
+    }
+  })
+}
+
+test "two pages with the same circled number are refused" with scenarios {
+  with_machine(() => {
+    put("ch1", "p⑧.png p⑨.png p❾.png p❿.png", "")
+    expect run_command("book -s 4")
+      == refusal("ch1: can't tell whether p⑨.png or p❾.png comes first")
+  })
+}
