@@ -227,3 +227,33 @@ test is_settled {
   "第十.五話", "第十.二五話"       => false
   "第十.五話", "第十.七五話"       => true
 }
+
+// Each style of circled number, after the value of its first.
+const circled_styles: List<(Int, Text)> = [
+  (0, "⓪①②③④⑤⑥⑦⑧⑨⑩⑪⑫⑬⑭⑮⑯⑰⑱⑲⑳㉑㉒㉓㉔㉕"),
+  (26, "㉖㉗㉘㉙㉚㉛㉜㉝㉞㉟㊱㊲㊳㊴㊵㊶㊷㊸㊹㊺㊻㊼㊽㊾㊿"),
+  (0, "⓿❶❷❸❹❺❻❼❽❾❿⓫⓬⓭⓮⓯⓰⓱⓲⓳⓴"),
+  (1, "➀➁➂➃➄➅➆➇➈➉"),
+  (1, "➊➋➌➍➎➏➐➑➒➓"),
+  (1, "⓵⓶⓷⓸⓹⓺⓻⓼⓽⓾"),
+]
+
+test "every circled number is a number of its own, whatever stands beside it" {
+  (first, signs) = each(circled_styles)
+  beside = each("", "p", "0", "7", "７", "十", "話", ".", "½", "²", "⒈", "⑴", "③", "⑳", "❾")
+  for at, sign in signs.char_list() {
+    expect chapter_rank("{beside}{sign}{beside}") == chapter_rank("{beside}-{first + at}-{beside}")
+  }
+}
+
+test "any other sign is read as its plain form is" {
+  circled_signs = circled_styles.map(style => style.1).join("")
+  for code in 0x80..0x20000 {
+    sign = Char.of(u32(code)) else continue
+    if circled_signs.contains("{sign}") { continue }
+    plain = unicode.nfkc("{sign}")
+    expect chapter_rank("{sign}") == chapter_rank(plain)
+    has_number = chapter_rank("{sign}").any(part => part.0 != Int(Part.word))
+    expect not has_number or plain.chars.any(char => char.is_digit() or kanji.is_numeral(char))
+  }
+}
