@@ -62,8 +62,8 @@
 - Order ignores case, ASCII punctuation, leading zeros and a page's extension. Two story pages that
   then tie, such as p1.png and p01.tif, are refused, and so are two chapters unless there's a list.
 - Kanji numerals count as numbers, as in 第十二話 or 十二話, but not where they only begin a word, as in
-  四コマ. After 第, a number and a point they always count, as in 第十.五夜. A circled number is a number
-  of its own, so ch1① is like ch1-1. Kanji and full-width digits aren't read in a name that isn't UTF-8.
+  四コマ. After 第, a number and a point they always count, as in 第十.五夜. Kanji and full-width digits
+  aren't read in a name that isn't UTF-8.
 - ch1.5 beside ch1.05a is refused without a list. A fraction sign is two numbers, so ½ is 1 and 2.
 - In that order, a number comes before a word, unless it follows another number: p10, p10a, p10.5, p11.
   If a title's number may have put a chapter after its half chapter, as with "ch10 7 Samurai" and

@@ -120,6 +120,9 @@ These kanji are read as numerals, so 廿一 is 21. Any other kanji is a word.
 |-|-|-|-|-|-|-|-|-|-|-|-|-|-|-|-|
 | 〇零 | 一壱壹 | 二弐貳貮 | 三参參 | 四肆 | 五伍 | 六陸 | 七漆 | 八捌 | 九玖 | 十拾 | 廿 | 卅 | 卌 | 百佰 | 千仟 |
 
+A circled number is a number of its own, whatever stands beside it, so ch1②③ is like ch1-2-3. That goes
+for ⓪ to ㊿, ⓿ to ⓴, ➀ to ➉, ➊ to ➓ and ⓵ to ⓾. So the pages p⑨.png and p❾.png tie, and are refused.
+
 Chapters with fractions in their names need `chapters.txt`. A sign such as ½ is read as two numbers,
 so without a list ch10½ comes before ch10¼, with no warning.
 

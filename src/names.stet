@@ -62,10 +62,18 @@ fn rank_of(name: Str, after_point: Part) -> Rank {
 pub fn page_rank(name: Str) -> Rank { chapter_rank(name.cut_last('.').0) }
 
 // Splits a name into runs of one kind of character, in lower case and with its numbers in plain
-// digits. Its own digits are split off first, or "1①" would become 11.
+// digits. Its own digits are split off first, or "1½" would begin with 11. Each circled number is a
+// run of its own.
 fn plain_runs(name: Str) -> List<List<Char>> {
   var runs = List<List<Char>>()
-  for piece in name.char_list().chunks_by(char => unicode.is_digit(char)) {
+  chars = name.char_list()
+  for piece in chars.chunks_by(char => (unicode.is_digit(char), circled_value(char) is none)) {
+    circled = piece.filter_map(char => circled_value(char))
+    if not circled.is_empty() {
+      runs.append(circled.map(number => "{number}".char_list()))
+      continue
+    }
+
     plain = unicode.lower(unicode.nfkc(text_of(piece))).char_list()
     for run in plain.chunks_by(char => kind_of(char)) {
       runs.append(kanji.split_at_numbers(run, continues_number: awaits_fraction(runs)))
@@ -82,6 +90,23 @@ fn awaits_fraction(runs: [List<Char>]) -> Bool {
     and word.last() == '第'
     and kind_of(number[0]) is :digit
     and point == ['.']
+}
+
+fn circled_value(char: Char) -> Int? {
+  (first, value) = match char {
+    '⓪' | '⓿' => (char, 0)
+    '①'..='⑳' => ('①', 1)
+    '㉑'..='㉟' => ('㉑', 21)
+    '㊱'..='㊿' => ('㊱', 36)
+    '❶'..='❿' => ('❶', 1)
+    '⓫'..='⓴' => ('⓫', 11)
+    '➀'..='➉' => ('➀', 1)
+    '➊'..='➓' => ('➊', 1)
+    '⓵'..='⓾' => ('⓵', 1)
+    else => return none
+  }
+
+  value + Int(char) - Int(first)
 }
 
 fn text_of(chars: [Char]) -> Text { chars.map(char => "{char}").join("") }
