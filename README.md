@@ -52,7 +52,9 @@ empty:
 | `ignore script.doc` | This file or folder isn't part of the book. |
 
 Without a note or `--ad-places`, fillers may go only before a chapter and at the end of the book. Put
-double quotes around a name that has spaces. A word that starts with `#` begins a comment.
+double quotes around a name that has spaces. A word that starts with `#` begins a comment. A file that
+no note can name, such as a Mac's Icon file or one named in Shift JIS, can't be ignored. It has to be
+renamed or removed.
 
 A book is refused if a file that would be printed is empty. No other damage is looked for.
 
@@ -124,7 +126,9 @@ A circled number is a number of its own, whatever stands beside it, so ch1②③
 for ⓪ to ㊿, ⓿ to ⓴, ➀ to ➉, ➊ to ➓ and ⓵ to ⓾. So the pages p⑨.png and p❾.png tie, and are refused.
 
 Chapters with fractions in their names need `chapters.txt`. A sign such as ½ is read as two numbers,
-so without a list ch10½ comes before ch10¼, with no warning.
+so without a list ch10½ comes before ch10¼, with no warning. A title with a number in it, such as
+第六感, may be taken for that chapter unless there's a list. Digits of other scripts, such as Arabic,
+count as words.
 
 Pages and fillers always go by their names alone, and there's no list for them. Where words decide,
 they go in the order of their characters with no warning, so back.png is before front.png. And
