@@ -109,8 +109,8 @@ fn copy_page(
     last file_name(number, total, _) returned numbered and numbered == added
   }
 
-  // The file that it reads is the one that was previewed.
-  claim before io.File.read_with(_, _, _, _) {
+  // The file that it has opened is the one that was previewed.
+  claim before file_trees.TreeWriter.add_file(_, _, _) {
     last file_details.metadata_of returned file and version.is_same(previewed, file)
   }
 
