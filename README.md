@@ -31,6 +31,7 @@ printed, or that have already been copied, stop nothing. Files are compared by t
 by their bytes. So a change in place that keeps both a file's size and its date may not be noticed,
 and that page may then be printed new, or half old and half new. The same goes for a file that's
 removed and made again with the same size and date, if its mode, owner or number of links differs.
+And a change that's made before the preview, while the book is still being read, isn't looked for.
 
 The exit code is 1 if the book can't be made as it stands, 2 for a wrong option or a book that can't
 be read, and 3 if the preview or the copy couldn't be written. A page that changes after the preview
