@@ -1,10 +1,5 @@
 # Notes
 
-## Open questions about the spec
-- After a point, is a kanji numeral that runs into a word a fraction or a title? 其の十.五の巻 looks like
-  the first and ch10.七人の侍 like the second. Unless the number follows 第, it's taken for a title. So
-  without a list, 其の十.五の巻 is printed before 其の十.二, though 其の10.5の巻 is printed after it.
-
 ## Rules that must always hold
 1. Every story page is in the book exactly once, and in its order.
 2. No advertisement is printed, and nor is a page that has been corrected: its correction is.

@@ -123,6 +123,9 @@ These kanji are read as numerals, so 廿一 is 21. Any other kanji is a word.
 |-|-|-|-|-|-|-|-|-|-|-|-|-|-|-|-|
 | 〇零 | 一壱壹 | 二弐貳貮 | 三参參 | 四肆 | 五伍 | 六陸 | 七漆 | 八捌 | 九玖 | 十拾 | 廿 | 卅 | 卌 | 百佰 | 千仟 |
 
+After a point, a kanji numeral that runs into a word is a title, as in ch10.七人の侍, unless the number
+follows 第, as in 第十.五夜. So without a list, 其の十.五の巻 is printed before 其の十.二.
+
 A circled number is a number of its own, whatever stands beside it, so ch1②③ is like ch1-2-3. That goes
 for ⓪ to ㊿, ⓿ to ⓴, ➀ to ➉, ➊ to ➓ and ⓵ to ⓾. So the pages p⑨.png and p❾.png tie, and are refused.
 
