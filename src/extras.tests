@@ -11,6 +11,9 @@ pub data Extra { note: Note, is_spread: Bool, line_key: u8 }
 
 pub type Extras = List<Extra> where it.size <= 6
 
+// Enough single pages with no notes that a generated book seldom runs out.
+pub const plain_fillers = List.filled(24, Extra { note: :no_note, is_spread: false, line_key: 0 })
+
 // One page of the book, with what the preview says of it in square brackets.
 pub data Shown { source: Text, labels: List<Text> }
 
@@ -46,6 +49,8 @@ pub fn write_out(extras: [Extra], story: [Wanted]) -> List<Saved> {
     Saved { pages, note, chapter, line_key: extra.line_key }
   })
 }
+
+pub fn files_of(saved: [Saved]) -> List<Text> { pages_of(saved).map(page => page.source) }
 
 pub fn notes_text(saved: [Saved]) -> Text {
   var text = ""

@@ -5,14 +5,9 @@ import unix
 import server/scenarios {
   CommandResult, check_all_or_nothing, check_concurrent, main_host, run_command, write_file,
 }
+import ./command/helpers { put, put_chapters, put_generated }
 import ./drafts { Draft, Drafts }
-import ./extras { Extra, Extras, Shown }
-
-// Each page file holds its own path, so that a copy shows where it came from.
-fn put(folder: Str, listing: Str, notes_text: Str? = none) {
-  for name in listing.words() { write_file("book/{folder}/{name}", "{folder}/{name}") }
-  if notes_text is some(text) { write_file("book/{folder}/notes.txt", text) }
-}
+import ./extras { Extra, Extras, Shown, plain_fillers }
 
 fn with_machine(scene: fn()) { scenarios.run(main, autostart: false, scene) }
 
@@ -221,11 +216,7 @@ fn read_preview(rows: [Str]) -> List<Shown> {
 fn check_book(folder: Str, chapters: [Draft], filler_count: Int, section: Int) {
   written = drafts.write_out(chapters)
   wanted = written.story
-  for file in written.files + List.filled_by(filler_count, at => "fillers/{at}.jpg") {
-    write_file("{folder}/{file}", file)
-  }
-
-  for (file, text) in written.notes { write_file("{folder}/{file}", text) }
+  put_generated(folder, written, List.filled_by(filler_count, at => "fillers/{at}.jpg"))
 
   before = files_under("")
   out = "print-{folder}"
@@ -317,8 +308,7 @@ fn check_advice(chapters: [Draft], opens_ads: Bool = false) {
   if helpful.is_empty() { return }
 
   with_machine(() => {
-    for file in written.files { write_file("book/{file}", file) }
-    for (file, text) in written.notes { write_file("book/{file}", text) }
+    put_generated("book", written)
     message = run_command("book -s 1{ad_option(opens_ads)}").stderr
     (problem, advice) = message.cut_text("\"filler-before\"")
     blamed = pages_in(problem.cut_text("\"no-filler-before\"").1 else "", written.story)
@@ -765,11 +755,8 @@ test "--scatter works with a list of chapters and every kind of filler note" wit
 fn check_extras(chapters: [Draft], noted: [Extra], section: Int, opens_ads: Bool = false) {
   written = drafts.write_out(chapters, opens_ads)
   saved = extras.write_out(noted, written.story)
-  filler_files = saved.flat_map(extra => extra.pages).map(page => page.source)
   with_machine(() => {
-    for file in written.files + filler_files { write_file("book/{file}", file) }
-    for (file, text) in written.notes { write_file("book/{file}", text) }
-    write_file("book/fillers/notes.txt", extras.notes_text(saved))
+    put_generated("book", written, extras.files_of(saved), extras.notes_text(saved))
 
     var books = List<List<Shown>>()
     for (out, option) in [("plain", ""), ("scattered", " --scatter")] {
@@ -786,7 +773,7 @@ fn check_extras(chapters: [Draft], noted: [Extra], section: Int, opens_ads: Bool
           expect files_under(out).map(file => copy file.cut('=').1)
             == pages.map(page => some(page.source))
           used = pages.size - written.story.size
-          expect ran.stdout.contains("of story, and {used} of {filler_files.size} filler")
+          expect ran.stdout.contains("of story, and {used} of {extras.files_of(saved).size} filler")
           books.push(shown)
         }
       }
@@ -824,8 +811,7 @@ test "with fillers to spare, each page takes the first that may go there" (
     Extra { ..extra, is_spread: extra.is_spread and extra.note is not :front | :back }
   })
 
-  spare = List.filled(24, Extra { note: :no_note, is_spread: false, line_key: 0 })
-  check_extras(drafts.mended(chapters), fitting + spare, section + 8)
+  check_extras(drafts.mended(chapters), fitting + plain_fillers, section + 8)
 }
 
 test "any three fillers are placed by their notes, in a book with room for them" with scenarios {
@@ -838,8 +824,6 @@ test "any three fillers are placed by their notes, in a book with room for them"
     line_key: u8(2 - at),
   })
 
-  spare = List.filled(5, Extra { note: :no_note, is_spread: false, line_key: 0 })
-
   // After an odd number of front pages, this needs a filler between its two pages.
   surprise = drafts.Sheet { ..sheet, is_surprise: true }
   opening = Draft {
@@ -850,7 +834,7 @@ test "any three fillers are placed by their notes, in a book with room for them"
     ],
   }
 
-  check_extras([opening, chapter], noted + spare, 9)
+  check_extras([opening, chapter], noted + plain_fillers[..5], 9)
 }
 
 // Such as "p1.png p2.png p3.png".
@@ -1030,8 +1014,6 @@ test "--scatter deals no padding to an ad's place" with scenarios {
   })
 }
 
-const plain_fillers = List.filled(24, Extra { note: :no_note, is_spread: false, line_key: 0 })
-
 test "with --ad-places, any book is laid out by the rules, or refused because it can't be" (
   chapters: Drafts,
   noted: Extras,
@@ -1080,12 +1062,9 @@ test "a book that needs no ad's place is exactly the same with --ad-places" (
 ) with scenarios {
   written = drafts.write_out(drafts.mended(chapters))
   saved = extras.write_out(noted + plain_fillers, written.story)
-  filler_files = saved.flat_map(extra => extra.pages).map(page => page.source)
   command = "book -s {section}{if is_scattered { " --scatter" } else { "" }}"
   with_machine(() => {
-    for file in written.files + filler_files { write_file("book/{file}", file) }
-    for (file, text) in written.notes { write_file("book/{file}", text) }
-    write_file("book/fillers/notes.txt", extras.notes_text(saved))
+    put_generated("book", written, extras.files_of(saved), extras.notes_text(saved))
 
     without = run_command(command)
 
@@ -1296,10 +1275,6 @@ test "a run that's refused for its --out still clears up after one that was kill
     expect run_command("book -s 3 -o print").stderr == exists_message("print")
     expect not names_in(".").has(".partial-tree-of-print")
   })
-}
-
-fn put_chapters(folders: [Str]) {
-  for folder in folders { put(folder, "1.png", "") }
 }
 
 test "第百廿話 is printed after 第百十九話" with scenarios {
