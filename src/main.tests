@@ -5,37 +5,15 @@ import unix
 import server/scenarios {
   CommandResult, check_all_or_nothing, check_concurrent, main_host, run_command, write_file,
 }
-import ./command/helpers { put, put_chapters, put_generated }
 import ./drafts { Draft, Drafts }
-import ./extras { Extra, Extras, Shown, plain_fillers }
-
-fn with_machine(scene: fn()) { scenarios.run(main, autostart: false, scene) }
-
-fn with_book(scene: fn()) {
-  with_machine(() => {
-    put("ch9", "1.png 2.png 3.png 4.png", "ad 1.png\nspread 2.png 3.png")
-    put("ch10", "1.png 2.png new.TIF", "surprise 2.png\ncorrection 1.png new.TIF")
-    put("fillers", "a.jpg b.jpg c.jpg d.jpg")
-    scene()
-  })
+import ./extras { Extra, Extras, plain_fillers }
+import ./command/helpers {
+  Kind, expected_preview, files_under, in_doubt, numbered, put, put_chapters, put_every_kind,
+  put_generated, refusal, with_book, with_small_book,
 }
+import ./command/model_checks { Small, check_advice, check_book, check_extras }
 
-const expected_preview = """
-                         left page | right page (read first)
-                  fillers/a.jpg  1 | (front cover)
-             ch9/3.png [spread]  3 | 2  ch9/2.png [spread]
-  ch10/new.TIF [corrects 1.png]  5 | 4  ch9/4.png
-                  fillers/b.jpg  7 | 6  ch10/2.png [surprise]
-                      (back cover) | 8  fillers/c.jpg
-
-  Dropped the ad ch9/1.png
-  8 pages in 2 sections of 4: 5 of story, and 3 of 4 fillers
-
-  """
-
-fn refusal(message: Str) -> CommandResult {
-  CommandResult { exit_code: 1, stderr: "stager: {message}\n" }
-}
+pub fn with_machine(scene: fn()) { scenarios.run(main, autostart: false, scene) }
 
 test "previews the facing pairs" with scenarios {
   with_book(() => {
@@ -101,18 +79,6 @@ test "exits with 2 for a wrong command line or a book that can't be read" with s
   })
 }
 
-// Returns each file whose path starts like this, with its contents.
-fn files_under(prefix: Str) -> List<Text> {
-  var found = List<Text>()
-  main_host().edit_disk(disk => {
-    for path, contents in disk.files {
-      if path.starts_with(prefix) { found.push("{path}={contents.utf8_lossy()}") }
-    }
-  })
-
-  found.sorted()
-}
-
 test "copies what it previewed, and leaves the book as it was" with scenarios {
   with_book(() => {
     before = files_under("")
@@ -165,14 +131,6 @@ test "a page that can't be read leaves no folder" with scenarios {
   })
 }
 
-fn with_small_book(scene: fn()) {
-  with_machine(() => {
-    put("ch1", "1.png 2.png", "")
-    put("fillers", "a.png")
-    scene()
-  })
-}
-
 test "whatever fails, the printer's folder is whole or isn't there" with scenarios {
   with_small_book(() => check_all_or_nothing("book -s 3 -o print"))
 }
@@ -181,90 +139,6 @@ test "two runs at once never mix their pages" with scenarios {
   with_small_book(() => {
     check_concurrent("book -s 2 -o print", "book -s 3 -o print", busy: ["busy"])
   })
-}
-
-fn read_shown(cell: Str) -> Shown {
-  parts = cell.split_text(" [").list()
-  Shown { source: parts[0], labels: parts[1..].map(label => copy label.trim_suffix("]")) }
-}
-
-// Reads the preview's rows as a reader would: from right to left, and from cover to cover.
-fn read_preview(rows: [Str]) -> List<Shown> {
-  var pages = List<Shown>()
-  expect rows[0].trim() == "left page | right page (read first)"
-  for at, row in rows[1..] {
-    (left, some(right)) = row.cut_text(" | ") else panic("a row has two sides")
-    if at == 0 {
-      expect right == "(front cover)"
-    } else {
-      cell = right.strip_prefix("{pages.size + 1} ") else panic("{row} is misnumbered")
-      pages.push(read_shown(cell.trim()))
-    }
-
-    if left.trim() == "(back cover)" {
-      expect at == rows.size - 2
-    } else {
-      cell = left.strip_suffix(" {pages.size + 1}") else panic("{row} is misnumbered")
-      pages.push(read_shown(cell.trim()))
-    }
-  }
-
-  pages
-}
-
-// Stages a book in a folder of its own, and compares the outcome with the rules.
-fn check_book(folder: Str, chapters: [Draft], filler_count: Int, section: Int) {
-  written = drafts.write_out(chapters)
-  wanted = written.story
-  put_generated(folder, written, List.filled_by(filler_count, at => "fillers/{at}.jpg"))
-
-  before = files_under("")
-  out = "print-{folder}"
-  previewed = run_command("{folder} -s {section}")
-  copied = run_command("{folder} -s {section} -o {out}")
-  total = drafts.shortest_total(wanted, filler_count, section) else {
-    expect previewed.exit_code == 1 and previewed.stdout == "" and copied == previewed
-    expect files_under("") == before
-    return
-  }
-
-  pages = total.with_noun("page", "pages")
-  expect previewed.exit_code == 0
-  expect copied == CommandResult { stdout: "{previewed.stdout}Copied {pages} to {out}\n" }
-  (rows, some(summary)) = previewed.stdout.cut_text("\n\n") else panic("there's a summary")
-  shown = read_preview(rows.lines())
-  expect shown.size == total
-
-  // The folder is exactly what the preview shows, and nothing else has changed.
-  var expected_files = before
-  for at, page in shown {
-    extension = page.source.last_bytes(3).lower_ascii()
-    expected_files.push("{out}/{(at + 1).zero_pad(3)}.{extension}={page.source}")
-  }
-
-  expect files_under("") == expected_files.sorted()
-
-  var placed = 0, used = 0, places = List<Int>()
-  for at, page in shown {
-    if page == (Shown { source: "fillers/{used}.jpg", labels: [] }) {
-      expect placed == wanted.size or wanted[placed].may_follow_filler
-      if placed < wanted.size { places.push(placed) }
-      used += 1
-    } else {
-      expect page == Shown { source: wanted[placed].source, labels: wanted[placed].labels }
-      expect (at + 1) % 2 == 0 or not wanted[placed].starts_pair
-      placed += 1
-    }
-  }
-
-  expect placed == wanted.size
-  expect places == drafts.filler_places(wanted)
-
-  sections = (total / section).with_noun("section", "sections")
-  fillers = filler_count.with_noun("filler", "fillers")
-  expect summary
-    == written.ads.map(ad => "Dropped the ad {ad}\n").join("")
-      + "{pages} in {sections} of {section}: {placed} of story, and {used} of {fillers}\n"
 }
 
 type Few = Int where 0 <= it <= 8
@@ -290,38 +164,6 @@ test "a book that can be made needs just so many fillers, and leaves any others"
   with_machine(() => {
     check_book("enough", possible, needed + spare, section)
     if needed > 0 { check_book("short", possible, needed - 1, section) }
-  })
-}
-
-// Returns the story pages that this part of a message names.
-fn pages_in(text: Str, story: [drafts.Wanted]) -> List<drafts.Wanted> {
-  story.filter(page => text.contains(page.noted_as))
-}
-
-fn ad_option(opens_ads: Bool) -> Str {
-  if opens_ads { " --ad-places" } else { "" }
-}
-
-fn check_advice(chapters: [Draft], opens_ads: Bool = false) {
-  written = drafts.write_out(chapters, opens_ads)
-  helpful = drafts.helpful_places(written.story)
-  if helpful.is_empty() { return }
-
-  with_machine(() => {
-    put_generated("book", written)
-    message = run_command("book -s 1{ad_option(opens_ads)}").stderr
-    (problem, advice) = message.cut_text("\"filler-before\"")
-    blamed = pages_in(problem.cut_text("\"no-filler-before\"").1 else "", written.story)
-    expect blamed == helpful.filter(page => page.has_no_filler_note)
-
-    free = helpful.filter(page => not page.has_no_filler_note)
-    expect (advice is none) == free.is_empty()
-    if not blamed.is_empty() and advice is some(text) {
-      // "On it" or "between" could take in a page that was blamed.
-      expect not text.contains("on it") and not text.contains("between")
-      advised = pages_in(text, written.story)
-      expect not advised.is_empty() and advised.all(page => free.has(page))
-    }
   })
 }
 
@@ -429,10 +271,6 @@ test "a book is refused if chapters.txt leaves out a chapter" with scenarios {
   })
 }
 
-fn in_doubt(earlier: Str, later: Str) -> Text {
-  "can't tell whether {earlier} or {later} comes first (list the chapters in chapters.txt)"
-}
-
 test "without a list, a prologue isn't printed after the epilogue" with scenarios {
   with_named_chapters(() => {
     expect run_command("book -s 4")
@@ -461,28 +299,6 @@ test "an empty page isn't sent to the printer" with scenarios {
     expect run_command("book -s 2 -o out") == refusal("ch1/p2.png is an empty file")
     expect files_under("out") == []
   })
-}
-
-// Every kind of file that a book may have. Those that are printed are in the book's order.
-table Kind      | path: Str       | is_printed: Bool {
-  early_filler  | "fillers/a.png" | true
-  first_half    | "ch1/1.png"     | true
-  second_half   | "ch1/2.png"     | true
-  correction    | "ch1/fix.png"   | true
-  plain_page    | "ch2/1.png"     | true
-  last_filler   | "fillers/b.png" | true
-  corrected     | "ch1/3.png"     | false
-  ad            | "ch1/4.png"     | false
-  ignored       | "ch1/5.png"     | false
-  hidden        | "ch2/.2.png"    | false
-  unused_filler | "fillers/c.png" | false
-  left_out      | "cover.png"     | false
-}
-
-fn put_every_kind(contents: fn(Kind) -> Text) {
-  put("ch1", "", "spread 1.png 2.png\ncorrection 3.png fix.png\nad 4.png\nignore 5.png")
-  put("ch2", "", "")
-  for kind in Kind.all { write_file("book/{kind.path}", contents(kind)) }
 }
 
 test "a book is refused for just those of its empty files that would be printed" (empty: List<Kind>)
@@ -751,48 +567,6 @@ test "--scatter works with a list of chapters and every kind of filler note" wit
   })
 }
 
-// Stages a book with and without --scatter, and compares each outcome with the rules.
-fn check_extras(chapters: [Draft], noted: [Extra], section: Int, opens_ads: Bool = false) {
-  written = drafts.write_out(chapters, opens_ads)
-  saved = extras.write_out(noted, written.story)
-  with_machine(() => {
-    put_generated("book", written, extras.files_of(saved), extras.notes_text(saved))
-
-    var books = List<List<Shown>>()
-    for (out, option) in [("plain", ""), ("scattered", " --scatter")] {
-      ran = run_command("book -s {section} -o {out}{option}{ad_option(opens_ads)}")
-      match extras.outcome(written.story, saved, section, option != "") {
-        :refused(words) => {
-          expect ran.exit_code == 1 and ran.stdout == "" and ran.stderr.contains(words)
-          expect files_under(out) == []
-        }
-        :printed(pages) => {
-          expect ran.exit_code == 0 and ran.stderr == ""
-          shown = read_preview(ran.stdout.cut_text("\n\n").0.lines())
-          expect shown == pages
-          expect files_under(out).map(file => copy file.cut('=').1)
-            == pages.map(page => some(page.source))
-          used = pages.size - written.story.size
-          expect ran.stdout.contains("of story, and {used} of {extras.files_of(saved).size} filler")
-          books.push(shown)
-        }
-      }
-    }
-
-    if books is [plain, scattered] {
-      expect plain.size == scattered.size and story_sides(plain) == story_sides(scattered)
-    }
-  })
-}
-
-fn story_sides(pages: [Shown]) -> List<(Text, Int)> {
-  List
-    .filled_by(pages.size, at => (pages[at].source, at % 2))
-    .filter(((source, _)) => not source.starts_with("fillers/"))
-}
-
-type Small = Int where 1 <= it <= 12
-
 test "any fillers are placed by their notes, or refused because they can't be" (
   chapters: Drafts,
   noted: Extras,
@@ -835,11 +609,6 @@ test "any three fillers are placed by their notes, in a book with room for them"
   }
 
   check_extras([opening, chapter], noted + plain_fillers[..5], 9)
-}
-
-// Such as "p1.png p2.png p3.png".
-fn numbered(prefix: Str, count: Size) -> Text {
-  List.filled_by(count, at => "{prefix}{at + 1}.png").join(" ")
 }
 
 test "a filler stands where an ad was, but only with --ad-places" with scenarios {
