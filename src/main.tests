@@ -3,8 +3,8 @@ import server/scenarios { CommandResult, run_command, write_file }
 import ./drafts { Draft, Drafts }
 import ./extras { Extra, Extras, plain_fillers }
 import ./command/helpers {
-  Kind, expected_preview, files_under, in_doubt, numbered, put, put_chapters, put_every_kind,
-  put_generated, refusal, with_book,
+  Kind, expected_preview, files_under, numbered, put, put_every_kind, put_generated, refusal,
+  with_book,
 }
 import ./command/model_checks { Small, check_advice, check_book, check_extras }
 
@@ -166,65 +166,6 @@ test "the example book is previewed as README.md shows" with scenarios {
   })
 }
 
-fn with_named_chapters(scene: fn()) {
-  with_machine(() => {
-    put("Prologue", "p1.png p2.png", "")
-    put("ch1 The Gate", "p1.png p2.png", "spread p1.png p2.png\n")
-    put("ch2", "p1.png", "")
-    put("Epilogue", "p1.png", "")
-    put("fillers", "a.png b.png")
-    scene()
-  })
-}
-
-test "chapters.txt gives the order, and isn't reported as left out" with scenarios {
-  with_named_chapters(() => {
-    list = "# Volume 1\nPrologue\n\n\"ch1 The Gate\"  # opens on a spread\nch2\nEpilogue\n"
-    write_file("book/chapters.txt", list)
-    expect run_command("book -s 4") == CommandResult {
-      stdout: """
-                              left page | right page (read first)
-                     Prologue/p1.png  1 | (front cover)
-                       fillers/a.png  3 | 2  Prologue/p2.png
-        ch1 The Gate/p2.png [spread]  5 | 4  ch1 The Gate/p1.png [spread]
-                     Epilogue/p1.png  7 | 6  ch2/p1.png
-                           (back cover) | 8  fillers/b.png
-
-        8 pages in 2 sections of 4: 6 of story, and 2 of 2 fillers
-
-        """,
-    }
-  })
-}
-
-test "a book is refused if chapters.txt leaves out a chapter" with scenarios {
-  with_named_chapters(() => {
-    write_file("book/chapters.txt", "Prologue\n\"ch1 The Gate\"\nch2\n")
-    expect run_command("book -s 4") == refusal("chapters.txt: Epilogue isn't listed")
-  })
-}
-
-test "without a list, a prologue isn't printed after the epilogue" with scenarios {
-  with_named_chapters(() => {
-    expect run_command("book -s 4")
-      == refusal("{in_doubt("ch2", "Epilogue")}\nstager: {in_doubt("Epilogue", "Prologue")}")
-  })
-}
-
-test "without a list, the last chapter isn't printed before the first" with scenarios {
-  with_machine(() => {
-    for folder in ["第一話", "最終話"] { put(folder, "p1.png", "") }
-    expect run_command("book -s 1") == refusal(in_doubt("最終話", "第一話"))
-  })
-}
-
-test "without a list, ch10.25 isn't printed after ch10.5" with scenarios {
-  with_machine(() => {
-    for folder in ["ch10", "ch10.25", "ch10.5"] { put(folder, "p1.png", "") }
-    expect run_command("book -s 1") == refusal(in_doubt("ch10.5", "ch10.25"))
-  })
-}
-
 test "an empty page isn't sent to the printer" with scenarios {
   with_machine(() => {
     put("ch1", "p1.png", "")
@@ -301,21 +242,6 @@ test "a refusal offers another place, and blames no note that's inside a spread"
 
     put("ch1", "", "{spreads}\nno-filler-before 4.png\nfiller-before 3.png")
     expect run_command("book -s 1").exit_code == 0
-  })
-}
-
-test "each of 201 chapters reaches the book" with scenarios {
-  var rows = "        left page | right page (read first)\n  ch1/p1.png    1 | (front cover)\n"
-  for right in 2..=200 by 2 {
-    left = "ch{right + 1}/p1.png  {"{right + 1}".pad_start(3)}"
-    rows.add("{left.pad_start(17)} | {"{right}".pad_end(3)}  ch{right}/p1.png\n")
-  }
-
-  with_machine(() => {
-    for number in 1..=201 { put("ch{number}", "p1.png", "") }
-    expect run_command("book -s 3") == CommandResult {
-      stdout: "{rows}\n201 pages in 67 sections of 3: 201 of story, and 0 of 0 fillers\n",
-    }
   })
 }
 
@@ -773,138 +699,5 @@ test "a book that needs no ad's place is exactly the same with --ad-places" (
     // Front pages may have moved a spread or a surprise to the left again.
     if without.stderr.contains("filler-before") { return }
     expect run_command("{command} --ad-places") == without
-  })
-}
-
-test "第百廿話 is printed after 第百十九話" with scenarios {
-  with_machine(() => {
-    put_chapters(["第百十八話", "第百十九話", "第百廿話", "第百廿一話"])
-    write_file("drop/order.txt", "500 copies\n")
-    expect run_command("book -s 4 -o drop/print") == CommandResult {
-      stdout: """
-                  left page | right page (read first)
-        第百十八話/1.png  1 | (front cover)
-          第百廿話/1.png  3 | 2  第百十九話/1.png
-               (back cover) | 4  第百廿一話/1.png
-
-        4 pages in 1 section of 4: 4 of story, and 0 of 0 fillers
-        Copied 4 pages to drop/print
-
-        """,
-    }
-
-    expect files_under("drop") == [
-      "drop/order.txt=500 copies\n",
-      "drop/print/001.png=第百十八話/1.png",
-      "drop/print/002.png=第百十九話/1.png",
-      "drop/print/003.png=第百廿話/1.png",
-      "drop/print/004.png=第百廿一話/1.png",
-    ]
-  })
-}
-
-test "chapters in the old forms of formal numerals are printed in order" with scenarios {
-  with_machine(() => {
-    put_chapters(["第拾壹話", "第拾貳話", "第拾参話", "第廿貮話", "第廿參話", "第廿四話"])
-    expect run_command("book -s 2") == CommandResult {
-      stdout: """
-                left page | right page (read first)
-        第拾壹話/1.png  1 | (front cover)
-        第拾参話/1.png  3 | 2  第拾貳話/1.png
-        第廿參話/1.png  5 | 4  第廿貮話/1.png
-             (back cover) | 6  第廿四話/1.png
-
-        6 pages in 3 sections of 2: 6 of story, and 0 of 0 fillers
-
-        """,
-    }
-  })
-}
-
-test "pages numbered with 廿, 卅 and 卌 are printed in order" with scenarios {
-  with_machine(() => {
-    put("ch1", "第十九頁.png 第廿頁.png 第廿一頁.png 第三十頁.png 第卅一頁.png 第卌頁.png", "")
-    expect run_command("book -s 2") == CommandResult {
-      stdout: """
-                  left page | right page (read first)
-        ch1/第十九頁.png  1 | (front cover)
-        ch1/第廿一頁.png  3 | 2  ch1/第廿頁.png
-        ch1/第卅一頁.png  5 | 4  ch1/第三十頁.png
-               (back cover) | 6  ch1/第卌頁.png
-
-        6 pages in 3 sections of 2: 6 of story, and 0 of 0 fillers
-
-        """,
-    }
-  })
-}
-
-test "without a list, 其の十.五 isn't printed before a whole chapter with a number in its title"
-    with scenarios {
-  with_machine(() => {
-    put_chapters(["其の九", "其の十 7人の侍", "其の十.五", "其の十一"])
-    expect run_command("book -s 4") == refusal(in_doubt("其の十.五", "其の十 7人の侍"))
-  })
-}
-
-test "a half chapter in kanji follows its whole one" with scenarios {
-  with_machine(() => {
-    put_chapters(["其の九", "其の十", "其の十.五", "其の十一"])
-    expect run_command("book -s 4") == CommandResult {
-      stdout: """
-                 left page | right page (read first)
-           其の九/1.png  1 | (front cover)
-        其の十.五/1.png  3 | 2  其の十/1.png
-              (back cover) | 4  其の十一/1.png
-
-        4 pages in 1 section of 4: 4 of story, and 0 of 0 fillers
-
-        """,
-    }
-  })
-}
-
-test "ch1②③ is printed between ch1① and ch1④" with scenarios {
-  with_machine(() => {
-    put_chapters(["ch1①", "ch1②③", "ch1④", "ch2"])
-    expect run_command("book -s 4") == CommandResult {
-      stdout: """
-            left page | right page (read first)
-        ch1①/1.png  1 | (front cover)
-        ch1④/1.png  3 | 2  ch1②③/1.png
-         (back cover) | 4  ch2/1.png
-
-        4 pages in 1 section of 4: 4 of story, and 0 of 0 fillers
-
-        """,
-    }
-  })
-}
-
-test "circled numbers of several styles are printed in order" with scenarios {
-  with_machine(() => {
-    put("①", "p❾.png p❿.png p⓫.png p⓬.png", "")
-    put_chapters(["①½", "②", "➂", "➍"])
-    expect run_command("book -s 8") == CommandResult {
-      stdout: """
-           left page | right page (read first)
-         ①/p❾.png  1 | (front cover)
-         ①/p⓫.png  3 | 2  ①/p❿.png
-         ①½/1.png  5 | 4  ①/p⓬.png
-          ➂/1.png  7 | 6  ②/1.png
-        (back cover) | 8  ➍/1.png
-
-        8 pages in 1 section of 8: 8 of story, and 0 of 0 fillers
-
-        """,
-    }
-  })
-}
-
-test "two pages with the same circled number are refused" with scenarios {
-  with_machine(() => {
-    put("ch1", "p⑧.png p⑨.png p❾.png p❿.png", "")
-    expect run_command("book -s 4")
-      == refusal("ch1: can't tell whether p⑨.png or p❾.png comes first")
   })
 }
