@@ -1,59 +1,23 @@
 import file_details
-import system { FakeDisk }
+import server/scenarios { write_file }
+import ./command/helpers { in_doubt, put }
+import ./main { with_machine }
 
-with Fs, Disk, FileInfo, FileControl = FakeDisk.new()
+test "reads chapters and fillers in order, and skips clutter" with scenarios {
+  with_machine(() => {
+    put("ch10", "1.png Thumbs.db", "")
+    put("ch9", "1.png 2.png ._2.png .DS_Store", "ad 1.png")
+    put("fillers", "10.png 2.png list.txt")
+    put(".git", "HEAD")
+    write_file("book/ch11.zip", "")
 
-fn put(folder: Str, listing: Str, notes_text: Str? = "") {
-  for name in listing.words() { Fs.files["book/{folder}/{name}"] = [] }
-  if notes_text is some(text) { Fs.files["book/{folder}/notes.txt"] = copy text.bytes }
-}
-
-test "reads chapters and fillers in order, and skips clutter" {
-  put("ch10", "1.png Thumbs.db")
-  put("ch9", "1.png 2.png ._2.png .DS_Store", "ad 1.png")
-  put("fillers", "10.png 2.png list.txt", none)
-  put(".git", "HEAD", none)
-  Fs.files["book/ch11.zip"] = []
-
-  book = read("book")
-  expect book.story().pages.map(page => "{page.chapter}/{page.name}") == ["ch9/2.png", "ch10/1.png"]
-  expect book.fillers.map(found => found.name) == ["2.png", "10.png"]
-  expect book.left_out == ["ch11.zip", "fillers/list.txt"]
-  expect book.hidden == [".git"]
-}
-
-const advice = "(list the chapters in chapters.txt)"
-
-test "reports the mistakes of every chapter at once" {
-  put("ch01", "1.png", none)
-  put("ch1", "1.png 2.png/inside.png", "\nad 3.png")
-  put("ch2", "1.png")
-  Fs.files["book/ch2/notes.txt"] = [0xff, 0xfe]
-  expect read("book") fails Refusal {
-    messages: [
-      "can't tell whether ch01 or ch1 comes first {advice}",
-      "ch01: there's no notes.txt (a chapter needs one, even if it's empty)",
-      "ch1/notes.txt:2: 3.png isn't in this chapter",
-      "ch1: 2.png isn't a page file (to leave it out, add an \"ignore\" note)",
-      "ch2: notes.txt has to be saved as UTF-8",
-    ],
-  }
-}
-
-test "a book needs a chapter" {
-  put("fillers", "1.png", none)
-  expect read("book") fails Refusal { messages: ["book has no chapter folders"] }
-}
-
-test "a chapter or a page that can't be reached is never skipped" {
-  put("ch1", "1.png")
-  if each(true, false) {
-    file_details.make_symlink("gone", "book/ch2")
-  } else {
-    file_details.make_symlink("gone", "book/ch1/2.png")
-  }
-
-  expect read("book") fails io.Error { reason: :missing, .. }
+    book = read("book")
+    expect book.story().pages.map(page => "{page.chapter}/{page.name}")
+      == ["ch9/2.png", "ch10/1.png"]
+    expect book.fillers.map(found => found.name) == ["2.png", "10.png"]
+    expect book.left_out == ["ch11.zip", "fillers/list.txt"]
+    expect book.hidden == [".git"]
+  })
 }
 
 type Role = story | filler | notes | left_out | clutter
@@ -88,139 +52,146 @@ fn paths_with(role: Role, present: [Found]) -> List<Text> {
 // The claims start from the listings, so they wouldn't notice a name that never got into one.
 test "all but clutter and notes is a story page, a filler or listed as left out" (
   missing: List<Found>,
-) {
-  put("ch1", "0.png")
-  present = Found.all.filter(found => not missing.has(found))
-  for found in present {
-    Fs.files["book/{found.path}"] = []
-    if found.role is :story { put(found.path.cut('/').0, "") }
-  }
-
-  book = read("book")
-  pages = book.story().pages.map(page => "{page.chapter}/{page.name}")
-  expect pages[0] == "ch1/0.png" and pages[1..] == paths_with(:story, present)
-  expect book.fillers.map(found => "fillers/{found.name}") == paths_with(:filler, present)
-  expect book.left_out == paths_with(:left_out, present)
-}
-
-test "a title that starts with a number doesn't put its chapter after the half chapter" {
-  put("ch10 7 Samurai", "1.png")
-  put("ch10.5 Bonus", "1.png")
-  expect read("book") fails Refusal {
-    messages: ["can't tell whether ch10.5 Bonus or ch10 7 Samurai comes first {advice}"],
-  }
-}
-
-test "whatever its title, a chapter is never put after its half chapter" {
-  separator = each(" ", "_", " - ", ". ", "\u{3000}", " #")
-  title = each("Rain", "3 Kings", "5 Aces", "5 Rings", "20th Century", "1984", "七", "七人の侍")
-  whole = "ch10{separator}{title}"
-  half = "ch10.5{each("", "{separator}Bonus")}"
-  for name in [whole, half] { put(name, "1.png") }
-
-  book = read("book") catch Refusal(refusal) {
-    expect title is not "Rain" | "七人の侍" | "3 Kings"
-
-    // Only the words Aces and Bonus would have put this whole chapter first.
-    pair = if title == "5 Aces" and half.ends_with("Bonus") {
-      "{whole} or {half}"
-    } else {
-      "{half} or {whole}"
+) with scenarios {
+  with_machine(() => {
+    put("ch1", "0.png", "")
+    present = Found.all.filter(found => not missing.has(found))
+    for found in present {
+      write_file("book/{found.path}", "")
+      if found.role is :story { put(found.path.cut('/').0, "", "") }
     }
 
-    expect refusal.messages == ["can't tell whether {pair} comes first {advice}"]
-    return
-  }
-
-  expect book.chapters.map(found => found.name) == [whole, half]
+    book = read("book")
+    pages = book.story().pages.map(page => "{page.chapter}/{page.name}")
+    expect pages[0] == "ch1/0.png" and pages[1..] == paths_with(:story, present)
+    expect book.fillers.map(found => "fillers/{found.name}") == paths_with(:filler, present)
+    expect book.left_out == paths_with(:left_out, present)
+  })
 }
 
-test "chapters in parts keep their order, but need a list if they could be decimals" {
-  separator = each(" ", "_", "-", ".")
-  chapter_names = [(1, 9), (1, 10), (2, 1)].map(((whole, part)) => "ch{whole}{separator}{part}")
-  for name in chapter_names { put(name, "1.png") }
-  if separator == "." {
-    expect read("book") fails Refusal {
-      messages: ["can't tell whether ch1.9 or ch1.10 comes first {advice}"],
-    }
-
-    Fs.files["book/chapters.txt"] = copy chapter_names.join("\n").bytes
-  }
-
-  expect read("book").chapters.map(found => found.name) == chapter_names
+test "a folder that's named like the fillers' notes is listed as left out" with scenarios {
+  with_machine(() => {
+    put("ch1", "1.png", "")
+    put("fillers", "notes.txt/a.png")
+    expect read("book").left_out == ["fillers/notes.txt"]
+  })
 }
 
-test "a link that leads nowhere can be ignored, even if it's named like a page" {
-  put("ch1", "1.png", "ignore master.psd")
-  file_details.make_symlink("gone", "book/ch1/master.psd")
-  expect read("book").story().pages.map(page => page.name) == ["1.png"]
+test "a link that leads nowhere can be ignored, even if it's named like a page" with scenarios {
+  with_machine(() => {
+    put("ch1", "1.png", "ignore master.psd")
+    file_details.make_symlink("gone", "book/ch1/master.psd")
+    expect read("book").story().pages.map(page => page.name) == ["1.png"]
+  })
 }
 
 type Thing = file | folder | broken_link | looped_link
 
-test "whatever is in a chapter's folder, ignoring it leaves the story as it was" {
-  name = each("2.png", "script.doc", ".2.png", "._1.png", "Thumbs.db", "か\u{3099}.psd")
-  put("ch1", "1.png", "ignore {name}")
-  match each(Thing.all) {
-    :file => put("ch1", name, none)
-    :folder => put("ch1/{name}", "3.png")
-    :broken_link => file_details.make_symlink("gone", "book/ch1/{name}")
-    :looped_link => {
-      file_details.make_symlink(".loop", "book/ch1/{name}")
-      file_details.make_symlink(".loop", "book/ch1/.loop")
+test "whatever is in a chapter's folder, ignoring it leaves the story as it was" with scenarios {
+  with_machine(() => {
+    name = each("2.png", "script.doc", ".2.png", "._1.png", "Thumbs.db", "か\u{3099}.psd")
+    put("ch1", "1.png", "ignore {name}")
+    match each(Thing.all) {
+      :file => put("ch1", name)
+      :folder => put("ch1/{name}", "3.png", "")
+      :broken_link => file_details.make_symlink("gone", "book/ch1/{name}")
+      :looped_link => {
+        file_details.make_symlink(".loop", "book/ch1/{name}")
+        file_details.make_symlink(".loop", "book/ch1/.loop")
+      }
     }
-  }
 
-  expect read("book").story().pages.map(page => page.name) == ["1.png"]
+    expect read("book").story().pages.map(page => page.name) == ["1.png"]
+  })
 }
 
-test "a list's mistakes are reported with those of every chapter, listed or not" {
-  put("ch1", "1.png", "ad 2.png")
-  put("ch2", "1.png", "ad 3.png")
-  put("fillers", "1.png", none)
-  put(".ch3", "1.png")
-  Fs.files["book/ch4.zip"] = []
-  Fs.files["book/chapters.txt"] = copy "ch2\nfillers\n.ch3\nch4.zip".bytes
-  expect read("book") fails Refusal {
-    messages: [
-      "chapters.txt:2: fillers isn't a chapter folder",
-      "chapters.txt:3: .ch3 isn't a chapter folder",
-      "chapters.txt:4: ch4.zip isn't a chapter folder",
-      "chapters.txt: ch1 isn't listed",
-      "ch2/notes.txt:1: 3.png isn't in this chapter",
-      "ch1/notes.txt:1: 2.png isn't in this chapter",
-    ],
-  }
+test "a chapter or a page that can't be reached is never skipped" with scenarios {
+  with_machine(() => {
+    put("ch1", "1.png", "")
+    if each(true, false) {
+      file_details.make_symlink("gone", "book/ch2")
+    } else {
+      file_details.make_symlink("gone", "book/ch1/2.png")
+    }
+
+    expect read("book") fails io.Error { reason: :missing, .. }
+  })
 }
 
-test "a list that can't be reached doesn't leave the order to the names" {
-  put("ch1", "1.png")
-  file_details.make_symlink("gone", "book/chapters.txt")
-  expect read("book") fails io.Error { reason: :missing, .. }
+test "a list that can't be reached doesn't leave the order to the names" with scenarios {
+  with_machine(() => {
+    put("ch1", "1.png", "")
+    file_details.make_symlink("gone", "book/chapters.txt")
+    expect read("book") fails io.Error { reason: :missing, .. }
+  })
 }
 
-test "the fillers' mistakes are reported with those of the chapters" {
-  put("ch1", "1.png", "ad 2.png")
-  put("fillers", "a.png .b.png c.txt d.png/1.png", "front .b.png\nfront c.txt\nafter ch1 d.png")
-  expect read("book") fails Refusal {
-    messages: [
-      "ch1/notes.txt:1: 2.png isn't in this chapter",
-      "fillers/notes.txt:1: .b.png isn't a filler",
-      "fillers/notes.txt:2: c.txt isn't a filler",
-      "fillers/notes.txt:3: d.png isn't a filler",
-    ],
-  }
+test "fillers' notes that can't be reached aren't passed over" with scenarios {
+  with_machine(() => {
+    put("ch1", "1.png", "")
+    put("fillers", "a.png")
+    file_details.make_symlink("gone", "book/fillers/notes.txt")
+    expect read("book") fails io.Error { reason: :missing, .. }
+  })
 }
 
-test "fillers' notes that can't be reached aren't passed over" {
-  put("ch1", "1.png")
-  put("fillers", "a.png", none)
-  file_details.make_symlink("gone", "book/fillers/notes.txt")
-  expect read("book") fails io.Error { reason: :missing, .. }
+test "a book needs a chapter" with scenarios {
+  with_machine(() => {
+    put("fillers", "1.png")
+    expect read("book") fails Refusal { messages: ["book has no chapter folders"] }
+  })
 }
 
-test "a folder that's named like the fillers' notes is listed as left out" {
-  put("ch1", "1.png")
-  put("fillers", "notes.txt/a.png", none)
-  expect read("book").left_out == ["fillers/notes.txt"]
+test "reports the mistakes of every chapter at once" with scenarios {
+  with_machine(() => {
+    put("ch01", "1.png")
+    put("ch1", "1.png 2.png/inside.png", "\nad 3.png")
+    put("ch2", "1.png", "")
+    write_file("book/ch2/notes.txt", [0xff, 0xfe])
+    expect read("book") fails Refusal {
+      messages: [
+        in_doubt("ch01", "ch1"),
+        "ch01: there's no notes.txt (a chapter needs one, even if it's empty)",
+        "ch1/notes.txt:2: 3.png isn't in this chapter",
+        "ch1: 2.png isn't a page file (to leave it out, add an \"ignore\" note)",
+        "ch2: notes.txt has to be saved as UTF-8",
+      ],
+    }
+  })
+}
+
+test "a list's mistakes are reported with those of every chapter, listed or not" with scenarios {
+  with_machine(() => {
+    put("ch1", "1.png", "ad 2.png")
+    put("ch2", "1.png", "ad 3.png")
+    put("fillers", "1.png")
+    put(".ch3", "1.png", "")
+    write_file("book/ch4.zip", "")
+    write_file("book/chapters.txt", "ch2\nfillers\n.ch3\nch4.zip")
+    expect read("book") fails Refusal {
+      messages: [
+        "chapters.txt:2: fillers isn't a chapter folder",
+        "chapters.txt:3: .ch3 isn't a chapter folder",
+        "chapters.txt:4: ch4.zip isn't a chapter folder",
+        "chapters.txt: ch1 isn't listed",
+        "ch2/notes.txt:1: 3.png isn't in this chapter",
+        "ch1/notes.txt:1: 2.png isn't in this chapter",
+      ],
+    }
+  })
+}
+
+test "the fillers' mistakes are reported with those of the chapters" with scenarios {
+  with_machine(() => {
+    put("ch1", "1.png", "ad 2.png")
+    put("fillers", "a.png .b.png c.txt d.png/1.png", "front .b.png\nfront c.txt\nafter ch1 d.png")
+    expect read("book") fails Refusal {
+      messages: [
+        "ch1/notes.txt:1: 2.png isn't in this chapter",
+        "fillers/notes.txt:1: .b.png isn't a filler",
+        "fillers/notes.txt:2: c.txt isn't a filler",
+        "fillers/notes.txt:3: d.png isn't a filler",
+      ],
+    }
+  })
 }

@@ -1,5 +1,6 @@
 // The order of chapters and of pages, by a list or by their names.
 import server/scenarios { CommandResult, run_command, write_file }
+import ../book
 import ../main { with_machine }
 import ./helpers { files_under, in_doubt, put, put_chapters, refusal }
 
@@ -74,6 +75,59 @@ test "without a list, ch10.25 isn't printed after ch10.5" with scenarios {
   with_machine(() => {
     for folder in ["ch10", "ch10.25", "ch10.5"] { put(folder, "p1.png", "") }
     expect run_command("book -s 1") == refusal(in_doubt("ch10.5", "ch10.25"))
+  })
+}
+
+test "a title that starts with a number doesn't put its chapter after the half chapter"
+    with scenarios {
+  with_machine(() => {
+    put("ch10 7 Samurai", "1.png", "")
+    put("ch10.5 Bonus", "1.png", "")
+    expect book.read("book") fails book.Refusal {
+      messages: [in_doubt("ch10.5 Bonus", "ch10 7 Samurai")],
+    }
+  })
+}
+
+test "whatever its title, a chapter is never put after its half chapter" with scenarios {
+  with_machine(() => {
+    separator = each(" ", "_", " - ", ". ", "\u{3000}", " #")
+    title = each("Rain", "3 Kings", "5 Aces", "5 Rings", "20th Century", "1984", "七", "七人の侍")
+    whole = "ch10{separator}{title}"
+    half = "ch10.5{each("", "{separator}Bonus")}"
+    for name in [whole, half] { put(name, "1.png", "") }
+
+    accepted = book.read("book") catch book.Refusal(refusal) {
+      expect title is not "Rain" | "七人の侍" | "3 Kings"
+
+      // Only the words Aces and Bonus would have put this whole chapter first.
+      message = if title == "5 Aces" and half.ends_with("Bonus") {
+        in_doubt(whole, half)
+      } else {
+        in_doubt(half, whole)
+      }
+
+      expect refusal.messages == [message]
+      return
+    }
+
+    expect accepted.chapters.map(chapter => chapter.name) == [whole, half]
+  })
+}
+
+test "chapters in parts keep their order, but need a list if they could be decimals"
+    with scenarios {
+  with_machine(() => {
+    separator = each(" ", "_", "-", ".")
+    chapter_names = [(1, 9), (1, 10), (2, 1)].map(((whole, part)) => "ch{whole}{separator}{part}")
+    for name in chapter_names { put(name, "1.png", "") }
+    if separator == "." {
+      expect book.read("book") fails book.Refusal { messages: [in_doubt("ch1.9", "ch1.10")] }
+
+      write_file("book/chapters.txt", chapter_names.join("\n"))
+    }
+
+    expect book.read("book").chapters.map(chapter => chapter.name) == chapter_names
   })
 }
 
