@@ -1,7 +1,8 @@
 // Runs the real main on a simulated machine. The tests of what it does with a book are in command/,
 // with a file for each subject.
+import file_details
 import server/scenarios { CommandResult, run_command, write_file }
-import ./command/helpers { with_book }
+import ./command/helpers { put, with_book }
 
 pub fn with_machine(scene: fn()) { scenarios.run(main, autostart: false, scene) }
 
@@ -11,6 +12,18 @@ test "exits with 2 for a wrong command line or a book that can't be read" with s
       == CommandResult { exit_code: 2, stderr: "stager: gone: no such file or folder\n" }
     expect run_command("book").exit_code == 2
     expect run_command("book -s 0").exit_code == 2
+  })
+}
+
+test "if a chapter's folder and the fillers can't be read, the first by name is reported"
+    with scenarios {
+  (closed, reported) = each(("ch1", "book/ch1"), ("prologue", "book/fillers/b.png"))
+  with_machine(() => {
+    put(closed, "1.png", "")
+    put("fillers", "a.png")
+    file_details.make_symlink("gone", "book/fillers/b.png")
+    file_details.chmod("book/{closed}", 0o300)
+    expect run_command("book -s 1").stderr.starts_with("stager: {reported}: ")
   })
 }
 

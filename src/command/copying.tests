@@ -7,7 +7,10 @@ import server/scenarios {
   CommandResult, check_all_or_nothing, check_concurrent, main_host, run_command, write_file,
 }
 import ../main { with_machine }
-import ./helpers { Kind, expected_preview, files_under, put_every_kind, with_book, with_small_book }
+import ./helpers {
+  Kind, expected_preview, files_under, numbered, put, put_chapters, put_every_kind, with_book,
+  with_small_book,
+}
 
 fn exists_message(out: Str) -> Text {
   "stager: couldn't copy the pages: {out} already exists, and a new folder is needed\n"
@@ -125,6 +128,47 @@ test "copies what it previewed, and leaves the book as it was" with scenarios {
   })
 }
 
+test "each copy is the file that was previewed, with every kind of note at once" with scenarios {
+  lines: List<Text> = [
+    "\u{feff}# From issue 12",
+    "surprise p4.png",
+    "correction p4.png \"new p4.TIF\"  # relettered",
+    "spread p2.png p4.png",
+    "ad p3.png",
+    "surprise p6.png",
+    "filler-before p6.png",
+  ]
+
+  with_machine(() => {
+    put("ch1", numbered("p", 6), lines.join("\r\n") + "\r\n")
+    write_file("book/ch1/new p4.TIF", "ch1/new p4.TIF")
+    put("fillers", "a.JPG")
+    expect run_command("book -s 2 -o out") == CommandResult {
+      stdout: """
+                                           left page | right page (read first)
+                                       ch1/p1.png  1 | (front cover)
+        ch1/new p4.TIF [corrects p4.png] [spread]  3 | 2  ch1/p2.png [spread] [surprise]
+                                    fillers/a.JPG  5 | 4  ch1/p5.png
+                                        (back cover) | 6  ch1/p6.png [surprise]
+
+        Dropped the ad ch1/p3.png
+        6 pages in 3 sections of 2: 5 of story, and 1 of 1 filler
+        Copied 6 pages to out
+
+        """,
+    }
+
+    expect files_under("out") == [
+      "out/001.png=ch1/p1.png",
+      "out/002.png=ch1/p2.png",
+      "out/003.tif=ch1/new p4.TIF",
+      "out/004.png=ch1/p5.png",
+      "out/005.jpg=fillers/a.JPG",
+      "out/006.png=ch1/p6.png",
+    ]
+  })
+}
+
 test "writes nothing over earlier files, inside the book or for a refused book" with scenarios {
   with_book(() => {
     write_file("old/009.png", "from an earlier run")
@@ -145,6 +189,33 @@ test "writes nothing over earlier files, inside the book or for a refused book" 
   })
 }
 
+test "an --out that's inside the book is refused for that, unless it already exists"
+    with scenarios {
+  (out, stderr) = each(
+    ("book/ch2", exists_message("book/ch2")),
+    ("book/print", "stager: couldn't copy the pages: book/print is inside the book's folder\n"),
+  )
+
+  with_machine(() => {
+    put_chapters(["ch1", "ch2"])
+    before = all_details()
+    expect run_command("book -s 2 -o {out}") == CommandResult {
+      exit_code: 3,
+      stdout: """
+           left page | right page (read first)
+        ch1/1.png  1 | (front cover)
+        (back cover) | 2  ch2/1.png
+
+        2 pages in 1 section of 2: 2 of story, and 0 of 0 fillers
+
+        """,
+      stderr,
+    }
+
+    expect all_details() == before
+  })
+}
+
 test "whatever is already at --out is refused and left untouched" with scenarios {
   out = each(
     "drop",
@@ -157,6 +228,7 @@ test "whatever is already at --out is refused and left untouched" with scenarios
     "link",
     "link/",
     "broken",
+    "looped",
     ".",
     "book",
     "book/ch9",
@@ -171,6 +243,7 @@ test "whatever is already at --out is refused and left untouched" with scenarios
       file_details.chown("theirs", 50, 50)
       file_details.make_symlink("drop", "link")
       file_details.make_symlink("gone", "broken")
+      file_details.make_symlink("looped", "looped")
       all_details()
     })
 

@@ -78,6 +78,13 @@ test "without a list, ch10.25 isn't printed after ch10.5" with scenarios {
   })
 }
 
+test "an underscore beside the point doesn't hide that two chapters are decimals" with scenarios {
+  with_machine(() => {
+    put_chapters(["ch10_.5", "ch10_.25"])
+    expect run_command("book -s 2") == refusal(in_doubt("ch10_.5", "ch10_.25"))
+  })
+}
+
 test "a title that starts with a number doesn't put its chapter after the half chapter"
     with scenarios {
   with_machine(() => {
@@ -145,6 +152,48 @@ test "a half chapter in kanji follows its whole one" with scenarios {
 
         """,
     }
+  })
+}
+
+test "after 第, a numeral that follows a point is a fraction, whatever it runs into"
+    with scenarios {
+  with_machine(() => {
+    put_chapters(["第十夜", "第十.五夜", "第10.7夜", "第十一夜"])
+    expect run_command("book -s 4") == CommandResult {
+      stdout: """
+                left page | right page (read first)
+          第十夜/1.png  1 | (front cover)
+        第10.7夜/1.png  3 | 2  第十.五夜/1.png
+             (back cover) | 4  第十一夜/1.png
+
+        4 pages in 1 section of 4: 4 of story, and 0 of 0 fillers
+
+        """,
+    }
+  })
+}
+
+test "without 第, a numeral that runs into a word after a point is a title" with scenarios {
+  with_machine(() => {
+    put_chapters(["ch9", "ch10.七人の侍", "ch10.8", "ch11"])
+    expect run_command("book -s 4") == CommandResult {
+      stdout: """
+              left page | right page (read first)
+           ch9/1.png  1 | (front cover)
+        ch10.8/1.png  3 | 2  ch10.七人の侍/1.png
+           (back cover) | 4  ch11/1.png
+
+        4 pages in 1 section of 4: 4 of story, and 0 of 0 fillers
+
+        """,
+    }
+  })
+}
+
+test "without a list, 其の十.五の巻 is printed before 其の十.二" with scenarios {
+  with_machine(() => {
+    put_chapters(["其の十.二", "其の十.五の巻"])
+    expect book.read("book").chapters.map(chapter => chapter.name) == ["其の十.五の巻", "其の十.二"]
   })
 }
 

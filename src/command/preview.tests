@@ -39,6 +39,38 @@ test "no name can forge a line of the summary or of a refusal" with scenarios {
   })
 }
 
+test "lists the ads, then what's left out and then what's hidden, each by name" with scenarios {
+  with_machine(() => {
+    put(
+      "ch1",
+      "p1.png p2.png p3.png .p4.png ._p1.png Thumbs.db raw/p1.psd",
+      "ignore raw\nad p2.png\n",
+    )
+    put("ch2", "p1.png", "")
+    put(".old", "p1.png")
+    put("fillers", "a.png list.txt .b.png")
+    for name in ["ch3.cbz", ".DS_Store", "volume.txt"] { write_file("book/{name}", name) }
+    expect run_command("book -s 4") == CommandResult {
+      stdout: """
+            left page | right page (read first)
+        ch1/p1.png  1 | (front cover)
+        ch2/p1.png  3 | 2  ch1/p3.png
+         (back cover) | 4  fillers/a.png
+
+        Dropped the ad ch1/p2.png
+        Left out ch3.cbz, which isn't a chapter or a filler
+        Left out fillers/list.txt, which isn't a chapter or a filler
+        Left out volume.txt, which isn't a chapter or a filler
+        Left out .old, since its name starts with a dot
+        Left out ch1/.p4.png, since its name starts with a dot
+        Left out fillers/.b.png, since its name starts with a dot
+        4 pages in 1 section of 4: 3 of story, and 1 of 1 filler
+
+        """,
+    }
+  })
+}
+
 test "a chapter whose name starts with a dot isn't dropped without a word" with scenarios {
   with_machine(() => {
     put("ch1", "1.png", "")

@@ -1,8 +1,10 @@
-// Books that are refused for their layout or for an empty page, and what each refusal says.
+// Books that are refused for their notes, their layout or an empty page, and what each refusal
+// says.
 import server/scenarios { CommandResult, run_command, write_file }
 import ../drafts { Draft, Drafts }
+import ../extras { Extras }
 import ../main { with_machine }
-import ./helpers { Kind, files_under, put, put_every_kind, refusal, with_book }
+import ./helpers { Kind, files_under, put, put_chapters, put_every_kind, refusal, with_book }
 import ./model_checks { check_advice }
 
 test "says why a book can't be made" with scenarios {
@@ -21,6 +23,17 @@ test "says why a book can't be made" with scenarios {
 
     put("ch9", "", "ad 5.png")
     expect run_command("book -s 4") == refusal("ch9/notes.txt:1: 5.png isn't in this chapter")
+  })
+}
+
+test "one run names the mistakes in a chapter's notes, and then in the fillers'" with scenarios {
+  with_machine(() => {
+    put_chapters(["ch1 The Gate"])
+    put("ch2", "1.png", "ad 2.png\n")
+    put("fillers", "a.png", "# Extras\n\nafter ch1 The Gate a.png\n")
+    expect run_command("book -s 2") == refusal(
+      "ch2/notes.txt:1: 2.png isn't in this chapter\nstager: fillers/notes.txt:3: \"after\" takes a chapter's name and a file name (put quotes around one with spaces)"
+    )
   })
 }
 
