@@ -7,6 +7,7 @@ import ./filler { Filler }
 import ./filler_notes
 import ./filling
 import ./layout { SectionSize, Slot }
+import ./mistakes { Mistake }
 import ./names
 import ./notes
 import ./order
@@ -195,7 +196,7 @@ pub fn read(folder: Path) -> Book {
 
   filler_files = names.in_order(filler_files, names.page_rank)
   noted = filler_notes.assemble(filler_files, chapter_names, filler_text)
-  messages = noted.mistakes.map(mistake => describe(fillers_folder, mistake))
+  messages = notes.describe_mistakes(fillers_folder, noted.mistakes)
   list: List<u8>? = if is_listed { read_list(folder) } else { none }
   book.chapters = read_chapters(folder, chapter_names, list) catch Refusal(refusal) {
     fail Refusal { messages: refusal.messages + messages }
@@ -262,8 +263,8 @@ fn read_chapters(folder: Path, chapter_names: [Text], list: List<u8>?) -> List<C
       }
     }
 
-    found = read_chapter(folder, name) catch chapter.Mistakes(mistakes) {
-      messages.append(mistakes.found.map(mistake => describe(name, mistake)))
+    found = read_chapter(folder, name) catch chapter.Unusable(unusable) {
+      messages.append(notes.describe_mistakes(name, unusable.mistakes))
       continue
     }
 
@@ -303,13 +304,8 @@ fn read_chapter(book_folder: Path, name: Str) -> Chapter {
   chapter.assemble(name, entries, notes_text)
 }
 
-fn only_mistake(message: Str) -> chapter.Mistakes {
-  chapter.Mistakes { found: [notes.Mistake { message }] }
-}
-
-fn describe(folder: Str, mistake: notes.Mistake) -> Text {
-  line = mistake.line else return "{folder}: {mistake.message}"
-  "{folder}/{notes.file_name}:{line}: {mistake.message}"
+fn only_mistake(message: Str) -> chapter.Unusable {
+  chapter.Unusable { mistakes: [Mistake { message }] }
 }
 
 // What's ignored isn't looked up, since it may be a broken link. It's listed even if it's clutter,

@@ -2,8 +2,9 @@
 import ./chapter_rules {
   are_same_notes, comes_before, is_marked, is_named, is_page_file, is_set_aside,
 }
+import ./mistakes { Mistake }
 import ./names
-import ./notes { Mistake, Note }
+import ./notes { Note }
 import ./story { Page }
 
 pub data Entry { name: Text, is_page: Bool }
@@ -15,8 +16,8 @@ pub data Chapter {
   notes: ProofOnly<List<Note>>,  // with their names as the folder spells them
 }
 
-// Fails with all of the mistakes that were found.
-pub data Mistakes { found: List<Mistake> } where not found.is_empty()
+// The chapter can't be assembled as it stands. These are all of its mistakes.
+pub data Unusable { mistakes: List<Mistake> } where not mistakes.is_empty()
 
 pub fn assemble(name: Str, entries: [Entry], notes_text: Str) -> Chapter {
   // No line is passed over. Each could be read, and names files that are in the folder.
@@ -84,9 +85,7 @@ pub fn assemble(name: Str, entries: [Entry], notes_text: Str) -> Chapter {
   if edit pages.first() is some(first) { first.gap = :chapter_break }
   mark_pages(edit pages, resolved, edit mistakes)
 
-  if not mistakes.is_empty() {
-    fail Mistakes { found: mistakes.sorted_by(mistake => mistake.line else Int.max_value()) }
-  }
+  if not mistakes.is_empty() { fail Unusable { mistakes } }
 
   ads = resolved.filter(note => note.keyword is :ad).map(note => note.files[0])
   Chapter { name, pages, ads: names.in_order(ads, names.page_rank), notes: proof_only(resolved) }

@@ -1,3 +1,5 @@
+import ./mistakes { as_reported }
+
 // A name that ends in a slash is a folder.
 fn chapter_of(listing: Str, notes_text: Str) -> Chapter {
   entries = listing.words().map(word => {
@@ -12,9 +14,7 @@ fn printed(listing: Str, notes_text: Str) -> Text {
 }
 
 fn mistakes_in(listing: Str, notes_text: Str) -> List<Text> {
-  _ = chapter_of(listing, notes_text) catch e {
-    return e.found.map(mistake => "{mistake.line else 0}: {mistake.message}")
-  }
+  _ = chapter_of(listing, notes_text) catch e { return as_reported(e.mistakes) }
 
   []
 }

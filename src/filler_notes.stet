@@ -1,7 +1,8 @@
 // Works out the fillers from the names of their files and from fillers/notes.txt.
 import ./filler { Filler, Place }
+import ./mistakes { Mistake }
 import ./names
-import ./notes { Mistake }
+import ./notes
 
 // The fillers are only right if there are no mistakes.
 pub data Noted { fillers: List<Filler>, mistakes: List<Mistake> }
@@ -53,7 +54,7 @@ pub fn assemble(files: [Text], chapter_names: [Text], contents: [u8]) -> Noted {
   parsed = parse(text, files, chapter_names)
   var mistakes = parsed.mistakes
   fillers = arrange(files, parsed.placings, parsed.spreads, edit mistakes)
-  Noted { fillers, mistakes: mistakes.sorted_by(mistake => mistake.line else 0) }
+  Noted { fillers, mistakes }
 }
 
 // Front and back pages come first, in the order of their lines. The rest keep the order of `files`.

@@ -1,3 +1,5 @@
+import ./mistakes { as_reported }
+
 const files: List<Text> = ["a.png", "b c.png", "d.png", "か\u{3099}.png"]
 const chapters: List<Text> = ["ch1", "ch2 The Gate", "き\u{3099}"]
 
@@ -7,10 +9,7 @@ fn fillers_by(text: Str) -> List<Filler> {
   fillers
 }
 
-fn mistakes_in(text: Str) -> List<Text> {
-  assemble(files, chapters, text).mistakes
-    .map(mistake => "{mistake.line else 0}: {mistake.message}")
-}
+fn mistakes_in(text: Str) -> List<Text> { as_reported(assemble(files, chapters, text).mistakes) }
 
 test "without notes, every file is a filler that may go anywhere" {
   expect fillers_by("") == files.map(name => Filler { name })

@@ -1,5 +1,6 @@
 // Reads a chapter's notes, which have a keyword and one or two file names on each line.
 import unicode
+import ./mistakes { Mistake, describe }
 import ./names
 
 pub const file_name = "notes.txt"
@@ -16,9 +17,6 @@ pub table Keyword  | word: Str          | name_count: Int {
 
 pub data Note { line: Int, keyword: Keyword, files: List<Text> }
   where files.size == keyword.name_count
-
-// Something for the editor to mend. It has a line if it's in the notes.
-pub data Mistake { line: Int? = none, message: Text }
 
 // Whatever an editor may show as a new line has to end one, or a comment could swallow the notes
 // that follow it.
@@ -45,6 +43,11 @@ pub fn parse(text: Str) -> Parsed {
   }
 
   Parsed { notes, mistakes }
+}
+
+// Returns a message for each of the mistakes in this folder and in its notes.
+pub fn describe_mistakes(folder: Str, mistakes: [Mistake]) -> List<Text> {
+  describe(mistakes, subject: folder, file: "{folder}/{file_name}")
 }
 
 pub fn ignored_files(text: Str) -> Set<Text> {

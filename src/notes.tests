@@ -1,12 +1,12 @@
+import ./mistakes { as_reported }
+
 fn notes_in(text: Str) -> List<Note> {
   Parsed { notes, mistakes } = parse(text)
   expect mistakes == []
   notes
 }
 
-fn mistakes_in(text: Str) -> List<Text> {
-  parse(text).mistakes.map(mistake => "{mistake.line else 0}: {mistake.message}")
-}
+fn mistakes_in(text: Str) -> List<Text> { as_reported(parse(text).mistakes) }
 
 test "reads notes between comments and blank lines" {
   expect notes_in("# From issue 12\n\n  ad p#3.png  # games\nspread\t\"a #1.png\" b.png") == [

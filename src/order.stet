@@ -1,6 +1,7 @@
 // Puts a book's chapters in reading order, by the editor's list or else by their names.
+import ./mistakes { Mistake, describe }
 import ./names
-import ./notes { Mistake }
+import ./notes
 
 pub const list_name = "chapters.txt"
 
@@ -82,8 +83,8 @@ pub fn by_list(chapter_names: [Text], contents: [u8]) -> Order {
   found = find_folders(parsed.listed, chapter_names, edit mistakes)
   unlisted = chapter_names.filter(name => not found.has(name))
   mistakes.append(unlisted.map(name => Mistake { message: "{name} isn't listed" }))
-  mistakes.sort_by(mistake => mistake.line else Int.max_value())
-  Order { chapter_names: found.keys() + unlisted, messages: mistakes.map(describe) }
+  messages = describe(mistakes, subject: list_name, file: list_name)
+  Order { chapter_names: found.keys() + unlisted, messages }
 }
 
 // Returns the folders that the lines name, in the lines' order.
@@ -113,9 +114,4 @@ fn find_folders(
   }
 
   found
-}
-
-fn describe(mistake: Mistake) -> Text {
-  line = mistake.line else return "{list_name}: {mistake.message}"
-  "{list_name}:{line}: {mistake.message}"
 }
