@@ -1,8 +1,8 @@
 // Works out the fillers from the names of their files and from fillers/notes.txt.
 import ./filler { Filler, Place }
+import ./lines { Line }
 import ./mistakes { Mistake }
 import ./names
-import ./notes
 
 // The fillers are only right if there are no mistakes.
 pub data Noted { fillers: List<Filler>, mistakes: List<Mistake> }
@@ -104,7 +104,7 @@ fn filler_of(name: Str, places: Map<Text, Placing>, halves: Map<Text, Spread>) -
 }
 
 fn not_utf8(contents: [u8]) -> Mistake {
-  at = notes.split_lines(contents.utf8_lossy()).find_where(line => line.contains("\u{fffd}"))
+  at = lines.split(contents.utf8_lossy()).find_where(line => line.contains("\u{fffd}"))
     else panic("a byte was replaced")
   Mistake { line: at + 1, message: "the notes have to be saved as UTF-8" }
 }
@@ -114,6 +114,12 @@ table Keyword | name_count: Int | takes: Str {
   back        | 1               | "1 file name"
   after       | 2               | "a chapter's name and a file name"
   spread      | 2               | "2 file names"
+}
+
+Keyword is lines.Keyword {
+  fn spelling(self) -> Str { @name }
+  fn names_wanted(self) -> Int { @name_count }
+  fn describe_names(self) -> Text { @takes }
 }
 
 // A note that says where a filler goes.
@@ -140,29 +146,14 @@ fn parse(text: Str, files: [Text], chapter_names: [Text]) -> Parsed {
   fillers = Listing("filler", files)
   chapters = Listing("chapter folder", chapter_names)
   var parsed = Parsed {}
-  for at, written in notes.split_lines(text) {
-    parsed.add_line(written, at + 1, fillers, chapters) catch mistake {
-      parsed.mistakes.push(mistake)
-    }
-  }
-
+  unreadable = lines.read_each(text, line => parsed.add_note(line, fillers, chapters))
+  parsed.mistakes.append(unreadable)
   parsed
 }
 
-fn Parsed.add_line(edit self, text: Str, line: Int, fillers: Listing, chapters: Listing) {
-  words = notes.split_words(text)
-    else fail Mistake { line, message: "a quotation mark isn't closed" }
-  word = words.first() else return
-  keyword = Keyword.from_name(word) else {
-    choices = Keyword.all.map(known => known.name).join(", ")
-    fail Mistake { line, message: "\"{word}\" isn't one of: {choices}" }
-  }
-
-  if words.size - 1 != keyword.name_count {
-    message = "\"{word}\" takes {keyword.takes} (put quotes around one with spaces)"
-    fail Mistake { line, message }
-  }
-
+fn Parsed.add_note(edit self, written: Line, fillers: Listing, chapters: Listing) {
+  keyword = written.keyword(Keyword.all)
+  Line { number: line, words } = written
   place: Place = match keyword {
     :front => :front
     :back => :back

@@ -1,5 +1,5 @@
 // Reads a chapter's notes, which have a keyword and one or two file names on each line.
-import unicode
+import ./lines
 import ./mistakes { Mistake, describe }
 import ./names
 
@@ -15,32 +15,25 @@ pub table Keyword  | word: Str          | name_count: Int {
   ignore           | "ignore"           | 1
 }
 
+Keyword is lines.Keyword {
+  fn spelling(self) -> Str { @word }
+  fn names_wanted(self) -> Int { @name_count }
+  fn describe_names(self) -> Text { @name_count.with_noun("file name", "file names") }
+}
+
 pub data Note { line: Int, keyword: Keyword, files: List<Text> }
   where files.size == keyword.name_count
-
-// Whatever an editor may show as a new line has to end one, or a comment could swallow the notes
-// that follow it.
-const other_line_ends: List<Text> = ["\r", "\u{b}", "\u{c}", "\u{85}", "\u{2028}", "\u{2029}"]
-
-pub fn split_lines(text: Str) -> List<Text> {
-  var lines = text.trim_prefix("\u{feff}").replace("\r\n", "\n")
-  for line_end in other_line_ends { lines = lines.replace(line_end, "\n") }
-  lines.lines().map(line => copy line)
-}
 
 // The notes that can be read, and a mistake for each line that can't.
 pub data Parsed { notes: List<Note>, mistakes: List<Mistake> }
 
 pub fn parse(text: Str) -> Parsed {
-  var notes = List<Note>(), mistakes = List<Mistake>()
-  for at, line in split_lines(text) {
-    note = parse_line(line, at + 1) catch mistake {
-      mistakes.push(mistake)
-      continue
-    }
-
-    if note is some(found) { notes.push(found) }
-  }
+  var notes = List<Note>()
+  mistakes = lines.read_each(text, line => {
+    keyword = line.keyword(Keyword.all)
+    files = line.words[1..].map(file => names.normalized(file))
+    notes.push(Note { line: line.number, keyword, files })
+  })
 
   Parsed { notes, mistakes }
 }
@@ -52,39 +45,4 @@ pub fn describe_mistakes(folder: Str, mistakes: [Mistake]) -> List<Text> {
 
 pub fn ignored_files(text: Str) -> Set<Text> {
   Set.of(parse(text).notes.filter(note => note.keyword is :ignore).map(note => note.files[0]))
-}
-
-fn parse_line(text: Str, line: Int) -> Note? {
-  words = split_words(text) else fail Mistake { line, message: "a quotation mark isn't closed" }
-  word = try words.first()
-  keyword = Keyword.all.first_where(known => known.word == word) else {
-    choices = Keyword.all.map(known => known.word).join(", ")
-    fail Mistake { line, message: "\"{word}\" isn't one of: {choices}" }
-  }
-
-  files = words[1..].map(file => names.normalized(file))
-  if files.size != keyword.name_count {
-    wanted = keyword.name_count.with_noun("file name", "file names")
-    fail Mistake { line, message: "\"{word}\" takes {wanted} (put quotes around one with spaces)" }
-  }
-
-  Note { line, keyword, files }
-}
-
-// Returns the words before any comment, or none if a quotation mark isn't closed.
-pub fn split_words(line: Str) -> List<Text>? {
-  var words = List<Text>(), rest = unicode.trim(line)
-  while not rest.is_empty() and not rest.starts_with("#") {
-    if rest.strip_prefix("\"") is some(quoted) {
-      (word, after) = quoted.cut('"')
-      words.push(word)
-      rest = unicode.trim(try after)
-    } else {
-      (word, after) = unicode.split_prefix_where(rest, char => not char.is_space())
-      words.push(word)
-      rest = unicode.trim(after)
-    }
-  }
-
-  words
 }

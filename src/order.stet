@@ -1,7 +1,7 @@
 // Puts a book's chapters in reading order, by the editor's list or else by their names.
+import ./lines
 import ./mistakes { Mistake, describe }
 import ./names
-import ./notes
 
 pub const list_name = "chapters.txt"
 
@@ -35,24 +35,16 @@ pub fn by_names(chapter_names: [Text]) -> Order {
 data Listed { line: Int, name: Text }
 
 // The lines that can be read, and a mistake for each that can't.
-data Parsed { listed: List<Listed> = [], mistakes: List<Mistake> = [] }
+data Parsed { listed: List<Listed>, mistakes: List<Mistake> }
 
 fn parse(text: Str) -> Parsed {
-  var parsed = Parsed {}
-  for at, written in notes.split_lines(text) {
-    line = at + 1
-    match notes.split_words(written) {
-      none => parsed.mistakes.push(Mistake { line, message: "a quotation mark isn't closed" })
-      some([]) => {}
-      some([name]) => parsed.listed.push(Listed { line, name: names.normalized(name) })
-      some(_) => {
-        message = "a line takes 1 folder name (put quotes around one with spaces)"
-        parsed.mistakes.push(Mistake { line, message })
-      }
-    }
-  }
+  var listed = List<Listed>()
+  mistakes = lines.read_each(text, line => {
+    [name] = line.words else fail line.miscounted("a line", takes: "1 folder name")
+    listed.push(Listed { line: line.number, name: names.normalized(name) })
+  })
 
-  parsed
+  Parsed { listed, mistakes }
 }
 
 // Whether each line of the list can be read, and they name just these chapters in this order.
