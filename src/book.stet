@@ -2,8 +2,9 @@
 import io
 import system
 import ./ad_places
+import ./book_file { BookFile }
 import ./chapter { Chapter, Entry }
-import ./filler { Filler }
+import ./filler { Filler, fillers_folder }
 import ./filler_notes
 import ./filling
 import ./layout { SectionSize, Slot }
@@ -13,8 +14,6 @@ import ./notes
 import ./order
 import ./sides
 import ./story { Page, Story }
-
-pub const fillers_folder = "fillers"
 
 pub data Book {
   chapters: List<Chapter>,
@@ -36,26 +35,6 @@ pub fn Book.story(self, opens_ads: Bool = false) -> Story {
   }
 
   Story { pages }
-}
-
-// Returns the folder in the book, and the file in it, that's printed in this slot.
-pub fn source_of(slot: Slot) -> (Str, Str) {
-  claim match slot {
-    :story(page) => result.0 == page.chapter and result.1 == (page.correction else page.name)
-    :filler(found) => result.0 == fillers_folder and result.1 == found.name
-    :second_half(found) => result.0 == fillers_folder and result.1 == found.second
-  }
-
-  match slot {
-    :story(page) => (page.chapter, page.printed_file())
-    :filler(found) => (fillers_folder, found.name)
-    :second_half(found) => (fillers_folder, found.second else panic("only a spread has one"))
-  }
-}
-
-// Joining the names one at a time would deny a link to anywhere else in the book.
-pub fn path_of(book_folder: Path, folder: Str, name: Str) -> Path {
-  book_folder.inside("{folder}/{name}") else panic("both names came from listings")
 }
 
 pub fn Book.lay_out(self, section: SectionSize, is_scattered: Bool, opens_ads: Bool) -> List<Slot> {
@@ -183,8 +162,8 @@ pub fn read(folder: Path) -> Book {
         if entry.is_page {
           filler_files.push(entry.name)
         } else if entry.name == notes.file_name
-            and kind_of(path_of(folder, name, entry.name)) is :file {
-          filler_text = io.read(path_of(folder, name, entry.name))
+            and kind_of(BookFile { folder: name, name: entry.name }.path(folder)) is :file {
+          filler_text = io.read(BookFile { folder: name, name: entry.name }.path(folder))
         } else {
           book.left_out.push("{name}/{entry.name}")
         }
@@ -287,13 +266,15 @@ fn read_chapter(book_folder: Path, name: Str) -> Chapter {
   claim before chapter.assemble(_, listed, text) {
     last list_entries(book_folder, name, _) returned found
       and found == listed
-      and last path_of(book_folder, name, notes.file_name) returned path
+      and last BookFile.path(file, book_folder) returned path
+      and file.folder == name
+      and file.name == notes.file_name
       and last io.read(path, _) returned contents
       and contents == text.bytes
   }
 
   // If notes were optional, a chapter that had lost them would be printed with its ads.
-  notes_path = path_of(book_folder, name, notes.file_name)
+  notes_path = BookFile { folder: name, name: notes.file_name }.path(book_folder)
   if io.stat(notes_path)?.kind != :file {
     fail only_mistake("there's no {notes.file_name} (a chapter needs one, even if it's empty)")
   }
@@ -316,7 +297,8 @@ fn list_entries(book_folder: Path, folder: Str, ignored: Set<Text>) -> List<Entr
     if ignored.has(names.normalized(name)) {
       entries.push(Entry { name, is_page: names.is_page(name) })
     } else if not names.is_clutter(name) {
-      is_page = names.is_page(name) and kind_of(path_of(book_folder, folder, name)) is :file
+      is_page =
+        names.is_page(name) and kind_of(BookFile { folder, name }.path(book_folder)) is :file
       entries.push(Entry { name, is_page })
     }
   }

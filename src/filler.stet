@@ -1,5 +1,7 @@
 // The pages that aren't part of the story, each with what fillers/notes.txt asks for.
 
+pub const fillers_folder = "fillers"
+
 // Front and back pages are always printed, and the others only if they're needed.
 pub type Place = anywhere | front | back | after(chapter: Text)
 

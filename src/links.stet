@@ -1,6 +1,7 @@
 // Everywhere else, files are told apart by their names. But a link gives a file a second name.
 import file_details
 import ./book { Book, Refusal }
+import ./book_file { BookFile, printed_in }
 import ./filler { Filler }
 import ./layout { Slot }
 
@@ -12,17 +13,16 @@ data Followed { label: Text, target: Text }
 pub fn refuse_repeats(book_folder: Path, source: Book, slots: [Slot]) {
   claim if succeeds { last find_repeats returned found and found.is_empty() }
 
-  printed = slots.map(slot => follow(book_folder, path_in_book(slot)))
+  printed = slots.map(slot => follow(book_folder, printed_in(slot)))
   dropped = source.chapters.flat_map(chapter => {
     corrected = chapter.pages.filter(page => page.correction is not none).map(page => page.name)
     (chapter.ads + corrected).map(name => {
-      follow(book_folder, "{chapter.name}/{name}", ", which mustn't be printed")
+      follow(book_folder, BookFile { folder: chapter.name, name }, ", which mustn't be printed")
     })
   })
 
-  held_back = unused_with_notes(source.fillers, slots).map(slot => {
-    follow(book_folder, path_in_book(slot), ", which has a note")
-  })
+  held_back = unused_with_notes(source.fillers, slots)
+    .map(slot => { follow(book_folder, printed_in(slot), ", which has a note") })
 
   messages = find_repeats(printed, dropped + held_back)
   if not messages.is_empty() { fail Refusal { messages } }
@@ -35,12 +35,8 @@ fn unused_with_notes(fillers: [Filler], slots: [Slot]) -> List<Slot> {
     .flat_map(found => layout.slots_of(found))
 }
 
-fn path_in_book(slot: Slot) -> Text {
-  (folder, name) = book.source_of(slot)
-  "{folder}/{name}"
-}
-
-fn follow(book_folder: Path, path: Str, remark: Str = "") -> Followed {
+fn follow(book_folder: Path, file: BookFile, remark: Str = "") -> Followed {
+  path = file.path_in_book()
   target = file_details.resolve_inside_text(book_folder, path, :follow)
   Followed { label: "{path}{remark}", target }
 }

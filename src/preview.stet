@@ -2,6 +2,7 @@
 import printf
 import unicode
 import ./book { Book }
+import ./book_file { printed_in }
 import ./filler { Filler }
 import ./layout { SectionSize, Slot }
 
@@ -36,8 +37,7 @@ fn facing_pairs(slots: [Slot]) -> List<Text> {
 }
 
 fn describe(slot: Slot) -> Text {
-  (folder, file) = book.source_of(slot)
-  var text = "{folder}/{file}"
+  var text = printed_in(slot).path_in_book()
   match slot {
     :story(page) => {
       if page.correction is not none { text.add(" [corrects {page.name}]") }

@@ -5,6 +5,7 @@ import io
 import system
 import unix { Metadata }
 import ./book { Refusal }
+import ./book_file { BookFile, printed_in }
 import ./layout { Slot }
 import ./names
 import ./version
@@ -40,15 +41,11 @@ pub fn look_up_pages(book_folder: Path, slots: [Slot]) -> List<Metadata> {
 }
 
 fn look_up(book_folder: Path, slot: Slot) -> Metadata {
-  (folder, name) = book.source_of(slot)
-  path = book.path_of(book_folder, folder, name)
+  path = printed_in(slot).path(book_folder)
   file_details.metadata(path, follow: true) else fail io.error(path, :missing)
 }
 
-fn describe_empty(slot: Slot) -> Text {
-  (folder, name) = book.source_of(slot)
-  "{folder}/{name} is an empty file"
-}
+fn describe_empty(slot: Slot) -> Text { "{printed_in(slot).path_in_book()} is an empty file" }
 
 // The folder appears whole or not at all. It never replaces one, even an empty one.
 pub fn save(book_folder: Path, slots: [Slot], previewed: [Metadata], out: Path) {
@@ -100,9 +97,9 @@ fn copy_page(
 ) {
   // It opens the file that this slot prints, and names the copy for this number.
   claim before io.open(opened) {
-    last book.path_of(book_folder, from, file) returned path
+    last BookFile.path(file, book_folder) returned path
       and path == opened
-      and (from, file) == book.source_of(slot)
+      and file == printed_in(slot)
   }
 
   claim before file_trees.TreeWriter.add_file(_, added, _) {
@@ -122,11 +119,11 @@ fn copy_page(
       and version.is_same(previewed, file)
   }
 
-  (folder, name) = book.source_of(slot)
-  source = io.open(book.path_of(book_folder, folder, name))
+  page = printed_in(slot)
+  source = io.open(page.path(book_folder))
   refuse_change(slot, previewed, file_details.metadata_of(source))
   var has_bytes = false
-  tree.add_file(file_name(number, total, name), add => {
+  tree.add_file(file_name(number, total, page.name), add => {
     source.read_with(chunk => {
       add(chunk)
       if not chunk.is_empty() { has_bytes = true }
@@ -145,6 +142,5 @@ fn copy_page(
 
 fn refuse_change(slot: Slot, previewed: Metadata, now: Metadata) {
   if now.kind is :file and now.size == 0 { fail Refusal { messages: [describe_empty(slot)] } }
-  (folder, name) = book.source_of(slot)
-  if not version.is_same(previewed, now) { fail Changed { file: "{folder}/{name}" } }
+  if not version.is_same(previewed, now) { fail Changed { file: printed_in(slot).path_in_book() } }
 }
