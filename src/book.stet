@@ -8,6 +8,9 @@ import ./filler { Filler, fillers_folder }
 import ./filler_notes
 import ./filling
 import ./layout { SectionSize, Slot }
+import ./layout_messages {
+  describe_on_the_left, describe_stuck, describe_too_few, describe_unfilled,
+}
 import ./mistakes { Mistake }
 import ./names
 import ./notes
@@ -58,45 +61,14 @@ pub fn Book.lay_out(self, section: SectionSize, is_scattered: Bool, opens_ads: B
   layout.lay_out(whole, @fillers, section, is_scattered) catch e {
     messages: List<Text> = match e {
       sides.Stuck(stuck) => [describe_stuck(whole.pages, stuck)]
-      layout.TooFewFillers(short) => {
-        needed = short.needed.with_noun("filler", "fillers")
-        ["the book needs {needed}, but has {filler.page_count(@fillers)} in {fillers_folder}/"]
-      }
-      layout.OnTheLeft(spreads) => {
-        spreads.names.map(name => "the spread at {fillers_folder}/{name} would start on the left")
-      }
-      filling.Unfilled(blank) => {
-        cause = "{fillers_folder}/{notes.file_name} rules out each of the unused ones"
-        ["no filler may go on page {blank.number}, since {cause}"]
-      }
+      layout.TooFewFillers(short) => [describe_too_few(short.needed, @fillers)]
+      layout.OnTheLeft(spreads) => spreads.names.map(describe_on_the_left)
+      filling.Unfilled(blank) => [describe_unfilled(blank.number)]
     }
 
     fail Refusal { messages }
   }
 }
-
-fn describe_stuck(pages: [Page], stuck: sides.Stuck) -> Text {
-  page = pages[stuck.at]
-  what = if page.half is none { "surprise" } else { "spread" }
-  problem = "the {what} at {name_of(page)} would start on the left"
-
-  // A filler would help before any of these. It can't go between a spread's halves.
-  first = stuck.after.map(after => after + 1) else 0
-  places = pages[first..=stuck.at].filter(place => place.half != :second)
-  forbidden = places.filter(place => place.gap is :forbidden).map(name_of)
-  if forbidden.is_empty() {
-    after = stuck.after else panic("only a note closes the place before the book's first page")
-    others = "a page between {name_of(pages[after])} and it"
-    return "{problem}, and needs a \"filler-before\" note on it, or on {others}"
-  }
-
-  cause =
-    "a filler that would move it is ruled out by \"no-filler-before\" on {forbidden.join(", ")}"
-  free = places.last_where(place => place.gap is :closed) else return "{problem}, and {cause}"
-  "{problem}, and {cause} (a \"filler-before\" note on {name_of(free)} would allow one there)"
-}
-
-fn name_of(page: Page) -> Text { "{page.chapter}/{page.name}" }
 
 // Something in the book's own folder.
 data Item { name: Text, kind: system.FileKind }
