@@ -1,6 +1,6 @@
-// Reads a book's folder, which holds a folder for each chapter and one for the fillers.
+// A book's chapters and fillers. It's read from a folder that holds a folder for each chapter and
+// one for the fillers.
 import io
-import system
 import ./ad_places
 import ./book_file { BookFile }
 import ./chapter { Chapter, Entry }
@@ -11,8 +11,8 @@ import ./layout { SectionSize, Slot }
 import ./layout_messages {
   describe_on_the_left, describe_stuck, describe_too_few, describe_unfilled,
 }
+import ./listing { chapter_folders, has_list, list_entries, list_items }
 import ./mistakes { Mistake }
-import ./names
 import ./notes
 import ./order
 import ./sides
@@ -21,8 +21,8 @@ import ./story { Page, Story }
 pub data Book {
   chapters: List<Chapter>,
   fillers: List<Filler>,
-  left_out: List<Text> = [],  // what's neither a chapter nor a filler
-  hidden: List<Text> = [],    // what was skipped for the dot at the start of its name
+  left_out: List<Text>,  // what's neither a chapter nor a filler
+  hidden: List<Text>,    // what was skipped for the dot at the start of its name
 }
 
 // The book can't be made as it stands. Each message names something to mend.
@@ -70,17 +70,6 @@ pub fn Book.lay_out(self, section: SectionSize, is_scattered: Bool, opens_ads: B
   }
 }
 
-// Something in the book's own folder.
-data Item { name: Text, kind: system.FileKind }
-
-spec fn chapter_folders(items: [Item]) -> [Text] {
-  items.filter(item => item.kind == :folder and item.name != fillers_folder).map(item => item.name)
-}
-
-spec fn has_list(items: [Item]) -> Bool {
-  any item in items { item.kind == :file and item.name == order.list_name }
-}
-
 pub fn read(folder: Path) -> Book {
   claim if succeeds {
     last read_chapters returned chapters and identical(chapters, result.chapters)
@@ -110,64 +99,16 @@ pub fn read(folder: Path) -> Book {
       and noted.fillers == result.fillers
   }
 
-  var book = Book { chapters: [], fillers: [] }, chapter_names = List<Text>(), is_listed = false
-  var filler_files = List<Text>(), filler_text = List<u8>()
-  book.hidden = list_hidden(folder)
-  items = list_items(folder)
-  for done, Item { name, kind } in items {
-    invariant chapter_names == chapter_folders(items[..done])
-    invariant is_listed == has_list(items[..done])
-
-    if kind is :file and name == order.list_name {
-      is_listed = true
-      continue
-    }
-
-    if kind is not :folder {
-      book.left_out.push(name)
-      continue
-    }
-
-    book.hidden.append(list_hidden("{folder}/{name}").map(inner => "{name}/{inner}"))
-    if name == fillers_folder {
-      for entry in list_entries(folder, name, ignored: Set()) {
-        if entry.is_page {
-          filler_files.push(entry.name)
-        } else if entry.name == notes.file_name
-            and kind_of(BookFile { folder: name, name: entry.name }.path(folder)) is :file {
-          filler_text = io.read(BookFile { folder: name, name: entry.name }.path(folder))
-        } else {
-          book.left_out.push("{name}/{entry.name}")
-        }
-      }
-    } else {
-      chapter_names.push(name)
-    }
-  }
-
-  filler_files = names.in_order(filler_files, names.page_rank)
-  noted = filler_notes.assemble(filler_files, chapter_names, filler_text)
+  survey = listing.survey(folder)
+  noted = filler_notes.assemble(survey.filler_files, survey.chapter_names, survey.filler_notes)
   messages = notes.describe_mistakes(fillers_folder, noted.mistakes)
-  list: List<u8>? = if is_listed { read_list(folder) } else { none }
-  book.chapters = read_chapters(folder, chapter_names, list) catch Refusal(refusal) {
+  list: List<u8>? = if survey.is_listed { read_list(folder) } else { none }
+  chapters = read_chapters(folder, survey.chapter_names, list) catch Refusal(refusal) {
     fail Refusal { messages: refusal.messages + messages }
   }
 
   if not messages.is_empty() { fail Refusal { messages } }
-  book.fillers = noted.fillers
-  book
-}
-
-fn list_items(folder: Path) -> List<Item> {
-  // Only clutter is passed over.
-  claim if succeeds {
-    last io.list_names(folder) returned listed
-      and result.map(item => item.name) == listed.filter(name => not names.is_clutter(name))
-  }
-
-  io.list_names(folder)
-    .filter(name => not names.is_clutter(name))
-    .map(name => Item { name, kind: kind_of("{folder}/{name}") })
+  Book { chapters, fillers: noted.fillers, left_out: survey.left_out, hidden: survey.hidden }
 }
 
 fn read_list(folder: Path) -> List<u8> {
@@ -260,27 +201,3 @@ fn read_chapter(book_folder: Path, name: Str) -> Chapter {
 fn only_mistake(message: Str) -> chapter.Unusable {
   chapter.Unusable { mistakes: [Mistake { message }] }
 }
-
-// What's ignored isn't looked up, since it may be a broken link. It's listed even if it's clutter,
-// so that its note finds it.
-fn list_entries(book_folder: Path, folder: Str, ignored: Set<Text>) -> List<Entry> {
-  var entries = List<Entry>()
-  for name in io.list_names("{book_folder}/{folder}") {
-    if ignored.has(names.normalized(name)) {
-      entries.push(Entry { name, is_page: names.is_page(name) })
-    } else if not names.is_clutter(name) {
-      is_page =
-        names.is_page(name) and kind_of(BookFile { folder, name }.path(book_folder)) is :file
-      entries.push(Entry { name, is_page })
-    }
-  }
-
-  entries
-}
-
-fn list_hidden(folder: Path) -> List<Text> {
-  io.list_names(folder).filter(name => names.is_hidden_work(name))
-}
-
-// A broken link is a failure, since it may stand for a page or a whole chapter.
-fn kind_of(path: Path) -> system.FileKind { io.stat(path)?.kind else fail io.error(path, :missing) }
