@@ -1,3 +1,5 @@
+import ./kanji
+
 fn is_rising(names: [Str], rank: fn(Str) -> Rank) -> Bool {
   every at in 1..names.size { rank(names[at - 1]) < rank(names[at]) }
 }
