@@ -1,8 +1,8 @@
 // Opens the places inside a chapter where its ads were dropped.
 import ./chapter { Chapter }
 import ./chapter_rules { comes_before }
-import ./names
 import ./story { Page }
+import ./ranks { Rank, page_rank }
 
 // Whether an ad's name falls between this page's and the one before it, and ties with neither.
 spec fn follows_ad(found: Chapter, at: Int) -> Bool {
@@ -28,7 +28,7 @@ pub fn opened(found: Chapter) -> List<Page> {
   claim if story.has_whole_spreads(found.pages) { story.has_whole_spreads(result) }
 
   ads = sorted_ranks(found.ads)
-  ranks = found.pages.map(page => names.page_rank(page.name))
+  ranks = found.pages.map(page => page_rank(page.name))
   var pages = found.pages
   for at in 1..pages.size {
     prove follows_ad(found, at) == any rank in ads { ranks[at - 1] < rank and rank < ranks[at] }
@@ -43,30 +43,28 @@ pub fn opened(found: Chapter) -> List<Page> {
   pages
 }
 
-fn sorted_ranks(files: [Text]) -> List<names.Rank> {
-  claim every file in files {
-    names.page_rank(file) returns _ and result.has(names.page_rank(file))
-  }
+fn sorted_ranks(files: [Text]) -> List<Rank> {
+  claim every file in files { page_rank(file) returns _ and result.has(page_rank(file)) }
 
   claim every rank in result {
-    any file in files { names.page_rank(file) == rank }
+    any file in files { page_rank(file) == rank }
   }
 
   claim is_ascending(result)
 
-  ranks = files.map(file => names.page_rank(file))
+  ranks = files.map(file => page_rank(file))
   prove is_strict_weak_order(ranks, (a, b) => a < b)
   ranks.sorted()
 }
 
-spec fn is_ascending(ranks: [names.Rank]) -> Bool {
+spec fn is_ascending(ranks: [Rank]) -> Bool {
   every at, rank in ranks {
     every earlier in 0..at { not (rank < ranks[earlier]) }
   }
 }
 
 // Whether one of these ranks comes after `low` and before `high`, and ties with neither.
-fn has_between(sorted: [names.Rank], low: names.Rank, high: names.Rank) -> Bool {
+fn has_between(sorted: [Rank], low: Rank, high: Rank) -> Bool {
   proved require is_ascending(sorted)
   claim result == any rank in sorted { low < rank and rank < high }
 

@@ -6,6 +6,7 @@ import ./mistakes { Mistake }
 import ./names
 import ./notes { Note }
 import ./story { Page }
+import ./ranks
 
 pub data Entry { name: Text, is_page: Bool }
 
@@ -88,7 +89,7 @@ pub fn assemble(name: Str, entries: [Entry], notes_text: Str) -> Chapter {
   if not mistakes.is_empty() { fail Unusable { mistakes } }
 
   ads = resolved.filter(note => note.keyword is :ad).map(note => note.files[0])
-  Chapter { name, pages, ads: names.in_order(ads, names.page_rank), notes: proof_only(resolved) }
+  Chapter { name, pages, ads: ranks.in_order(ads, ranks.page_rank), notes: proof_only(resolved) }
 }
 
 // Returns the notes whose files are all in the folder, with their names as the folder spells them.
@@ -218,8 +219,8 @@ fn find_story_files(
     }
   }
 
-  sorted = names.in_order(files, names.page_rank)
-  for (a, b) in names.ties(sorted, names.page_rank) {
+  sorted = ranks.in_order(files, ranks.page_rank)
+  for (a, b) in ranks.ties(sorted, ranks.page_rank) {
     mistakes.push(Mistake { message: "can't tell whether {a} or {b} comes first" })
   }
 

@@ -3,6 +3,7 @@ import ./chapter { Entry }
 import ./notes { Keyword, Note }
 import ./story { Page }
 import ./names
+import ./ranks
 
 // Whether these are the notes that were written, with each name as the folder spells it.
 pub spec fn are_same_notes(written: [Note], found: [Note], entries: [Entry]) -> Bool {
@@ -45,8 +46,8 @@ pub spec fn is_page_file(entries: [Entry], file: Str) -> Bool {
 // Whether the names alone put these pages in this order, with no tie.
 pub spec fn comes_before(earlier: Str, later: Str) -> Bool {
   opaque
-  if names.page_rank(earlier) returns a {
-    if names.page_rank(later) returns b { a < b }
+  if ranks.page_rank(earlier) returns a {
+    if ranks.page_rank(later) returns b { a < b }
   }
 }
 

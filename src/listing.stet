@@ -7,6 +7,7 @@ import ./filler { fillers_folder }
 import ./names
 import ./notes
 import ./order
+import ./ranks
 
 // What a book's folder holds, short of what's in its chapters.
 pub data Survey {
@@ -49,7 +50,7 @@ pub fn survey(book_folder: Path) -> Survey {
   Survey {
     chapter_names: names_with(:chapter, items),
     is_listed: items.any(item => item.role() is :list),
-    filler_files: names.in_order(fillers.page_files, names.page_rank),
+    filler_files: ranks.in_order(fillers.page_files, ranks.page_rank),
     filler_notes: fillers.notes,
     left_out: names_with(:left_out, earlier) + fillers.left_out + names_with(:left_out, later),
     hidden: hidden_earlier + hidden_later,

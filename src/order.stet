@@ -2,6 +2,8 @@
 import ./lines
 import ./mistakes { Mistake, describe }
 import ./names
+import ./settling
+import ./ranks
 
 pub const list_name = "chapters.txt"
 
@@ -10,7 +12,7 @@ pub data Order { chapter_names: List<Text>, messages: List<Text> }
 
 pub spec fn is_by_names(chapter_names: [Text]) -> Bool {
   every at in 1..chapter_names.size {
-    names.comes_before_without_words(chapter_names[at - 1], chapter_names[at])
+    settling.comes_before_without_words(chapter_names[at - 1], chapter_names[at])
   }
 }
 
@@ -19,11 +21,11 @@ pub fn by_names(chapter_names: [Text]) -> Order {
     is_permutation(result.chapter_names, chapter_names) and is_by_names(result.chapter_names)
   }
 
-  sorted = names.in_order(chapter_names, names.chapter_rank)
+  sorted = ranks.in_order(chapter_names, ranks.chapter_rank)
   var messages = List<Text>()
   for at in 1..sorted.size {
     (a, b) = (sorted[at - 1], sorted[at])
-    if not names.is_settled(a, b) {
+    if not settling.is_settled(a, b) {
       messages.push("can't tell whether {a} or {b} comes first (list the chapters in {list_name})")
     }
   }
