@@ -2,11 +2,21 @@
 import ./tokens { Token }
 
 // The words and numbers of a name, which sort as a person expects: p9, p10, p10a, p10.5, p11.
-pub type Rank = List<(Int, Int, Text)>
+pub type Rank = List<Part>
 
-// The kinds of part in a Rank, in their order. A number that follows another comes after any word,
-// so that "ch10 The Gate" is before "ch10.5 Bonus".
-pub type Part = number | word | further_number | fraction
+// Parts are compared field by field. With no leading zeros, that orders numbers of any length.
+pub data Part { kind: Kind, digit_count: Size = 0, text: Text }
+
+Part is Ordered
+
+// The kinds of part, in their order. They're numbers because a variant's cases can't be compared. A
+// number that follows another comes after any word, so that "ch10 The Gate" is before "ch10.5".
+pub type Kind = Int where 0 <= it <= 3
+
+const number_kind: Kind = 0
+pub const word_kind: Kind = 1
+const further_number_kind: Kind = 2
+pub const fraction_kind: Kind = 3  // only for telling whether a half chapter is in doubt
 
 pub fn chapter_rank(name: Str) -> Rank { rank_of(tokens.split(name)) }
 
@@ -15,12 +25,12 @@ pub fn page_rank(name: Str) -> Rank { chapter_rank(name.cut_last('.').0) }
 // Each token gives the part at its own position.
 pub fn rank_of(name: [Token]) -> Rank { name.map(part_of) }
 
-pub fn part_of(token: Token) -> (Int, Int, Text) {
-  if not token.is_number { return (Int(Part.word), 0, token.text) }
+pub fn part_of(token: Token) -> Part {
+  if not token.is_number { return Part { kind: word_kind, text: token.text } }
 
-  // Comparing sizes and then digits works for numbers of any length.
   digits = token.text[token.text.skip(0, "0")..]
-  (Int(if token.follows_number { Part.further_number } else { Part.number }), digits.size, digits)
+  kind = if token.follows_number { further_number_kind } else { number_kind }
+  Part { kind, digit_count: digits.size, text: digits }
 }
 
 pub fn in_order(names: [Text], rank: fn(Str) -> Rank) -> List<Text> {

@@ -228,7 +228,7 @@ test "any other sign is read as its plain form is" {
     if circled_signs.contains("{sign}") { continue }
     plain = unicode.nfkc("{sign}")
     expect chapter_rank("{sign}") == chapter_rank(plain)
-    has_number = chapter_rank("{sign}").any(part => part.0 != Int(Part.word))
+    has_number = chapter_rank("{sign}").any(part => part.kind != word_kind)
     expect not has_number or plain.chars.any(char => char.is_digit() or kanji.is_numeral(char))
   }
 }

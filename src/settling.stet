@@ -1,5 +1,5 @@
 // Tells whether two chapters' names settle which is first, or leave it to a list.
-import ./ranks { Part, Rank, chapter_rank, part_of, rank_of }
+import ./ranks { Part, Rank, chapter_rank, fraction_kind, part_of, rank_of, word_kind }
 import ./tokens { Token }
 
 pub spec fn comes_before_without_words(earlier: Str, later: Str) -> Bool {
@@ -10,7 +10,7 @@ pub spec fn comes_before_without_words(earlier: Str, later: Str) -> Bool {
 
 spec fn first_differ_at_words(a: Rank, b: Rank) -> Bool {
   any at in 0..min(a.size, b.size) {
-    a[..at] == b[..at] and a[at] != b[at] and a[at].0 == Int(Part.word) and b[at].0 == a[at].0
+    a[..at] == b[..at] and a[at] != b[at] and a[at].kind == word_kind and b[at].kind == word_kind
   }
 }
 
@@ -31,7 +31,7 @@ fn settling_part(a: Rank, b: Rank) -> Size? {
   for at, part in b {
     rival = a.get(at) else return at
     if rival != part {
-      return if rival < part and part.0 != Int(Part.word) { at } else { none }
+      return if rival < part and part.kind != word_kind { at } else { none }
     }
   }
 
@@ -47,7 +47,7 @@ fn is_doubtful_half(earlier: [Token], later: [Token]) -> Bool {
 fn rank_with_fractions(name: [Token]) -> Rank {
   name.map(token => {
     part = part_of(token)
-    if token.may_be_fraction() { (Int(Part.fraction), part.1, part.2) } else { part }
+    if token.may_be_fraction() { Part { ..part, kind: fraction_kind } } else { part }
   })
 }
 
