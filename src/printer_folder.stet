@@ -8,7 +8,7 @@ import ./book { Refusal }
 import ./book_file { BookFile, printed_in }
 import ./layout { Slot }
 import ./names
-import ./version
+import ./file_identity
 
 // The numbers all have the same width, so that the files are in order in any listing.
 fn file_name(number: Int, total: Int, source: Str) -> Text {
@@ -108,7 +108,7 @@ fn copy_page(
 
   // The file that it has opened is the one that was previewed.
   claim before file_trees.TreeWriter.add_file(_, _, _) {
-    last file_details.metadata_of returned file and version.is_same(previewed, file)
+    last file_details.metadata_of returned file and file_identity.is_same(previewed, file)
   }
 
   // Once it's been copied, that file still has its name, and hasn't been saved again.
@@ -116,7 +116,7 @@ fn copy_page(
   claim if succeeds {
     file_trees.TreeWriter.add_file returned _
       and last look_up(book_folder, slot) returned file
-      and version.is_same(previewed, file)
+      and file_identity.is_same(previewed, file)
   }
 
   page = printed_in(slot)
@@ -142,5 +142,7 @@ fn copy_page(
 
 fn refuse_change(slot: Slot, previewed: Metadata, now: Metadata) {
   if now.kind is :file and now.size == 0 { fail Refusal { messages: [describe_empty(slot)] } }
-  if not version.is_same(previewed, now) { fail Changed { file: printed_in(slot).path_in_book() } }
+  if not file_identity.is_same(previewed, now) {
+    fail Changed { file: printed_in(slot).path_in_book() }
+  }
 }

@@ -33,7 +33,7 @@ test "a page that has been emptied since the preview is named, and leaves no fol
   expect io.list_names(".") == ["book"]
 }
 
-test "a page that's saved again during the copy is never printed half old and half new" {
+test "a page that's saved at another size during the copy is printed as it was, or not at all" {
   // It has to be too long to read at once.
   before = List.filled(300_000, u8(1))
   after = List.filled(300_001, u8(2))
