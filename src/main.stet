@@ -48,10 +48,8 @@ claim before printer_folder.save(book_folder, slots, previewed, _) {
   last printer_folder.look_up_pages(book_folder, slots) returned files and files == previewed
 }
 
-// They're copied from that book, and never into it.
-claim before printer_folder.save(book_folder, _, _, out) {
-  last book.read(book_folder) returned _ and io.is_within(out, book_folder) returned false
-}
+// They're copied from that book, and `save` claims that they're never copied into it.
+claim before printer_folder.save(book_folder, _, _, _) { last book.read(book_folder) returned _ }
 
 claim never uses files except [files.read, printer_folder.save]
 
@@ -91,29 +89,19 @@ fn run(options: Options) {
 }
 
 fn copy_out(book_folder: Path, slots: [layout.Slot], previewed: [Metadata], out: Path) {
-  // Even if it's there, it's left to `save` to refuse, which also clears up after a killed run.
-  was_there = io.exists(out) catch e { fail not_copied(e.unquoted()) }
-  {
-    // It would change a chapter, or be taken for one by the next run.
-    if io.is_within(out, book_folder) { fail not_copied("{out} is inside the book's folder") }
-    printer_folder.save(book_folder, slots, previewed, out)
-  } catch e {
-    if was_there { fail already_exists(out) }
+  printer_folder.save(book_folder, slots, previewed, out) catch e {
     fail match e {
-      Failure(failure) => failure
-      book.Refusal(refusal) => Failure { exit: :refused, messages: refusal.messages }
+      printer_folder.AlreadyExists(_) =>
+        not_copied("{out} already exists, and a new folder is needed")
+      printer_folder.InsideBook(_) => not_copied("{out} is inside the book's folder")
       printer_folder.Changed(changed) => not_copied("{changed.file} has changed since the preview")
+      book.Refusal(refusal) => Failure { exit: :refused, messages: refusal.messages }
       io.Error(problem) => not_copied(problem.unquoted())
-      error.Error { code: "exists", .. } => already_exists(out)  // It was made during the copy.
       error.Error(problem) => not_copied(problem.operator_message())
     }
   }
 
   print("Copied {slots.size.with_noun("page", "pages")} to {out}\n")
-}
-
-fn already_exists(out: Path) -> Failure {
-  not_copied("{out} already exists, and a new folder is needed")
 }
 
 fn not_copied(reason: Str) -> Failure {

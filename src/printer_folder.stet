@@ -1,4 +1,5 @@
 // Copies a book's pages into a numbered folder for the printer.
+import error
 import file_details
 import file_trees
 import io
@@ -14,6 +15,12 @@ import ./file_identity
 fn file_name(number: Int, total: Int, source: Str) -> Text {
   "{number.zero_pad(max("{total}".size, 3))}.{names.extension(source)}"
 }
+
+// Something already has the folder's name, or took it during the copy.
+pub data AlreadyExists {}
+
+// The folder would change a chapter, or be taken for one by the next run.
+pub data InsideBook {}
 
 // A file that was to be printed has been saved again since the preview, or another has its name.
 pub data Changed { file: Text }
@@ -61,6 +68,9 @@ pub fn save(book_folder: Path, slots: [Slot], previewed: [Metadata], out: Path) 
     to == out and not chosen.replace_target and not chosen.allow_empty_target
   }
 
+  // It never writes inside the book.
+  claim before file_trees.save_tree_with(_, _, _) { io.is_within(out, book_folder) returned false }
+
   // The slots are copied in order, each under its own number, and none is passed over.
   claim before copy_page(_, from, slot, file, number, total) {
     from == book_folder
@@ -74,17 +84,32 @@ pub fn save(book_folder: Path, slots: [Slot], previewed: [Metadata], out: Path) 
     copy_page.calls.size == slots.size and copy_page never failed
   }
 
-  options = system.TreeOptions {
-    max_total_bytes: Size.largest(),
-    max_entries: Size.largest(),
-    mode: 0o666,
+  if io.exists(out) {
+    clear_up_after_killed_run(book_folder, out) catch _ {}  // It's refused either way.
+    fail AlreadyExists {}
   }
 
-  file_trees.save_tree_with(out, options, tree => {
+  if io.is_within(out, book_folder) { fail InsideBook {} }
+  file_trees.save_tree_with(out, tree_options, tree => {
     for at, slot in slots {
       copy_page(edit tree, book_folder, slot, previewed[at], at + 1, slots.size)
     }
-  })
+  }) catch error.Error { code: "exists", .. } {
+    fail AlreadyExists {}
+  }
+}
+
+const tree_options = system.TreeOptions {
+  max_total_bytes: Size.largest(),
+  max_entries: Size.largest(),
+  mode: 0o666,
+}
+
+// A run that's killed leaves a hidden folder beside `out`, and each save starts by removing it. So
+// this starts one, and abandons it.
+fn clear_up_after_killed_run(book_folder: Path, out: Path) {
+  if io.is_within(out, book_folder) { return }
+  file_trees.save_tree_with(out, tree_options, _ => fail AlreadyExists {})
 }
 
 fn copy_page(
