@@ -37,7 +37,8 @@ claim before preview.render(source, slots, _) {
 
 // None of them was found to be empty.
 claim before preview.render(_, slots, _) {
-  last printer_folder.look_up_pages(book_folder, slots) returned _
+  last printer_folder.look_up_pages(book_folder, slots) returned files
+    and files.all(file => file.size != 0)
     and last book.read(book_folder) returned _
 }
 
@@ -83,6 +84,7 @@ fn run(options: Options) {
   source = book.read(book_folder)
   slots = source.lay_out(options.section, options.scatter, options.ad_places)
   previewed = printer_folder.look_up_pages(book_folder, slots)
+  printer_folder.refuse_empty_pages(slots, previewed)
   links.refuse_repeats(book_folder, source, slots)
   print(preview.render(source, slots, options.section))
   if options.out is some(out) { copy_out(book_folder, slots, previewed, out.path()) }

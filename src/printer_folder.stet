@@ -25,26 +25,32 @@ pub data InsideBook {}
 // A file that was to be printed has been saved again since the preview, or another has its name.
 pub data Changed { file: Text }
 
-// Returns the file that each slot prints, as it is now. Refuses a book in which any of them has no
-// bytes, as after a failed download.
+// Returns the details of the file that each slot prints, as they are now.
 pub fn look_up_pages(book_folder: Path, slots: [Slot]) -> List<Metadata> {
   claim if succeeds {
     result.size == slots.size and every at, slot in slots {
       any look_up(folder, sought) returned file {
-        folder == book_folder and sought == slot and file == result[at] and file.size != 0
+        folder == book_folder and sought == slot and file == result[at]
       }
     }
   }
 
-  var files = List<Metadata>(), messages = List<Text>()
-  for slot in slots {
-    file = look_up(book_folder, slot)
-    if file.size == 0 { messages.push(describe_empty(slot)) }
-    files.push(file)
+  var files = List<Metadata>()
+  for slot in slots { files.push(look_up(book_folder, slot)) }
+  files
+}
+
+// Refuses a book in which any of the slots' files has no bytes, as after a failed download.
+pub fn refuse_empty_pages(slots: [Slot], files: [Metadata]) {
+  require files.size == slots.size
+  claim succeeds == every file in files { file.size != 0 }
+
+  var messages = List<Text>()
+  for at, file in files {
+    if file.size == 0 { messages.push(describe_empty(printed_in(slots[at]))) }
   }
 
   if not messages.is_empty() { fail Refusal { messages } }
-  files
 }
 
 fn look_up(book_folder: Path, slot: Slot) -> Metadata {
@@ -52,7 +58,7 @@ fn look_up(book_folder: Path, slot: Slot) -> Metadata {
   file_details.metadata(path, follow: true) else fail io.error(path, :missing)
 }
 
-fn describe_empty(slot: Slot) -> Text { "{printed_in(slot).path_in_book()} is an empty file" }
+fn describe_empty(page: BookFile) -> Text { "{page.path_in_book()} is an empty file" }
 
 // The folder appears whole or not at all. It never replaces one, even an empty one.
 pub fn save(book_folder: Path, slots: [Slot], previewed: [Metadata], out: Path) {
@@ -146,28 +152,37 @@ fn copy_page(
 
   page = printed_in(slot)
   source = io.open(page.path(book_folder))
-  refuse_change(slot, previewed, file_details.metadata_of(source))
-  var has_bytes = false
-  tree.add_file(file_name(number, total, page.name), add => {
-    source.read_with(chunk => {
-      add(chunk)
-      if not chunk.is_empty() { has_bytes = true }
-    })
-  }) catch io.Error(problem) {
-    // A read also fails if the file has become shorter.
-    refuse_change(slot, previewed, look_up(book_folder, slot))
-    fail problem
+  refuse_emptied_or_changed(page, previewed, file_details.metadata_of(source))
+  reading = add_copy(edit tree, file_name(number, total, page.name), source)
+
+  // A change is reported first, since a read also fails if the file has become shorter.
+  refuse_emptied_or_changed(page, previewed, look_up(book_folder, slot))
+  match reading {
+    :whole => {}
+    :empty => fail Refusal { messages: [describe_empty(page)] }
+    :failed(problem) => fail problem
   }
-
-  refuse_change(slot, previewed, look_up(book_folder, slot))
-
-  // It may have been empty just while it was read.
-  if not has_bytes { fail Refusal { messages: [describe_empty(slot)] } }
 }
 
-fn refuse_change(slot: Slot, previewed: Metadata, now: Metadata) {
-  if now.kind is :file and now.size == 0 { fail Refusal { messages: [describe_empty(slot)] } }
-  if not file_identity.is_same(previewed, now) {
-    fail Changed { file: printed_in(slot).path_in_book() }
+// How the reading of a page ended. Its file may have been empty just while it was read.
+type Reading = whole | empty | failed(io.Error)
+
+// Only fails if the copy can't be written.
+fn add_copy(edit tree: file_trees.TreeWriter, name: Str, source: io.File) -> Reading {
+  var reading = Reading.empty
+  tree.add_file(name, add => {
+    source.read_with(chunk => {
+      add(chunk)
+      if not chunk.is_empty() { reading = :whole }
+    })
+  }) catch io.Error(problem) {
+    return :failed(problem)
   }
+
+  reading
+}
+
+fn refuse_emptied_or_changed(page: BookFile, previewed: Metadata, now: Metadata) {
+  if now.kind is :file and now.size == 0 { fail Refusal { messages: [describe_empty(page)] } }
+  if not file_identity.is_same(previewed, now) { fail Changed { file: page.path_in_book() } }
 }
