@@ -5,18 +5,18 @@ import ./story { Page }
 import ./ranks { Rank, page_rank }
 
 // Whether an ad's name falls between this page's and the one before it, and ties with neither.
-spec fn follows_ad(found: Chapter, at: Int) -> Bool {
-  0 < at < found.pages.size and any ad in found.ads {
-    comes_before(found.pages[at - 1].name, ad) and comes_before(ad, found.pages[at].name)
+spec fn follows_ad(chapter: Chapter, at: Int) -> Bool {
+  0 < at < chapter.pages.size and any ad in chapter.ads {
+    comes_before(chapter.pages[at - 1].name, ad) and comes_before(ad, chapter.pages[at].name)
   }
 }
 
 // Returns the chapter's pages, with a place for a filler before each one that followed an ad. What
 // the notes say about a place stands, and a spread is never split.
-pub fn opened(found: Chapter) -> List<Page> {
-  claim result.size == found.pages.size
-  claim every at, page in found.pages {
-    if follows_ad(found, at) and page.gap == :closed and page.half != :second {
+pub fn opened(chapter: Chapter) -> List<Page> {
+  claim result.size == chapter.pages.size
+  claim every at, page in chapter.pages {
+    if follows_ad(chapter, at) and page.gap == :closed and page.half != :second {
       result[at] == Page { ..page, gap: :ad_place }
     } else {
       result[at] == page
@@ -24,14 +24,14 @@ pub fn opened(found: Chapter) -> List<Page> {
   }
 
   // So nothing else changes, and no spread gets a place for a filler between its halves.
-  claim story.adds_only_ad_places(result, found.pages)
-  claim if story.has_whole_spreads(found.pages) { story.has_whole_spreads(result) }
+  claim story.adds_only_ad_places(result, chapter.pages)
+  claim if story.has_whole_spreads(chapter.pages) { story.has_whole_spreads(result) }
 
-  ads = sorted_ranks(found.ads)
-  ranks = found.pages.map(page => page_rank(page.name))
-  var pages = found.pages
+  ads = sorted_ranks(chapter.ads)
+  ranks = chapter.pages.map(page => page_rank(page.name))
+  var pages = chapter.pages
   for at in 1..pages.size {
-    prove follows_ad(found, at) == any rank in ads { ranks[at - 1] < rank and rank < ranks[at] }
+    prove follows_ad(chapter, at) == any rank in ads { ranks[at - 1] < rank and rank < ranks[at] }
 
     if pages[at].gap is :closed
         and pages[at].half != :second

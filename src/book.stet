@@ -3,7 +3,7 @@
 import io
 import ./ad_places
 import ./book_file { BookFile }
-import ./chapter { Chapter, Entry }
+import ./chapter { Chapter, Unusable }
 import ./filler { Filler, fillers_folder }
 import ./filler_notes
 import ./filling
@@ -30,11 +30,11 @@ pub data Refusal { messages: List<Text> }
 
 pub fn Book.story(self, opens_ads: Bool = false) -> Story {
   // Opening the ads' places changes nothing else.
-  claim story.adds_only_ad_places(result.pages, @chapters.flat_map(found => found.pages))
+  claim story.adds_only_ad_places(result.pages, @chapters.flat_map(chapter => chapter.pages))
 
   var pages = List<Page>()
-  for next in @chapters {
-    pages.append(if opens_ads { ad_places.opened(next) } else { next.pages })
+  for chapter in @chapters {
+    pages.append(if opens_ads { ad_places.opened(chapter) } else { chapter.pages })
   }
 
   Story { pages }
@@ -44,8 +44,8 @@ pub fn Book.lay_out(self, section: SectionSize, is_scattered: Bool, opens_ads: B
   // The layout gets every chapter's pages and every filler, and has the last word. The ads' places
   // are open just when that's asked for.
   claim before layout.lay_out(whole, fillers, size, scatters) {
-    (opens_ads or whole.pages == @chapters.flat_map(found => found.pages))
-      and (not opens_ads or whole.pages == @chapters.flat_map(found => ad_places.opened(found)))
+    (opens_ads or whole.pages == @chapters.flat_map(chapter => chapter.pages))
+      and (not opens_ads or whole.pages == @chapters.flat_map(chapter => ad_places.opened(chapter)))
       and fillers == @fillers
       and size == section
       and scatters == is_scattered
@@ -78,7 +78,7 @@ pub fn read(folder: Path) -> Book {
   // Every chapter folder reaches the book, and only once.
   claim if succeeds {
     last list_items(folder) returned items
-      and is_permutation(result.chapters.map(found => found.name), chapter_folders(items))
+      and is_permutation(result.chapters.map(chapter => chapter.name), chapter_folders(items))
   }
 
   // They're in the order of the whole list if there is one, and otherwise of their names.
@@ -86,9 +86,9 @@ pub fn read(folder: Path) -> Book {
     last list_items(folder) returned items
       and if has_list(items) {
         last read_list(folder) returned contents
-          and order.is_by_list(result.chapters.map(found => found.name), contents)
+          and order.is_by_list(result.chapters.map(chapter => chapter.name), contents)
       } else {
-        order.is_by_names(result.chapters.map(found => found.name))
+        order.is_by_names(result.chapters.map(chapter => chapter.name))
       }
   }
 
@@ -121,50 +121,50 @@ fn read_list(folder: Path) -> List<u8> {
 fn read_chapters(folder: Path, chapter_names: [Text], list: List<u8>?) -> List<Chapter> {
   // Each chapter is there once, in its order, and just as it was assembled.
   claim if succeeds {
-    is_permutation(result.map(found => found.name), chapter_names)
+    is_permutation(result.map(chapter => chapter.name), chapter_names)
   }
 
   claim if succeeds {
     match list {
-      some(contents) => order.is_by_list(result.map(found => found.name), contents)
-      none => order.is_by_names(result.map(found => found.name))
+      some(contents) => order.is_by_list(result.map(chapter => chapter.name), contents)
+      none => order.is_by_names(result.map(chapter => chapter.name))
     }
   }
 
   claim if succeeds {
-    every found in result {
-      any read_chapter returned assembled { identical(assembled, found) }
+    every chapter in result {
+      any read_chapter returned assembled { identical(assembled, chapter) }
     }
   }
 
-  found_order = match list {
+  chapter_order = match list {
     some(contents) => order.by_list(chapter_names, contents)
     none => order.by_names(chapter_names)
   }
 
-  ordered = found_order.chapter_names
-  var chapters = List<Chapter>(), messages = found_order.messages
+  ordered = chapter_order.chapter_names
+  var chapters = List<Chapter>(), messages = chapter_order.messages
   if ordered.is_empty() { messages.push("{folder} has no chapter folders") }
   spec is_in_doubt = not messages.is_empty()
   for done, name in ordered {
     invariant if is_in_doubt { not messages.is_empty() }
     invariant if messages.is_empty() {
-      chapters.size == done and every at, found in chapters {
-        found.name == ordered[at]
-          and any read_chapter returned assembled { identical(assembled, found) }
+      chapters.size == done and every at, chapter in chapters {
+        chapter.name == ordered[at]
+          and any read_chapter returned assembled { identical(assembled, chapter) }
       }
     }
 
-    found = read_chapter(folder, name) catch chapter.Unusable(unusable) {
+    chapter = read_chapter(folder, name) catch Unusable(unusable) {
       messages.append(notes.describe_mistakes(name, unusable.mistakes))
       continue
     }
 
-    chapters.push(found)
+    chapters.push(chapter)
   }
 
   if not messages.is_empty() { fail Refusal { messages } }
-  prove chapters.map(found => found.name) == ordered
+  prove chapters.map(chapter => chapter.name) == ordered
   chapters
 }
 
@@ -177,8 +177,8 @@ fn read_chapter(book_folder: Path, name: Str) -> Chapter {
 
   // It's assembled from the whole of its own listing, and the whole of its own notes.
   claim before chapter.assemble(_, listed, text) {
-    last list_entries(book_folder, name, _) returned found
-      and found == listed
+    last list_entries(book_folder, name, _) returned whole_listing
+      and whole_listing == listed
       and last BookFile.path(file, book_folder) returned path
       and file.folder == name
       and file.name == notes.file_name
@@ -198,6 +198,4 @@ fn read_chapter(book_folder: Path, name: Str) -> Chapter {
   chapter.assemble(name, entries, notes_text)
 }
 
-fn only_mistake(message: Str) -> chapter.Unusable {
-  chapter.Unusable { mistakes: [Mistake { message }] }
-}
+fn only_mistake(message: Str) -> Unusable { Unusable { mistakes: [Mistake { message }] } }

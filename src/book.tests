@@ -14,7 +14,7 @@ test "reads chapters and fillers in order, and skips clutter" with scenarios {
     book = read("book")
     expect book.story().pages.map(page => "{page.chapter}/{page.name}")
       == ["ch9/2.png", "ch10/1.png"]
-    expect book.fillers.map(found => found.name) == ["2.png", "10.png"]
+    expect book.fillers.map(filler => filler.name) == ["2.png", "10.png"]
     expect book.left_out == ["ch11.zip", "fillers/list.txt"]
     expect book.hidden == [".git"]
   })
@@ -23,7 +23,7 @@ test "reads chapters and fillers in order, and skips clutter" with scenarios {
 type Role = story | filler | notes | left_out | clutter
 
 // Files that a book's folder may hold, in the order that they should be read or listed.
-table Found      | path: Str               | role: Role {
+table Sample     | path: Str               | role: Role {
   early_page     | "ch1/1.PDF"             | :story
   hidden_page    | "ch1/.1.png"            | :clutter
   late_page      | "ch1/10.png"            | :story
@@ -43,28 +43,28 @@ table Found      | path: Str               | role: Role {
 }
 
 // A folder among the fillers is listed as a whole.
-fn paths_with(role: Role, present: [Found]) -> List<Text> {
+fn paths_with(role: Role, present: [Sample]) -> List<Text> {
   present
-    .filter(found => found.role == role)
-    .map(found => found.path.split('/').list().first_items(2).join("/"))
+    .filter(file => file.role == role)
+    .map(file => file.path.split('/').list().first_items(2).join("/"))
 }
 
 // The claims start from the listings, so they wouldn't notice a name that never got into one.
 test "all but clutter and notes is a story page, a filler or listed as left out" (
-  missing: List<Found>,
+  missing: List<Sample>,
 ) with scenarios {
   with_machine(() => {
     put("ch1", "0.png", "")
-    present = Found.all.filter(found => not missing.has(found))
-    for found in present {
-      write_file("book/{found.path}", "")
-      if found.role is :story { put(found.path.cut('/').0, "", "") }
+    present = Sample.all.filter(file => not missing.has(file))
+    for file in present {
+      write_file("book/{file.path}", "")
+      if file.role is :story { put(file.path.cut('/').0, "", "") }
     }
 
     book = read("book")
     pages = book.story().pages.map(page => "{page.chapter}/{page.name}")
     expect pages[0] == "ch1/0.png" and pages[1..] == paths_with(:story, present)
-    expect book.fillers.map(found => "fillers/{found.name}") == paths_with(:filler, present)
+    expect book.fillers.map(filler => "fillers/{filler.name}") == paths_with(:filler, present)
     expect book.left_out == paths_with(:left_out, present)
   })
 }

@@ -103,8 +103,8 @@ fn resolve_files(written: [Note], entries: [Entry], edit mistakes: List<Mistake>
     invariant every earlier in entries[..at] { by_name.has(names.normalized(earlier.name)) }
     invariant if mistakes.is_empty() { entries[..at].all_distinct(earlier => earlier.name) }
 
-    invariant every key, found in by_name {
-      entries.has(found) and names.normalized(found.name) == key
+    invariant every key, kept in by_name {
+      entries.has(kept) and names.normalized(kept.name) == key
     }
 
     key = names.normalized(entry.name)

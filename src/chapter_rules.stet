@@ -6,10 +6,10 @@ import ./names
 import ./ranks
 
 // Whether these are the notes that were written, with each name as the folder spells it.
-pub spec fn are_same_notes(written: [Note], found: [Note], entries: [Entry]) -> Bool {
-  found.size == written.size and every at, note in written {
-    found[at].keyword == note.keyword
-      and are_same_files(note.keyword, note.files, found[at].files, entries)
+pub spec fn are_same_notes(written: [Note], resolved: [Note], entries: [Entry]) -> Bool {
+  resolved.size == written.size and every at, note in written {
+    resolved[at].keyword == note.keyword
+      and are_same_files(note.keyword, note.files, resolved[at].files, entries)
   }
 }
 
@@ -17,10 +17,10 @@ pub spec fn are_same_notes(written: [Note], found: [Note], entries: [Entry]) -> 
 pub spec fn are_same_files(
   keyword: Keyword,
   written: [Text],
-  found: [Text],
+  resolved: [Text],
   entries: [Entry],
 ) -> Bool {
-  found.size == written.size and every at, file in found {
+  resolved.size == written.size and every at, file in resolved {
     entries.any(entry => entry.name == file and (entry.is_page or keyword == :ignore))
       and if names.normalized(file) returns spelling { spelling == written[at] }
   }

@@ -13,7 +13,7 @@ pub fn Filler.is_spread(self) -> Bool { @second is not none }
 pub fn Filler.has_note(self) -> Bool { @place != :anywhere or @is_spread() }
 
 pub fn page_count(fillers: [Filler]) -> Int {
-  fillers.size + fillers.count(found => found.is_spread())
+  fillers.size + fillers.count(filler => filler.is_spread())
 }
 
 pub fn Place.is_fixed(self) -> Bool { self is :front | :back }

@@ -23,27 +23,28 @@ pub spec fn is_noted(
 spec fn follow_notes(fillers: [Filler], placings: [Placing], spreads: [Spread]) -> Bool {
   are_in_line_order(:front, fillers, placings)
     and are_in_line_order(:back, fillers, placings)
-    and every found in fillers {
-      has_its_place(found, placings) and has_its_half(found, spreads)
+    and every filler in fillers {
+      has_its_place(filler, placings) and has_its_half(filler, spreads)
     }
 }
 
-spec fn has_its_place(found: Filler, placings: [Placing]) -> Bool {
+spec fn has_its_place(filler: Filler, placings: [Placing]) -> Bool {
   every placing in placings {
-    found.second != placing.file and if placing.file == found.name { placing.place == found.place }
-  } and (found.place == :anywhere or any placing in placings { placing.file == found.name })
+    filler.second != placing.file
+      and if placing.file == filler.name { placing.place == filler.place }
+  } and (filler.place == :anywhere or any placing in placings { placing.file == filler.name })
 }
 
-spec fn has_its_half(found: Filler, spreads: [Spread]) -> Bool {
+spec fn has_its_half(filler: Filler, spreads: [Spread]) -> Bool {
   every spread in spreads {
-    found.name != spread.second
-      and found.second != spread.first
-      and (found.name == spread.first) == (found.second == spread.second)
-  } and (found.second is none or any spread in spreads { spread.first == found.name })
+    filler.name != spread.second
+      and filler.second != spread.first
+      and (filler.name == spread.first) == (filler.second == spread.second)
+  } and (filler.second is none or any spread in spreads { spread.first == filler.name })
 }
 
 spec fn are_in_line_order(place: Place, fillers: [Filler], placings: [Placing]) -> Bool {
-  fillers.filter(found => found.place == place).map(found => found.name)
+  fillers.filter(filler => filler.place == place).map(filler => filler.name)
     == placings.filter(placing => placing.place == place).map(placing => placing.file)
 }
 
@@ -74,17 +75,17 @@ fn arrange(
   spare = files
     .filter(name => halves.get(name)?.second != name)
     .map(name => filler_of(name, places, halves))
-    .filter(found => not found.place.is_fixed())
+    .filter(filler => not filler.place.is_fixed())
 
   prove if mistakes.is_empty() {
-    every found in fixed {
-      has_its_place(found, placings) and has_its_half(found, spreads)
+    every filler in fixed {
+      has_its_place(filler, placings) and has_its_half(filler, spreads)
     }
   }
 
   prove if mistakes.is_empty() {
-    every found in spare {
-      has_its_place(found, placings) and has_its_half(found, spreads)
+    every filler in spare {
+      has_its_place(filler, placings) and has_its_half(filler, spreads)
     }
   }
 
@@ -173,7 +174,7 @@ fn Parsed.add_note(edit self, written: Line, fillers: Listing, chapters: Listing
 fn Parsed.look_up(edit self, written: Str, listing: Listing, line: Int) -> Text {
   name = names.normalized(written)
   message = match listing.spellings.get(name) {
-    some([found]) => return found
+    some([spelled]) => return spelled
     some(_) => "two {listing.kind}s are named {name}"
     none => "{name} isn't a {listing.kind}"
   }
@@ -261,13 +262,13 @@ fn add_half(
 }
 
 spec fn are_placed_by(fillers: [Filler], placings: [Placing]) -> Bool {
-  fillers.size == placings.size and every at, found in fillers {
-    found.name == placings[at].file and found.place == placings[at].place
+  fillers.size == placings.size and every at, filler in fillers {
+    filler.name == placings[at].file and filler.place == placings[at].place
   }
 }
 
 proof fn lines_give_order(place: Place, fixed: [Filler], spare: [Filler], placings: [Placing]) {
-  require place.is_fixed(), every found in spare { not found.place.is_fixed() }
+  require place.is_fixed(), every filler in spare { not filler.place.is_fixed() }
   require are_placed_by(fixed, placings.filter(placing => placing.place.is_fixed()))
   claim are_in_line_order(place, fixed + spare, placings)
 

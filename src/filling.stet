@@ -10,15 +10,15 @@ import ./sides
 pub data Unfilled { number: Int }
 
 // Whether the chapter that it's noted to follow, if there is one, has no page at `at` or later.
-pub spec fn may_go(found: Filler, plan: [Slot?], at: Int) -> Bool {
+pub spec fn may_go(filler: Filler, plan: [Slot?], at: Int) -> Bool {
   every later, planned in plan {
-    if later >= at and planned is some(:story(page)) { found.place != :after(page.chapter) }
+    if later >= at and planned is some(:story(page)) { filler.place != :after(page.chapter) }
   }
 }
 
 // Whether it's unused, and may go in the slot after those that are `done`.
-spec fn is_free(found: Filler, plan: [Slot?], done: [Slot]) -> Bool {
-  is_spare(found) and may_go(found, plan, done.size) and not done.has(Slot.filler(found))
+spec fn is_free(filler: Filler, plan: [Slot?], done: [Slot]) -> Bool {
+  is_spare(filler) and may_go(filler, plan, done.size) and not done.has(Slot.filler(filler))
 }
 
 // Whether no free filler of its kind comes before it, and no spread could have gone there instead.
@@ -26,14 +26,14 @@ spec fn is_first_choice(chosen: Filler, fillers: [Filler], plan: [Slot?], done: 
   opaque
   at = done.size
   has_room = at % 2 == 1 and at + 1 < plan.size and plan[at + 1] is none
-  (any index, found in fillers {
-    found == chosen and every earlier in 0..index {
+  (any index, filler in fillers {
+    filler == chosen and every earlier in 0..index {
       fillers[earlier].is_spread() != chosen.is_spread()
         or not is_free(fillers[earlier], plan, done)
     }
   })
     and if has_room and not chosen.is_spread() {
-      every found in fillers { not (found.is_spread() and is_free(found, plan, done)) }
+      every filler in fillers { not (filler.is_spread() and is_free(filler, plan, done)) }
     }
 }
 
@@ -42,7 +42,7 @@ pub spec fn follows_plan(slots: [Slot], plan: [Slot?]) -> Bool {
   slots.size <= plan.size and every at, slot in slots {
     match plan[at] {
       some(planned) => slot == planned
-      none => filler_in(slot) is some(found) and is_spare(found) and may_go(found, plan, at)
+      none => filler_in(slot) is some(filler) and is_spare(filler) and may_go(filler, plan, at)
     }
   }
 }
@@ -79,16 +79,16 @@ pub fn fill(plan: [Slot?], fillers: [Filler]) -> List<Slot> {
   // Each blank takes the first unused filler that may go there, and none is used twice.
   claim if succeeds { has_first_choices(result, fillers, plan) }
   claim if succeeds {
-    every found: Filler {
-      if is_spare(found) {
-        result.count_of(Slot.filler(found)) <= fillers.count_of(found)
+    every filler: Filler {
+      if is_spare(filler) {
+        result.count_of(Slot.filler(filler)) <= fillers.count_of(filler)
       }
     }
   }
 
   // If there are enough fillers, only their notes can leave a page without one.
-  claim if fillers.all(found => is_easy_to_place(found))
-      and plan.count(planned => planned is none) <= fillers.count(found => is_spare(found)) {
+  claim if fillers.all(filler => is_easy_to_place(filler))
+      and plan.count(planned => planned is none) <= fillers.count(filler => is_spare(filler)) {
     succeeds
   }
 
@@ -104,18 +104,18 @@ pub fn fill(plan: [Slot?], fillers: [Filler]) -> List<Slot> {
     invariant are_left(singles, fillers, false, slots)
     invariant are_left(spreads, fillers, true, slots)
     invariant has_first_choices(slots, fillers, plan)
-    invariant every found: Filler {
-      if is_spare(found) {
-        slots.count_of(Slot.filler(found))
-            + copies(singles, fillers, found)
-            + copies(spreads, fillers, found)
-          <= fillers.count_of(found)
+    invariant every filler: Filler {
+      if is_spare(filler) {
+        slots.count_of(Slot.filler(filler))
+            + copies(singles, fillers, filler)
+            + copies(spreads, fillers, filler)
+          <= fillers.count_of(filler)
       }
     }
 
-    invariant if fillers.all(found => is_easy_to_place(found)) {
+    invariant if fillers.all(filler => is_easy_to_place(filler)) {
       singles.size + plan[..slots.size].count(planned => planned is none)
-        == fillers.count(found => is_spare(found))
+        == fillers.count(filler => is_spare(filler))
     }
 
     at = slots.size
@@ -125,7 +125,7 @@ pub fn fill(plan: [Slot?], fillers: [Filler]) -> List<Slot> {
       slots.push(:filler(fillers[index]))
       slots.push(:second_half(fillers[index]))
     } else {
-      prove if singles.size > 0 and fillers.all(found => is_easy_to_place(found)) {
+      prove if singles.size > 0 and fillers.all(filler => is_easy_to_place(filler)) {
         may_go(fillers[singles[0]], plan, at) and earliest[singles[0]] <= at
       }
 
@@ -145,8 +145,8 @@ fn faces_blank(plan: [Slot?], at: Size) -> Bool {
 // Returns the index of the first slot that each filler may go in.
 fn earliest_slots(plan: [Slot?], fillers: [Filler]) -> List<Int> {
   claim result.size == fillers.size
-  claim every index, found in fillers {
-    every at in 0..=plan.size { (result[index] <= at) == may_go(found, plan, at) }
+  claim every index, filler in fillers {
+    every at in 0..=plan.size { (result[index] <= at) == may_go(filler, plan, at) }
   }
 
   var ends = Map<Text, Int>()
@@ -162,7 +162,7 @@ fn earliest_slots(plan: [Slot?], fillers: [Filler]) -> List<Int> {
     if planned is some(:story(page)) { ends[page.chapter] = at + 1 }
   }
 
-  fillers.map(found => match found.place {
+  fillers.map(filler => match filler.place {
     :after(chapter) => ends.get(chapter) else panic("the notes name only chapters of the book")
     :anywhere | :front | :back => 0
   })
@@ -180,32 +180,32 @@ spec fn are_spares(unused: [Size], fillers: [Filler], are_spreads: Bool) -> Bool
 
 // Whether every spare filler of that kind is either among them or in a slot.
 spec fn are_left(unused: [Size], fillers: [Filler], are_spreads: Bool, slots: [Slot]) -> Bool {
-  every index, found in fillers {
-    if is_spare(found) and found.is_spread() == are_spreads {
-      unused.has(index) or slots.has(Slot.filler(found))
+  every index, filler in fillers {
+    if is_spare(filler) and filler.is_spread() == are_spreads {
+      unused.has(index) or slots.has(Slot.filler(filler))
     }
   }
 }
 
-spec fn copies(unused: [Size], fillers: [Filler], found: Filler) -> Int {
-  unused.count(index => index < fillers.size and fillers[index] == found)
+spec fn copies(unused: [Size], fillers: [Filler], filler: Filler) -> Int {
+  unused.count(index => index < fillers.size and fillers[index] == filler)
 }
 
 // Returns the indexes of the spreads, or else of the single pages, that are only printed if they're
 // needed. The first is at the end, where it's quick to remove.
 fn spares(fillers: [Filler], are_spreads: Bool) -> List<Size> {
   claim are_spares(result, fillers, are_spreads) and are_left(result, fillers, are_spreads, [])
-  claim every found: Filler {
-    copies(result, fillers, found)
-      <= if found.is_spread() == are_spreads { fillers.count_of(found) } else { 0 }
+  claim every filler: Filler {
+    copies(result, fillers, filler)
+      <= if filler.is_spread() == are_spreads { fillers.count_of(filler) } else { 0 }
   }
 
-  claim if not are_spreads and fillers.all(found => is_easy_to_place(found)) {
-    result.size == fillers.count(found => is_spare(found))
+  claim if not are_spreads and fillers.all(filler => is_easy_to_place(filler)) {
+    result.size == fillers.count(filler => is_spare(filler))
   }
 
   var unused = List<Size>()
-  for index, found in reverse fillers {
+  for index, filler in reverse fillers {
     invariant are_spares(unused, fillers, are_spreads) and unused.all(later => later >= index)
 
     invariant every other: Filler {
@@ -213,7 +213,7 @@ fn spares(fillers: [Filler], are_spreads: Bool) -> List<Size> {
         <= if other.is_spread() == are_spreads { fillers[index..].count_of(other) } else { 0 }
     }
 
-    if not found.place.is_fixed() and found.is_spread() == are_spreads { unused.push(index) }
+    if not filler.place.is_fixed() and filler.is_spread() == are_spreads { unused.push(index) }
   }
 
   unused

@@ -9,8 +9,8 @@ fn filled(marks: Str, fillers: [Filler]) -> Text {
   fill(plan, fillers)
     .map(slot => match slot {
       :story(page) => page.name
-      :filler(found) => found.name
-      :second_half(found) => found.second else panic("it's a spread")
+      :filler(filler) => filler.name
+      :second_half(filler) => filler.second else panic("it's a spread")
     })
     .join("")
 }

@@ -1,5 +1,5 @@
 // Lays out the whole book: the story on its proper sides, and fillers up to a whole section.
-import ./filler { Filler }
+import ./filler { Filler, Place, page_count }
 import ./filling
 import ./layout_rules {
   filler_in, has_place, holds_spare, is_easy_to_place, is_spare, is_whole_at, starts_spread,
@@ -27,24 +27,24 @@ pub fn Slot.page(self) -> Page? {
 
 // Returns the filler that's printed here, unless this is its second half.
 pub fn Slot.started(self) -> Filler? {
-  if self is :filler(found) { found } else { none }
+  if self is :filler(filler) { filler } else { none }
 }
 
-pub fn slots_of(found: Filler) -> List<Slot> {
-  if found.is_spread() { [:filler(found), :second_half(found)] } else { [:filler(found)] }
+pub fn slots_of(filler: Filler) -> List<Slot> {
+  if filler.is_spread() { [:filler(filler), :second_half(filler)] } else { [:filler(filler)] }
 }
 
 // Returns the front pages or the back pages, in their order.
-fn pages_at(place: filler.Place, fillers: [Filler]) -> List<Slot> {
+fn pages_at(place: Place, fillers: [Filler]) -> List<Slot> {
   // Each filler with that place is there once, with its second half if it has one.
-  claim result.filter_map(slot => slot.started()) == fillers.filter(found => found.place == place)
+  claim result.filter_map(slot => slot.started()) == fillers.filter(filler => filler.place == place)
   claim every at, slot in result { has_place(slot, place) and is_whole_at(result, at) }
   claim result.size
-    == fillers.count(found => found.place == place)
-      + fillers.count(found => found.place == place and found.is_spread())
+    == fillers.count(filler => filler.place == place)
+      + fillers.count(filler => filler.place == place and filler.is_spread())
 
   var slots = List<Slot>()
-  for done, found in fillers {
+  for done, filler in fillers {
     invariant slots.filter_map(slot => slot.started())
       == fillers[..done].filter(other => other.place == place)
     invariant every at, slot in slots { has_place(slot, place) and is_whole_at(slots, at) }
@@ -52,7 +52,7 @@ fn pages_at(place: filler.Place, fillers: [Filler]) -> List<Slot> {
       == fillers[..done].count(other => other.place == place)
         + fillers[..done].count(other => other.place == place and other.is_spread())
 
-    if found.place == place { slots.append(slots_of(found)) }
+    if filler.place == place { slots.append(slots_of(filler)) }
   }
 
   slots
@@ -132,9 +132,9 @@ pub fn lay_out(
 
   // None of them is used twice, and `fill` has the last word on which goes where.
   claim if succeeds {
-    every found: Filler {
-      if is_spare(found) {
-        result.count_of(Slot.filler(found)) <= fillers.count_of(found)
+    every filler: Filler {
+      if is_spare(filler) {
+        result.count_of(Slot.filler(filler)) <= fillers.count_of(filler)
       }
     }
   }
@@ -175,13 +175,13 @@ pub fn lay_out(
   claim every numbers: List<Int>, total: Int {
     if is_proper(story.pages, opening.size, numbers)
         and number_before(opening.size, numbers, numbers.size) + closing.size <= total
-        and total <= story.pages.size + filler.page_count(fillers)
+        and total <= story.pages.size + page_count(fillers)
         and total % section == 0 {
       if succeeds {
         result.size <= total
       } else {
         (fails OnTheLeft or fails filling.Unfilled)
-          and not fillers.all(found => is_easy_to_place(found))
+          and not fillers.all(filler => is_easy_to_place(filler))
       }
     }
   }
@@ -192,7 +192,7 @@ pub fn lay_out(
   unpadded = (numbers.last() else front.size) + back.size
   total = unpadded.round_up(section)
   needed = total - story.pages.size
-  if needed > filler.page_count(fillers) { fail TooFewFillers { needed } }
+  if needed > page_count(fillers) { fail TooFewFillers { needed } }
 
   names = spreads_on_left(front, 1) + spreads_on_left(back, total - back.size + 1)
   if not names.is_empty() { fail OnTheLeft { names } }
@@ -220,8 +220,8 @@ fn spreads_on_left(slots: [Slot], first_number: Int) -> List<Text> {
 
   var names = List<Text>()
   for at, slot in slots {
-    if slot is :filler(found) and found.is_spread() and not sides.is_on_right(first_number + at) {
-      names.push(found.name)
+    if slot is :filler(filler) and filler.is_spread() and not sides.is_on_right(first_number + at) {
+      names.push(filler.name)
     }
   }
 

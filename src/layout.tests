@@ -6,8 +6,8 @@ fn laid_out(marks: Str, section: SectionSize, noted: [Filler] = []) -> Text {
   lay_out(Story { pages: sketch(marks) }, noted + fillers, section, is_scattered: false)
     .map(slot => match slot {
       :story(page) => page.name
-      :filler(found) => found.name
-      :second_half(found) => found.second else panic("it's a spread")
+      :filler(filler) => filler.name
+      :second_half(filler) => filler.second else panic("it's a spread")
     })
     .join(" ")
 }

@@ -1,5 +1,5 @@
 // Says why a book can't be laid out, and what would mend it.
-import ./filler { Filler, fillers_folder }
+import ./filler { Filler, fillers_folder, page_count }
 import ./notes
 import ./sides
 import ./story { Page }
@@ -30,7 +30,7 @@ fn name_of(page: Page) -> Text { "{page.chapter}/{page.name}" }
 
 pub fn describe_too_few(needed: Int, fillers: [Filler]) -> Text {
   wanted = needed.with_noun("filler", "fillers")
-  "the book needs {wanted}, but has {filler.page_count(fillers)} in {fillers_folder}/"
+  "the book needs {wanted}, but has {page_count(fillers)} in {fillers_folder}/"
 }
 
 pub fn describe_on_the_left(first_half: Str) -> Text {

@@ -11,7 +11,7 @@ data Followed { label: Text, target: Text }
 // Refuses a book in which a link would get a file printed twice, printed though it was dropped, or
 // printed without regard to its note as a filler.
 pub fn refuse_repeats(book_folder: Path, source: Book, slots: [Slot]) {
-  claim if succeeds { last find_repeats returned found and found.is_empty() }
+  claim if succeeds { last find_repeats returned repeats and repeats.is_empty() }
 
   printed = slots.map(slot => follow(book_folder, printed_in(slot)))
   dropped = source.chapters.flat_map(chapter => {
@@ -29,10 +29,10 @@ pub fn refuse_repeats(book_folder: Path, source: Book, slots: [Slot]) {
 }
 
 fn unused_with_notes(fillers: [Filler], slots: [Slot]) -> List<Slot> {
-  used = Set.of(slots.filter_map(slot => if slot is :filler(found) { found.name } else { none }))
+  used = Set.of(slots.filter_map(slot => if slot is :filler(filler) { filler.name } else { none }))
   fillers
-    .filter(found => found.has_note() and not used.has(found.name))
-    .flat_map(found => layout.slots_of(found))
+    .filter(filler => filler.has_note() and not used.has(filler.name))
+    .flat_map(filler => layout.slots_of(filler))
 }
 
 fn follow(book_folder: Path, file: BookFile, remark: Str = "") -> Followed {

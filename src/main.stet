@@ -18,8 +18,8 @@ claim before printer_folder.save(_, saved, _, _) {
 claim before preview.render(source, slots, section) {
   last cli.read<Options>(_, _, _, _, _) returned options
     and section == options.section
-    and last book.read returned found
-    and identical(found, source)
+    and last book.read returned as_read
+    and identical(as_read, source)
     and last book.Book.lay_out(laid_out, size, is_scattered, opens_ads) returned pages
     and identical(laid_out, source)
     and size == section

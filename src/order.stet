@@ -74,11 +74,11 @@ pub fn by_list(chapter_names: [Text], contents: [u8]) -> Order {
     else return Order { chapter_names, messages: ["{list_name} has to be saved as UTF-8"] }
   parsed = parse(text)
   var mistakes = parsed.mistakes
-  found = find_folders(parsed.listed, chapter_names, edit mistakes)
-  unlisted = chapter_names.filter(name => not found.has(name))
+  named = find_folders(parsed.listed, chapter_names, edit mistakes)
+  unlisted = chapter_names.filter(name => not named.has(name))
   mistakes.append(unlisted.map(name => Mistake { message: "{name} isn't listed" }))
   messages = describe(mistakes, subject: list_name, file: list_name)
-  Order { chapter_names: found.keys() + unlisted, messages }
+  Order { chapter_names: named.keys() + unlisted, messages }
 }
 
 // Returns the folders that the lines name, in the lines' order.
@@ -94,18 +94,18 @@ fn find_folders(
   claim mistakes.size >= old mistakes.size
 
   folders = chapter_names.group_by(name => names.normalized(name))
-  var found = Set<Text>()
+  var named = Set<Text>()
   for done, Listed { line, name } in listed {
-    invariant if mistakes.is_empty() { are_named(found.keys(), listed[..done]) }
+    invariant if mistakes.is_empty() { are_named(named.keys(), listed[..done]) }
 
     match folders.get(name) {
       none => mistakes.push(Mistake { line, message: "{name} isn't a chapter folder" })
-      some([folder]) => if not found.add(folder) {
+      some([folder]) => if not named.add(folder) {
         mistakes.push(Mistake { line, message: "{name} is already listed" })
       }
       some(_) => mistakes.push(Mistake { line, message: "two folders are named {name}" })
     }
   }
 
-  found
+  named
 }

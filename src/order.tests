@@ -35,12 +35,12 @@ test "every short list gives the order if it has each chapter once, and is refus
   for size in 0..=5 {
     for number in 0..4.pow(size) {
       lines = List.filled_by(size, at => choices[number / 4.pow(at) % 4])
-      found = by_list(folders, lines.join("\n"))
+      order = by_list(folders, lines.join("\n"))
       wrong = lines.count(line => line == "ch2")
         + folders.sum(folder => (lines.count(line => line == folder) - 1).abs())
-      expect found.messages.size == wrong
-      expect found.chapter_names.sorted() == folders
-      if wrong == 0 { expect found.chapter_names == lines }
+      expect order.messages.size == wrong
+      expect order.chapter_names.sorted() == folders
+      if wrong == 0 { expect order.chapter_names == lines }
     }
   }
 }
@@ -87,13 +87,13 @@ fn surely_precedes(one: [Term], other: [Term]) -> Bool {
 }
 
 fn short_names() -> List<List<Term>> {
-  var found: List<List<Term>> = [[]]
+  var term_lists: List<List<Term>> = [[]]
   for first in Term.all {
-    found.push([first])
-    for second in Term.all { found.push([first, second]) }
+    term_lists.push([first])
+    for second in Term.all { term_lists.push([first, second]) }
   }
 
-  found
+  term_lists
 }
 
 test "two chapters are accepted just if their names settle which is first" {
@@ -101,14 +101,14 @@ test "two chapters are accepted just if their names settle which is first" {
   all = short_names().map(end => start + end)
   for at, one in all {
     for other in all[..at] {
-      found = by_names([name_of(one), name_of(other)])
+      order = by_names([name_of(one), name_of(other)])
       if surely_precedes(one, other) {
-        expect found == Order { chapter_names: [name_of(one), name_of(other)], messages: [] }
+        expect order == Order { chapter_names: [name_of(one), name_of(other)], messages: [] }
       } else if surely_precedes(other, one) {
-        expect found == Order { chapter_names: [name_of(other), name_of(one)], messages: [] }
+        expect order == Order { chapter_names: [name_of(other), name_of(one)], messages: [] }
       } else {
-        [message] = found.messages else panic("{found.chapter_names} needs one message")
-        expect (found.chapter_names + [list_name]).all(name => message.contains(name))
+        [message] = order.messages else panic("{order.chapter_names} needs one message")
+        expect (order.chapter_names + [list_name]).all(name => message.contains(name))
       }
     }
   }
@@ -147,9 +147,9 @@ test "no chapter of an accepted book is put before another by a word or against 
 
 // Where each of the chapters goes, or none if they're refused.
 fn places_of(chapter_names: [Text]) -> List<Size?>? {
-  found = by_names(chapter_names)
-  if not found.messages.is_empty() { return none }
-  chapter_names.map(name => found.chapter_names.find(name))
+  order = by_names(chapter_names)
+  if not order.messages.is_empty() { return none }
+  chapter_names.map(name => order.chapter_names.find(name))
 }
 
 // What may follow a chapter's number, in digits and in kanji.

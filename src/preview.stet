@@ -3,7 +3,7 @@ import printf
 import unicode
 import ./book { Book }
 import ./book_file { printed_in }
-import ./filler { Filler }
+import ./filler { Filler, page_count }
 import ./layout { SectionSize, Slot }
 
 pub fn render(source: Book, slots: [Slot], section: SectionSize) -> Text {
@@ -44,21 +44,21 @@ fn describe(slot: Slot) -> Text {
       if page.half is not none { text.add(" [spread]") }
       if page.is_surprise { text.add(" [surprise]") }
     }
-    :filler(found) | :second_half(found) => text.add(marks_of(found))
+    :filler(filler) | :second_half(filler) => text.add(marks_of(filler))
   }
 
   printf.replace_control_chars(text)
 }
 
-fn marks_of(found: Filler) -> Text {
-  place = match found.place {
+fn marks_of(filler: Filler) -> Text {
+  place = match filler.place {
     :anywhere => ""
     :front => " [front]"
     :back => " [back]"
     :after(chapter) => " [after {chapter}]"
   }
 
-  if found.is_spread() { "{place} [spread]" } else { place }
+  if filler.is_spread() { "{place} [spread]" } else { place }
 }
 
 fn summary(source: Book, slots: [Slot], section: SectionSize) -> List<Text> {
@@ -66,7 +66,7 @@ fn summary(source: Book, slots: [Slot], section: SectionSize) -> List<Text> {
   pages = slots.size.with_noun("page", "pages")
   sections = (slots.size / section).with_noun("section", "sections")
   story_pages = (slots.size - used).with_commas()
-  at_hand = filler.page_count(source.fillers).with_noun("filler", "fillers")
+  at_hand = page_count(source.fillers).with_noun("filler", "fillers")
   fillers = "{used.with_commas()} of {at_hand}"
 
   var lines: List<Text> = []

@@ -57,10 +57,10 @@ proof fn ranks_can_be_sorted(pairs: [(Rank, Text)]) {
 pub fn ties(sorted: [Text], rank: fn(Str) -> Rank) -> List<(Text, Text)> {
   claim result.is_empty() == every at in 1..sorted.size { rank(sorted[at - 1]) != rank(sorted[at]) }
 
-  var found = List<(Text, Text)>()
+  var pairs = List<(Text, Text)>()
   for at in 1..sorted.size {
-    if rank(sorted[at - 1]) == rank(sorted[at]) { found.push((sorted[at - 1], sorted[at])) }
+    if rank(sorted[at - 1]) == rank(sorted[at]) { pairs.push((sorted[at - 1], sorted[at])) }
   }
 
-  found
+  pairs
 }

@@ -24,7 +24,7 @@ fn all_details() -> List<(Text, unix.Metadata?)> {
   io.walk(here, _ => true).map(entry => {
     path = here.inside(entry.name) else panic("it was listed")
     details = file_details.metadata(path, follow: false)
-    (entry.name, details.map(found => unix.Metadata { ..found, accessed: found.modified }))
+    (entry.name, details.map(known => unix.Metadata { ..known, accessed: known.modified }))
   })
 }
 

@@ -94,12 +94,12 @@ pub fn in_doubt(earlier: Str, later: Str) -> Text {
 
 // Returns each file whose path starts like this, with its contents.
 pub fn files_under(prefix: Str) -> List<Text> {
-  var found = List<Text>()
+  var files = List<Text>()
   main_host().edit_disk(disk => {
     for path, contents in disk.files {
-      if path.starts_with(prefix) { found.push("{path}={contents.utf8_lossy()}") }
+      if path.starts_with(prefix) { files.push("{path}={contents.utf8_lossy()}") }
     }
   })
 
-  found.sorted()
+  files.sorted()
 }
