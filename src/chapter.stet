@@ -291,13 +291,12 @@ fn mark(edit pages: List<Page>, positions: Map<Text, Size>, note: Note) {
     }
   }
 
-  if note.keyword is :ad | :ignore { return }
   line = note.line
   file = note.files[0]
-  at = position_of(file, positions, note)
   match note.keyword {
-    :ad | :ignore => {}
+    :ad | :ignore => {}  // Their files have been set aside, so there's no page to mark.
     :correction => {
+      at = position_of(file, positions, note)
       if pages[at].correction is some(earlier) {
         fail Mistake { line, message: "{file} is already corrected by {earlier}" }
       }
@@ -305,6 +304,7 @@ fn mark(edit pages: List<Page>, positions: Map<Text, Size>, note: Note) {
       pages[at].correction = note.files[1]
     }
     :spread => {
+      at = position_of(file, positions, note)
       if position_of(note.files[1], positions, note) != at + 1 {
         fail Mistake { line, message: "{note.files[1]} isn't the story page just after {file}" }
       }
@@ -316,16 +316,20 @@ fn mark(edit pages: List<Page>, positions: Map<Text, Size>, note: Note) {
       pages[at].half = :first
       pages[at + 1].half = :second
     }
-    // A spread is one picture, which is all revealed by the same page turn.
-    :surprise => pages[if pages[at].half == :second { at - 1 } else { at }].is_surprise = true
+    :surprise => {
+      // A spread is one picture, which is all revealed by the same page turn.
+      at = position_of(file, positions, note)
+      pages[if pages[at].half == :second { at - 1 } else { at }].is_surprise = true
+    }
     :filler_before => {
+      at = position_of(file, positions, note)
       if pages[at].half == :second {
         fail Mistake { line, message: "a filler before {file} would split its spread" }
       }
 
       if pages[at].gap is :closed { pages[at].gap = :mid_chapter }
     }
-    :no_filler_before => pages[at].gap = :forbidden
+    :no_filler_before => pages[position_of(file, positions, note)].gap = :forbidden
   }
 }
 

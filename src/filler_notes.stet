@@ -4,6 +4,32 @@ import ./lines { Line }
 import ./mistakes { Mistake }
 import ./names
 
+table Keyword | name_count: Int | takes: Str {
+  front       | 1               | "1 file name"
+  back        | 1               | "1 file name"
+  after       | 2               | "a chapter's name and a file name"
+  spread      | 2               | "2 file names"
+}
+
+Keyword is lines.Keyword {
+  fn spelling(self) -> Str { @name }
+  fn names_wanted(self) -> Int { @name_count }
+  fn describe_names(self) -> Text { @takes }
+}
+
+// A note that says where a filler goes.
+data Placing { line: Int, file: Text, place: Place }
+
+data Spread { line: Int, first: Text, second: Text }
+
+// The notes that can be read, with their names as the folders spell them. A name that isn't found
+// is a mistake, but its note is kept, so that the same run finds any clash with another note.
+data Parsed {
+  placings: List<Placing> = [],
+  spreads: List<Spread> = [],
+  mistakes: List<Mistake> = [],
+}
+
 // The fillers are only right if there are no mistakes.
 pub data Noted { fillers: List<Filler>, mistakes: List<Mistake> }
 
@@ -108,32 +134,6 @@ fn not_utf8(contents: [u8]) -> Mistake {
   at = lines.split(contents.utf8_lossy()).find_where(line => line.contains("\u{fffd}"))
     else panic("a byte was replaced")
   Mistake { line: at + 1, message: "the notes have to be saved as UTF-8" }
-}
-
-table Keyword | name_count: Int | takes: Str {
-  front       | 1               | "1 file name"
-  back        | 1               | "1 file name"
-  after       | 2               | "a chapter's name and a file name"
-  spread      | 2               | "2 file names"
-}
-
-Keyword is lines.Keyword {
-  fn spelling(self) -> Str { @name }
-  fn names_wanted(self) -> Int { @name_count }
-  fn describe_names(self) -> Text { @takes }
-}
-
-// A note that says where a filler goes.
-data Placing { line: Int, file: Text, place: Place }
-
-data Spread { line: Int, first: Text, second: Text }
-
-// The notes that can be read, with their names as the folders spell them. A name that isn't found
-// is a mistake, but its note is kept, so that the same run finds any clash with another note.
-data Parsed {
-  placings: List<Placing> = [],
-  spreads: List<Spread> = [],
-  mistakes: List<Mistake> = [],
 }
 
 // The names in a folder, by the spelling that notes are matched with.

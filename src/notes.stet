@@ -3,6 +3,7 @@ import ./lines
 import ./mistakes { Mistake, describe }
 import ./names
 
+// The fillers' notes have this name too, but filler_notes.stet reads them.
 pub const file_name = "notes.txt"
 
 pub table Keyword  | word: Str          | name_count: Int {
