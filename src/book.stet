@@ -179,9 +179,10 @@ fn read_chapter(book_folder: Path, name: Str) -> Chapter {
   claim before chapter.assemble(_, listed, text) {
     last list_entries(book_folder, name, _) returned whole_listing
       and whole_listing == listed
-      and last BookFile.path(file, book_folder) returned path
-      and file.folder == name
-      and file.name == notes.file_name
+      and last BookFile.path(
+        BookFile { folder: name, name: notes.file_name },
+        book_folder,
+      ) returned path
       and last io.read(path, _) returned contents
       and contents == text.bytes
   }
