@@ -131,8 +131,8 @@ fn filler_of(name: Str, places: Map<Text, Placing>, halves: Map<Text, Spread>) -
 }
 
 fn not_utf8(contents: [u8]) -> Mistake {
-  at = lines.split(contents.utf8_lossy()).find_where(line => line.contains("\u{fffd}"))
-    else panic("a byte was replaced")
+  text = lines.with_plain_ends(contents.utf8_lossy())
+  at = text.lines().find_where(line => line.contains("\u{fffd}")) else panic("a byte was replaced")
   Mistake { line: at + 1, message: "the notes have to be saved as UTF-8" }
 }
 

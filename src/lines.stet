@@ -9,7 +9,7 @@ pub data Line { number: Int, words: List<Text> } where not words.is_empty()
 // into words, or that `read` fails on.
 pub fn read_each(text: Str, read: fn(Line) fails Mistake) -> List<Mistake> {
   var mistakes = List<Mistake>()
-  for at, written in split(text) {
+  for at, written in with_plain_ends(text).lines() {
     number = at + 1
     match split_words(written) {
       none => mistakes.push(Mistake { line: number, message: "a quotation mark isn't closed" })
@@ -52,10 +52,11 @@ pub fn Line.miscounted(self, subject: Str, takes: Str) -> Mistake {
 // that follow it.
 const other_line_ends: List<Text> = ["\r", "\u{b}", "\u{c}", "\u{85}", "\u{2028}", "\u{2029}"]
 
-pub fn split(text: Str) -> List<Text> {
-  var lines = text.trim_prefix("\u{feff}").replace("\r\n", "\n")
-  for line_end in other_line_ends { lines = lines.replace(line_end, "\n") }
-  lines.lines().map(line => copy line)
+// Returns the text with a line feed for each line's end, and with no byte-order mark.
+pub fn with_plain_ends(text: Str) -> Text {
+  var plain = text.trim_prefix("\u{feff}").replace("\r\n", "\n")
+  for line_end in other_line_ends { plain = plain.replace(line_end, "\n") }
+  plain
 }
 
 // Returns the words before any comment, or none if a quotation mark isn't closed.
