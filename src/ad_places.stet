@@ -1,8 +1,8 @@
 // Opens the places inside a chapter where its ads were dropped.
 import ./chapter { Chapter }
 import ./chapter_rules { comes_before }
-import ./story { Page }
 import ./ranks { Rank, page_rank }
+import ./story { Page }
 
 // Whether an ad's name falls between this page's and the one before it, and ties with neither.
 spec fn follows_ad(chapter: Chapter, at: Int) -> Bool {

@@ -5,8 +5,8 @@ import ./chapter_rules {
 import ./mistakes { Mistake }
 import ./names
 import ./notes { Note }
-import ./story { Page }
 import ./ranks
+import ./story { Page }
 
 pub data Entry { name: Text, is_page: Bool }
 

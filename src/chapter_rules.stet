@@ -1,9 +1,9 @@
 // What a chapter's folder and notes say about its pages. Only claims use these.
 import ./chapter { Entry }
-import ./notes { Keyword, Note }
-import ./story { Page }
 import ./names
+import ./notes { Keyword, Note }
 import ./ranks
+import ./story { Page }
 
 // Whether these are the notes that were written, with each name as the folder spells it.
 pub spec fn are_same_notes(written: [Note], resolved: [Note], entries: [Entry]) -> Bool {

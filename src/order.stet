@@ -2,8 +2,8 @@
 import ./lines
 import ./mistakes { Mistake, describe }
 import ./names
-import ./settling
 import ./ranks
+import ./settling
 
 pub const list_name = "chapters.txt"
 

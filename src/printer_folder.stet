@@ -7,9 +7,9 @@ import system
 import unix { Metadata }
 import ./book { Refusal }
 import ./book_file { BookFile, printed_in }
+import ./file_identity
 import ./layout { Slot }
 import ./names
-import ./file_identity
 
 // The numbers all have the same width, so that the files are in order in any listing.
 fn file_name(number: Int, total: Int, source: Str) -> Text {
