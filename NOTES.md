@@ -50,8 +50,9 @@
 - It ignores case, ASCII punctuation, leading zeros and a page's extension. Two story pages that then
   tie, such as p1.png and p01.tif, are refused, and so are two chapters unless there's a list.
 - A number comes before a word, unless it follows another number: p10, p10a, p10.5, p11.
-- A kanji numeral that only begins a word, as in 四コマ, isn't a number, though 十二話 has one. Kanji and
-  full-width digits aren't read in a name that isn't UTF-8.
+- Kanji count as a number in 第十二話 and 十二話, but not where they only begin a word, as in 四コマ, unless
+  that follows 第, a number and a point. Kanji and full-width digits aren't read in a name that isn't
+  UTF-8.
 - Without a list, a book is refused if a title's number may have put a chapter after its half chapter,
   as with "ch10 7 Samurai" and ch10.5. Naming it "ch10.0 7 Samurai" settles it too. The same goes for
   kanji, even where the half only begins a word, as in 其の十.五の巻.
